@@ -1,0 +1,20 @@
+// Carries out each request, and returns its reply. Nothing here waits.
+import ./protocol { Command, Query, Verb }
+import ./replies
+import ./tour { Tour }
+
+// If this fails, discard the tour, since part of the command may have been done.
+pub fn run(edit tour: Tour, command: Command) -> Text {
+  match command {
+    :add_stop(stop) => tour.add_stop(stop)
+  }
+
+  replies.ok()
+}
+
+pub fn answer(tour: Tour, query: Query) -> Text {
+  replies.ok(match query {
+    :help => Verb.all.map(verb => "usage {verb.usage}")
+    :route => tour.route.stops.map(replies.stop_line)
+  })
+}

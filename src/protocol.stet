@@ -1,0 +1,51 @@
+// Parses a line into a request. README.md describes the commands.
+import ./refusal { Refusal }
+import ./route { Stop }
+import ./values { Km, Name }
+
+pub type Request = query(Query) | command(Command)
+
+pub type Query = help | route
+
+pub type Command = add_stop(Stop)
+
+pub table Verb | usage: Str {
+  stop         | "STOP name km fuel|dry"
+  route        | "ROUTE"
+  help         | "HELP"
+}
+
+pub fn parse(line: [u8]) -> Request {
+  text = line.utf8() else fail Refusal.bad_value("text in UTF-8")
+  words = text.words().list()
+  first = words.first() else fail Refusal.unknown_command
+  verb = Verb.from_name(first.lower_ascii()) else fail Refusal.unknown_command
+  match (verb, words[1..]) {
+    (:stop, [name, km, pump]) => :command(:add_stop(Stop {
+      name: parse_name(name),
+      km: parse_km(km),
+      has_fuel: parse_pump(pump),
+    }))
+    (:route, []) => :query(:route)
+    (:help, []) => :query(:help)
+    else => fail Refusal.usage(verb.usage)
+  }
+}
+
+fn parse_name(word: Str) -> Name {
+  Name.of(word.lower_ascii())
+    else fail Refusal.bad_value("a name of up to {values.max_name_size} letters, digits or hyphens")
+}
+
+fn parse_km(word: Str) -> Km {
+  if word.parse_digits(10) is some(number) and Km.of(number) is some(km) { return km }
+  fail Refusal.bad_value("whole kilometres from 0 to {values.max_km}")
+}
+
+fn parse_pump(word: Str) -> Bool {
+  match word.lower_ascii() {
+    "fuel" => true
+    "dry" => false
+    else => fail Refusal.bad_value("fuel or dry")
+  }
+}

@@ -1,0 +1,9 @@
+// Why a request was refused. replies.stet has the words for each case.
+import ./values { Name }
+
+pub type Refusal =
+  | unknown_command
+  | usage(form: Text)
+  | bad_value(expected: Text)
+  | stop_exists(Name)
+  | route_full

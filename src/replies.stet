@@ -1,0 +1,36 @@
+// The words of each reply. A reply is any number of detail lines, which begin in lower case, and
+// then one line that begins with OK or ERR.
+import ./refusal { Refusal }
+import ./route { Stop }
+
+pub fn ok(details: [Text] = []) -> Text { "{lines(details)}OK\n" }
+
+fn error(code: Str, message: Str, details: [Text] = []) -> Text {
+  "{lines(details)}ERR {code} {message}\n"
+}
+
+fn lines(details: [Text]) -> Text { details.map(line => "{line}\n").join("") }
+
+pub fn refused(refusal: Refusal) -> Text {
+  match refusal {
+    :unknown_command => error("unknown-command", "try HELP")
+    :usage(form) => error("usage", form)
+    :bad_value(expected) => error("bad-value", "expected {expected}")
+    :stop_exists(name) => error("stop-exists", "{name} already has that name or km")
+    :route_full => error("route-full", "a route has {route.max_stops} stops at most")
+  }
+}
+
+pub fn not_saved() -> Text {
+  error("not-saved", "nothing was changed, so try again later")
+}
+
+pub fn maybe_saved() -> Text { error("maybe-saved", "check before you send that again") }
+
+pub fn too_long() -> Text { error("too-long", "the line is too long") }
+
+pub fn busy() -> Text { error("busy", "try again later") }
+
+pub fn stop_line(stop: Stop) -> Text {
+  "stop {stop.name} {stop.km} {if stop.has_fuel { "fuel" } else { "dry" }}"
+}

@@ -1,0 +1,25 @@
+// The stops along the route, in the order that the convoy meets them.
+import bytes { Bytes }
+import ./refusal { Refusal }
+import ./values { Km, Name }
+
+pub const max_stops = 500
+
+// A place where the convoy can halt. `km` is measured along the route.
+pub data Stop { name: Name, km: Km, has_fuel: Bool }
+
+pub type Route { pub readonly stops: List<Stop> = [] }
+
+pub Route is Bytes
+
+pub fn Route.new() -> Route { Route {} }
+
+pub fn Route.add(edit self, stop: Stop) {
+  if @stops.first_where(other => other.name == stop.name or other.km == stop.km) is some(other) {
+    fail Refusal.stop_exists(other.name)
+  }
+
+  if @stops.size >= max_stops { fail Refusal.route_full }
+  @stops.push(stop)
+  @stops.sort_by(each => each.km)
+}

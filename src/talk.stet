@@ -1,0 +1,54 @@
+// Handles one connection. A change gets its reply only once it's on disk, and a query sees only
+// what's on disk.
+import error
+import net
+import server/listener
+import server/rules
+import ./commands
+import ./protocol
+import ./refusal { Refusal }
+import ./replies
+import ./state { database }
+
+const max_line_size = 4_096
+
+pub const options: listener.Options = listener.Options {
+  idle_timeout: 30m,  // A captain may wait a long time for a straggler.
+  read_timeout: 1m,
+  request_read_timeout: 1m,
+  shutdown_timeout: 4s,
+}
+
+pub fn handle_connection(edit connection: listener.Connection) {
+  loop {
+    connection.mark_idle()  // A shutdown doesn't wait for a connection that is between requests.
+    line = connection.read_line(max_line_size)
+    reply = respond(line) catch e {
+      match e {
+        Refusal(refusal) => replies.refused(refusal)
+        error.Error(failure) => {
+          Log.line("can't save a change: {failure}")
+          if failure.had_no_effect() { replies.not_saved() } else { replies.maybe_saved() }
+        }
+      }
+    }
+
+    connection.send(reply)
+  }
+}
+
+fn respond(line: [u8]) -> Text {
+  match protocol.parse(line) {
+    :query(query) => commands.answer(database.state().tour, query)
+    :command(command) =>
+      database.change(rules.no_caller(), (state, _) => commands.run(edit state.tour, command))
+  }
+}
+
+pub fn send_goodbye(socket: net.Conn, reason: listener.EndReason) {
+  match reason {
+    :full => _ = Net.write(socket, replies.busy())
+    :too_long => _ = Net.write(socket, replies.too_long())
+    :draining | :idle | :stopped(_) | :closed | :aborted => {}
+  }
+}
