@@ -1,10 +1,11 @@
-// convoy --listen HOST:PORT [--data DIR]
+// CAPTAINS=name:token,… convoy --listen HOST:PORT [--data DIR]
 //
 // Takes a motorbike club through roll calls and departures. README.md describes the protocol.
 import cli
 import net
 import system
 import tasks
+import server/config
 import server/listener
 import server/saved_state
 import ./state { database }
@@ -15,13 +16,13 @@ data Options is cli.Cli {
   data: cli.File?,      // the folder that holds the tour (data by default)
 }
 
-fn run_listener(address: net.Address) {
+fn run_listener(address: net.Address, captains: config.Tokens) {
   has_listened = listener.serve(
     address.host,
     address.port,
     talk.options,
     port => Console.line("listening on {address.line_with_port(port)}"),
-    connection => talk.handle_connection(edit connection),
+    connection => talk.handle_connection(edit connection, captains),
     talk.send_goodbye,
   )
   if not has_listened { tasks.quit(1) }
@@ -32,8 +33,9 @@ fn run_listener(address: net.Address) {
 fn main() {
   system.private_file_modes()  // so that this machine's other users can't read what it saves
   options = cli.read<Options>("convoy")
+  captains = config.tokens_from_env("CAPTAINS")
   folder: Path = options.data?.path() else "data"
   with saved_state.Store = database.open_in(folder) {
-    database.upkeep().run(() => run_listener(options.listen))
+    database.upkeep().run(() => run_listener(options.listen, captains))
   }
 }

@@ -15,6 +15,14 @@ pub table Verb | usage: Str {
   help         | "HELP"
 }
 
+// Returns the token from `AUTH token`, which is a connection's first line.
+pub fn parse_sign_in(line: [u8]) -> Text? {
+  match (try line.utf8()).words().list() {
+    [verb, token] if verb.equals_no_case_ascii("auth") => token
+    else => none
+  }
+}
+
 pub fn parse(line: [u8]) -> Request {
   text = line.utf8() else fail Refusal.bad_value("text in UTF-8")
   words = text.words().list()

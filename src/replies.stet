@@ -21,6 +21,10 @@ pub fn refused(refusal: Refusal) -> Text {
   }
 }
 
+pub fn sign_in_first() -> Text { error("sign-in", "begin with AUTH token") }
+
+pub fn wrong_token() -> Text { error("wrong-token", "that isn't a captain's token") }
+
 pub fn not_saved() -> Text {
   error("not-saved", "nothing was changed, so try again later")
 }

@@ -2,6 +2,8 @@
 // what's on disk.
 import error
 import net
+import server/auth_throttle
+import server/config
 import server/listener
 import server/rules
 import ./commands
@@ -19,7 +21,21 @@ pub const options: listener.Options = listener.Options {
   shutdown_timeout: 4s,
 }
 
-pub fn handle_connection(edit connection: listener.Connection) {
+pub fn handle_connection(edit connection: listener.Connection, captains: config.Tokens) {
+  // Nothing is read from the tour or done to it until the client has given a captain's token.
+  claim before respond(_) {
+    auth_throttle.verify_token_text(tokens: captains) returned :valid(_)
+  }
+
+  // Any other first line closes the connection, since the client may speak another protocol.
+  token = protocol.parse_sign_in(connection.read_line(max_line_size))
+    else return connection.send(replies.sign_in_first())
+  match auth_throttle.verify_token_text(connection.socket, token, captains) {
+    :valid(_) => connection.send(replies.ok())
+    :invalid => return connection.send(replies.wrong_token())
+    :try_later => return connection.send(replies.busy())
+  }
+
   loop {
     connection.mark_idle()  // A shutdown doesn't wait for a connection that is between requests.
     line = connection.read_line(max_line_size)

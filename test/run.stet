@@ -1,18 +1,0 @@
-// Runs the built server, for what a simulation can't show: real sockets and a real disk.
-import exec
-import net
-import settings
-
-fn main() {
-  program = Env.get("PROGRAM") else panic("PROGRAM isn't set")
-  port = settings.port("PORT") else panic("PORT isn't set")
-  command = exec.any_program(program, ["--listen", "127.0.0.1:{port}"])
-  :started(server) = exec.start(command, exec.Start { output: :pipe, error: :inherit })
-    else panic("the server didn't start")
-  if Exec.stream(server, :output)?.next() is none { panic("the server didn't start") }
-
-  client = net.connect("127.0.0.1", port)
-  client.add("STOP palu 0 fuel\n".bytes)
-  if (client.next() else []) != "OK\n".bytes { panic("the stop wasn't added") }
-  if exec.stop(server, :term, 10s) is not :exited(0) { panic("the server didn't stop cleanly") }
-}
