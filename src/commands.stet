@@ -7,6 +7,8 @@ import ./tour { Tour }
 pub fn run(edit tour: Tour, command: Command) -> Text {
   match command {
     :add_stop(stop) => tour.add_stop(stop)
+    :remove_stop(name) => tour.remove_stop(name)
+    :set_pump(name, has_fuel) => tour.set_pump(name, has_fuel)
   }
 
   replies.ok()

@@ -7,10 +7,12 @@ pub type Request = query(Query) | command(Command)
 
 pub type Query = help | route
 
-pub type Command = add_stop(Stop)
+pub type Command = add_stop(Stop) | remove_stop(Name) | set_pump(name: Name, has_fuel: Bool)
 
 pub table Verb | usage: Str {
   stop         | "STOP name km fuel|dry"
+  unstop       | "UNSTOP stop"
+  pump         | "PUMP stop fuel|dry"
   route        | "ROUTE"
   help         | "HELP"
 }
@@ -34,6 +36,8 @@ pub fn parse(line: [u8]) -> Request {
       km: parse_km(km),
       has_fuel: parse_pump(pump),
     }))
+    (:unstop, [name]) => :command(:remove_stop(parse_name(name)))
+    (:pump, [name, pump]) => :command(:set_pump(parse_name(name), parse_pump(pump)))
     (:route, []) => :query(:route)
     (:help, []) => :query(:help)
     else => fail Refusal.usage(verb.usage)

@@ -6,4 +6,5 @@ pub type Refusal =
   | usage(form: Text)
   | bad_value(expected: Text)
   | stop_exists(Name)
+  | no_such_stop(Name)
   | route_full

@@ -17,6 +17,7 @@ pub fn refused(refusal: Refusal) -> Text {
     :usage(form) => error("usage", form)
     :bad_value(expected) => error("bad-value", "expected {expected}")
     :stop_exists(name) => error("stop-exists", "{name} already has that name or km")
+    :no_such_stop(name) => error("no-such-stop", "{name} isn't on the route")
     :route_full => error("route-full", "a route has {route.max_stops} stops at most")
   }
 }

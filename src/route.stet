@@ -23,3 +23,13 @@ pub fn Route.add(edit self, stop: Stop) {
   @stops.push(stop)
   @stops.sort_by(each => each.km)
 }
+
+fn Route.position(self, name: Name) -> Size {
+  @stops.find_where(stop => stop.name == name) else fail Refusal.no_such_stop(name)
+}
+
+pub fn Route.remove(edit self, name: Name) { _ = @stops.remove(@position(name)) }
+
+pub fn Route.set_pump(edit self, name: Name, has_fuel: Bool) {
+  @stops[@position(name)].has_fuel = has_fuel
+}

@@ -16,3 +16,9 @@ test "a route has 500 stops at most" {
   for km in 0..500 { expect outcome(edit tour, "STOP s{km} {km} dry") == "OK" }
   expect outcome(edit tour, "STOP last 500 dry") == "route-full"
 }
+
+test "a stop can be removed, and a pump can run dry" {
+  var tour = tour_after(["STOP palu 0 fuel", "STOP poso 220 fuel", "UNSTOP palu", "PUMP poso dry"])
+  expect send(edit tour, "ROUTE") == "stop poso 220 dry\nOK"
+  expect outcome(edit tour, each("UNSTOP palu", "PUMP palu fuel")) == "no-such-stop"
+}
