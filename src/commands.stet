@@ -9,6 +9,10 @@ pub fn run(edit tour: Tour, command: Command) -> Text {
     :add_stop(stop) => tour.add_stop(stop)
     :remove_stop(name) => tour.remove_stop(name)
     :set_pump(name, has_fuel) => tour.set_pump(name, has_fuel)
+    :add_rider(name, bike, skill) => tour.add_rider(name, bike, skill)
+    :drop_rider(name) => tour.drop_rider(name)
+    :set_bike(name, bike) => tour.set_bike(name, bike)
+    :set_skill(name, skill) => tour.set_skill(name, skill)
   }
 
   replies.ok()
@@ -18,5 +22,6 @@ pub fn answer(tour: Tour, query: Query) -> Text {
   replies.ok(match query {
     :help => Verb.all.map(verb => "usage {verb.usage}")
     :route => tour.route.stops.map(replies.stop_line)
+    :roster => tour.riders.map(replies.rider_line)
   })
 }

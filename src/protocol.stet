@@ -1,19 +1,32 @@
 // Parses a line into a request. README.md describes the commands.
 import ./refusal { Refusal }
+import ./riders { Bike, Skill }
 import ./route { Stop }
 import ./values { Km, Name }
 
 pub type Request = query(Query) | command(Command)
 
-pub type Query = help | route
+pub type Query = help | route | roster
 
-pub type Command = add_stop(Stop) | remove_stop(Name) | set_pump(name: Name, has_fuel: Bool)
+pub type Command =
+  | add_stop(Stop)
+  | remove_stop(Name)
+  | set_pump(name: Name, has_fuel: Bool)
+  | add_rider(name: Name, bike: Bike, skill: Skill)
+  | drop_rider(Name)
+  | set_bike(name: Name, bike: Bike)
+  | set_skill(name: Name, skill: Skill)
 
 pub table Verb | usage: Str {
   stop         | "STOP name km fuel|dry"
   unstop       | "UNSTOP stop"
   pump         | "PUMP stop fuel|dry"
   route        | "ROUTE"
+  rider        | "RIDER name range reserve [plain|front|rear|both]"
+  bike         | "BIKE rider range reserve"
+  skill        | "SKILL rider plain|front|rear|both"
+  drop         | "DROP rider"
+  roster       | "ROSTER"
   help         | "HELP"
 }
 
@@ -39,6 +52,15 @@ pub fn parse(line: [u8]) -> Request {
     (:unstop, [name]) => :command(:remove_stop(parse_name(name)))
     (:pump, [name, pump]) => :command(:set_pump(parse_name(name), parse_pump(pump)))
     (:route, []) => :query(:route)
+    (:rider, [name, range, reserve]) =>
+      :command(:add_rider(parse_name(name), parse_bike(range, reserve), :plain))
+    (:rider, [name, range, reserve, skill]) =>
+      :command(:add_rider(parse_name(name), parse_bike(range, reserve), parse_skill(skill)))
+    (:bike, [name, range, reserve]) =>
+      :command(:set_bike(parse_name(name), parse_bike(range, reserve)))
+    (:skill, [name, skill]) => :command(:set_skill(parse_name(name), parse_skill(skill)))
+    (:drop, [name]) => :command(:drop_rider(parse_name(name)))
+    (:roster, []) => :query(:roster)
     (:help, []) => :query(:help)
     else => fail Refusal.usage(verb.usage)
   }
@@ -60,4 +82,17 @@ fn parse_pump(word: Str) -> Bool {
     "dry" => false
     else => fail Refusal.bad_value("fuel or dry")
   }
+}
+
+fn parse_bike(range_word: Str, reserve_word: Str) -> Bike {
+  (range, reserve) = (parse_km(range_word), parse_km(reserve_word))
+  if reserve >= range {
+    fail Refusal.bad_value("a reserve that's less than the range")
+  }
+
+  Bike { range, reserve }
+}
+
+fn parse_skill(word: Str) -> Skill {
+  Skill.from_name(word.lower_ascii()) else fail Refusal.bad_value("plain, front, rear or both")
 }

@@ -8,3 +8,6 @@ pub type Refusal =
   | stop_exists(Name)
   | no_such_stop(Name)
   | route_full
+  | rider_exists(Name)
+  | no_such_rider(Name)
+  | roster_full

@@ -1,7 +1,10 @@
 // The words of each reply. A reply is any number of detail lines, which begin in lower case, and
 // then one line that begins with OK or ERR.
 import ./refusal { Refusal }
+import ./riders { Rider }
 import ./route { Stop }
+import ./tour
+import ./values { Name }
 
 pub fn ok(details: [Text] = []) -> Text { "{lines(details)}OK\n" }
 
@@ -19,6 +22,9 @@ pub fn refused(refusal: Refusal) -> Text {
     :stop_exists(name) => error("stop-exists", "{name} already has that name or km")
     :no_such_stop(name) => error("no-such-stop", "{name} isn't on the route")
     :route_full => error("route-full", "a route has {route.max_stops} stops at most")
+    :rider_exists(name) => error("rider-exists", "{name} is already on the roster")
+    :no_such_rider(name) => error("no-such-rider", "{name} isn't on the roster")
+    :roster_full => error("roster-full", "a roster has {tour.max_riders} riders at most")
   }
 }
 
@@ -38,4 +44,8 @@ pub fn busy() -> Text { error("busy", "try again later") }
 
 pub fn stop_line(stop: Stop) -> Text {
   "stop {stop.name} {stop.km} {if stop.has_fuel { "fuel" } else { "dry" }}"
+}
+
+pub fn rider_line(name: Name, rider: Rider) -> Text {
+  "rider {name} {rider.bike.range} {rider.bike.reserve} {rider.skill.name}"
 }

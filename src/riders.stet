@@ -1,0 +1,15 @@
+// What the club knows about one rider.
+import ./values { Km }
+
+// `range` is how far a full tank goes, and `reserve` is the part of that which no plan may use.
+pub data Bike { range: Km, reserve: Km } where reserve < range
+
+// The ends of a group that a rider is qualified for.
+pub table Skill | can_lead: Bool | can_sweep: Bool {
+  plain         | false          | false
+  front         | true           | false
+  rear          | false          | true
+  both          | true           | true
+}
+
+pub data Rider { bike: Bike, skill: Skill }
