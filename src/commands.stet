@@ -13,6 +13,9 @@ pub fn run(edit tour: Tour, command: Command) -> Text {
     :drop_rider(name) => tour.drop_rider(name)
     :set_bike(name, bike) => tour.set_bike(name, bike)
     :set_skill(name, skill) => tour.set_skill(name, skill)
+    :open_roll_call(stop) => tour.open_roll_call(stop)
+    :mark(names, attendance) => for name in names { tour.mark(name, attendance) }
+    :finish => tour.finish()
   }
 
   replies.ok()
@@ -23,5 +26,10 @@ pub fn answer(tour: Tour, query: Query) -> Text {
     :help => Verb.all.map(verb => "usage {verb.usage}")
     :route => tour.route.stops.map(replies.stop_line)
     :roster => tour.riders.map(replies.rider_line)
+    :missing => {
+      _ = tour.halt()  // With no roll call, an empty list would wrongly say that all is well.
+      tour.missing_riders().map(replies.attendance_line)
+    }
+    :status => replies.status_lines(tour)
   })
 }

@@ -51,6 +51,18 @@ test "a confirmed stop survives a power failure" {
   })
 }
 
+test "a list of arrivals with one wrong name records none of them" {
+  with_server(() => {
+    sign_in("captain")
+    for request in ["STOP palu 0 fuel", "RIDER ayu 300 30", "ROLLCALL palu"] {
+      expect send("captain", request) == "OK"
+    }
+
+    expect send("captain", "HERE ayu bdui") == "ERR no-such-rider bdui isn't on the roster"
+    expect send("captain", "MISSING") == "missing ayu\nOK"
+  })
+}
+
 test "a line that's too long closes the connection" {
   with_server(() => {
     sign_in("captain")

@@ -1,12 +1,12 @@
 // Parses a line into a request. README.md describes the commands.
 import ./refusal { Refusal }
-import ./riders { Bike, Skill }
+import ./riders { Attendance, Bike, Skill }
 import ./route { Stop }
-import ./values { Km, Name }
+import ./values { Km, Name, Note }
 
 pub type Request = query(Query) | command(Command)
 
-pub type Query = help | route | roster
+pub type Query = help | route | roster | missing | status
 
 pub type Command =
   | add_stop(Stop)
@@ -16,6 +16,9 @@ pub type Command =
   | drop_rider(Name)
   | set_bike(name: Name, bike: Bike)
   | set_skill(name: Name, skill: Skill)
+  | open_roll_call(stop: Name)
+  | mark(names: List<Name>, attendance: Attendance)
+  | finish
 
 pub table Verb | usage: Str {
   stop         | "STOP name km fuel|dry"
@@ -27,6 +30,14 @@ pub table Verb | usage: Str {
   skill        | "SKILL rider plain|front|rear|both"
   drop         | "DROP rider"
   roster       | "ROSTER"
+  rollcall     | "ROLLCALL stop"
+  here         | "HERE rider..."
+  absent       | "ABSENT rider..."
+  excuse       | "EXCUSE rider reason"
+  withdraw     | "WITHDRAW rider reason"
+  missing      | "MISSING"
+  status       | "STATUS"
+  finish       | "FINISH"
   help         | "HELP"
 }
 
@@ -61,6 +72,16 @@ pub fn parse(line: [u8]) -> Request {
     (:skill, [name, skill]) => :command(:set_skill(parse_name(name), parse_skill(skill)))
     (:drop, [name]) => :command(:drop_rider(parse_name(name)))
     (:roster, []) => :query(:roster)
+    (:rollcall, [stop]) => :command(:open_roll_call(parse_name(stop)))
+    (:here, [_, ..]) => :command(:mark(words[1..].map(parse_name), :present))
+    (:absent, [_, ..]) => :command(:mark(words[1..].map(parse_name), :missing))
+    (:excuse, [name, _, ..]) =>
+      :command(:mark([parse_name(name)], :excused(parse_note(words[2..]))))
+    (:withdraw, [name, _, ..]) =>
+      :command(:mark([parse_name(name)], :withdrawn(parse_note(words[2..]))))
+    (:missing, []) => :query(:missing)
+    (:status, []) => :query(:status)
+    (:finish, []) => :command(:finish)
     (:help, []) => :query(:help)
     else => fail Refusal.usage(verb.usage)
   }
@@ -69,6 +90,11 @@ pub fn parse(line: [u8]) -> Request {
 fn parse_name(word: Str) -> Name {
   Name.of(word.lower_ascii())
     else fail Refusal.bad_value("a name of up to {values.max_name_size} letters, digits or hyphens")
+}
+
+fn parse_note(words: [Str]) -> Note {
+  Note.of(words.join(" "))
+    else fail Refusal.bad_value("up to {values.max_note_size} bytes of printable text")
 }
 
 fn parse_km(word: Str) -> Km {

@@ -11,6 +11,9 @@ test "a malformed request is told what's wrong" {
     ("STOP palu 1.5 fuel", "bad-value"),
     ("STOP palu 100001 fuel", "bad-value"),
     ("STOP palu 99999999999999999999 fuel", "bad-value"),
+    ("HERE", "usage"),
+    ("EXCUSE budi", "usage"),
+    ("WITHDRAW budi \u{1b}[2J", "bad-value"),
     ("STOP palu 0 maybe", "bad-value"),
     ("STOP pal_u 0 fuel", "bad-value"),
     ("STOP abcdefghijklmnopqrstuvwxyz0123456 0 fuel", "bad-value"),

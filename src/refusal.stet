@@ -1,4 +1,5 @@
 // Why a request was refused. replies.stet has the words for each case.
+import ./riders { Rider }
 import ./values { Name }
 
 pub type Refusal =
@@ -11,3 +12,8 @@ pub type Refusal =
   | rider_exists(Name)
   | no_such_rider(Name)
   | roster_full
+  | stop_in_use(Name)
+  | tour_under_way
+  | no_roll_call
+  | roll_call_open(at: Name)
+  | riders_missing(Map<Name, Rider>)

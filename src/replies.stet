@@ -3,7 +3,7 @@
 import ./refusal { Refusal }
 import ./riders { Rider }
 import ./route { Stop }
-import ./tour
+import ./tour { Tour }
 import ./values { Name }
 
 pub fn ok(details: [Text] = []) -> Text { "{lines(details)}OK\n" }
@@ -25,6 +25,15 @@ pub fn refused(refusal: Refusal) -> Text {
     :rider_exists(name) => error("rider-exists", "{name} is already on the roster")
     :no_such_rider(name) => error("no-such-rider", "{name} isn't on the roster")
     :roster_full => error("roster-full", "a roster has {tour.max_riders} riders at most")
+    :stop_in_use(name) => error("stop-in-use", "the convoy is using {name}")
+    :tour_under_way => error("tour-under-way", "use WITHDRAW until the tour is finished")
+    :no_roll_call => error("no-roll-call", "open one with ROLLCALL")
+    :roll_call_open(name) => error("roll-call-open", "one is already open at {name}")
+    :riders_missing(missing) => error(
+      "missing",
+      "{missing.size.with_noun("rider", "riders")} not accounted for",
+      missing.map(attendance_line),
+    )
   }
 }
 
@@ -48,4 +57,20 @@ pub fn stop_line(stop: Stop) -> Text {
 
 pub fn rider_line(name: Name, rider: Rider) -> Text {
   "rider {name} {rider.bike.range} {rider.bike.reserve} {rider.skill.name}"
+}
+
+pub fn attendance_line(name: Name, rider: Rider) -> Text {
+  match rider.attendance {
+    :missing => "missing {name}"
+    :present => "present {name}"
+    :excused(reason) => "excused {name} {reason}"
+    :withdrawn(reason) => "withdrawn {name} {reason}"
+  }
+}
+
+pub fn status_lines(current: Tour) -> List<Text> {
+  match current.phase {
+    :idle => ["idle"]
+    :halted(at) => ["halted {at.name} {at.km}"] + current.riders.map(attendance_line)
+  }
 }

@@ -1,5 +1,5 @@
 // What the club knows about one rider.
-import ./values { Km }
+import ./values { Km, Note }
 
 // `range` is how far a full tank goes, and `reserve` is the part of that which no plan may use.
 pub data Bike { range: Km, reserve: Km } where reserve < range
@@ -12,4 +12,7 @@ pub table Skill | can_lead: Bool | can_sweep: Bool {
   both          | true           | true
 }
 
-pub data Rider { bike: Bike, skill: Skill }
+// An excuse lasts for one halt, and a withdrawal for the rest of the tour.
+pub type Attendance = missing | present | excused(reason: Note) | withdrawn(reason: Note)
+
+pub data Rider { bike: Bike, skill: Skill, attendance: Attendance = :missing }

@@ -8,6 +8,11 @@ pub const max_stops = 500
 // A place where the convoy can halt. `km` is measured along the route.
 pub data Stop { name: Name, km: Km, has_fuel: Bool }
 
+// A stop without its pump, which may run dry while the convoy is there or on its way.
+pub data Place { name: Name, km: Km }
+
+pub fn Stop.place(self) -> Place { Place { name: @name, km: @km } }
+
 pub type Route { pub readonly stops: List<Stop> = [] }
 
 pub Route is Bytes
@@ -27,6 +32,8 @@ pub fn Route.add(edit self, stop: Stop) {
 fn Route.position(self, name: Name) -> Size {
   @stops.find_where(stop => stop.name == name) else fail Refusal.no_such_stop(name)
 }
+
+pub fn Route.stop(self, name: Name) -> Stop { @stops[@position(name)] }
 
 pub fn Route.remove(edit self, name: Name) { _ = @stops.remove(@position(name)) }
 

@@ -1,13 +1,34 @@
 // The tour, and every way that it can change. Other modules can't write its fields.
 import bytes { Bytes }
 import ./refusal { Refusal }
-import ./riders { Bike, Rider, Skill }
-import ./route { Route, Stop }
+import ./riders { Attendance, Bike, Rider, Skill }
+import ./route { Place, Route, Stop }
 import ./values { Name }
 
 pub const max_riders = 500
 
-pub type Tour { pub readonly route: Route = Route(), pub readonly riders: Map<Name, Rider> = Map() }
+// A roll call is open for as long as the convoy is halted.
+pub type Phase = idle | halted(at: Place)
+
+pub type Tour {
+  pub readonly route: Route = Route(),
+  pub readonly riders: Map<Name, Rider> = Map(),
+  pub readonly phase: Phase = :idle,
+}
+  // **Nobody is left behind.** A roll call doesn't close while a rider is missing, and nobody can
+  // be taken off the roster to get around that.
+  claim every method {
+    if old @phase is :halted(_) and @phase != old @phase { nobody_is_missing(old @riders) }
+  }
+  claim every method {
+    if old @phase is not :idle {
+      every name, _ in old @riders { @riders.has(name) }
+    }
+  }
+
+spec fn nobody_is_missing(roster: Map<Name, Rider>) -> Bool {
+  every _, rider in roster { rider.attendance is not :missing }
+}
 
 pub Tour is Bytes
 
@@ -17,7 +38,10 @@ pub fn Tour.new() -> Tour { Tour {} }
 
 pub fn Tour.add_stop(edit self, stop: Stop) { @route.add(stop) }
 
-pub fn Tour.remove_stop(edit self, name: Name) { @route.remove(name) }
+pub fn Tour.remove_stop(edit self, name: Name) {
+  if @phase is :halted(at) and at.name == name { fail Refusal.stop_in_use(name) }
+  @route.remove(name)
+}
 
 pub fn Tour.set_pump(edit self, name: Name, has_fuel: Bool) { @route.set_pump(name, has_fuel) }
 
@@ -35,6 +59,7 @@ pub fn Tour.add_rider(edit self, name: Name, bike: Bike, skill: Skill) {
 
 pub fn Tour.drop_rider(edit self, name: Name) {
   @check_on_roster(name)
+  if @phase is not :idle { fail Refusal.tour_under_way }
   @riders.retain((other, _) => other != name)  // This keeps the others in order.
 }
 
@@ -46,4 +71,58 @@ pub fn Tour.set_bike(edit self, name: Name, bike: Bike) {
 pub fn Tour.set_skill(edit self, name: Name, skill: Skill) {
   @check_on_roster(name)
   @riders[name].skill = skill
+}
+
+// ## The roll call
+
+// Returns where the roll call is open.
+pub fn Tour.halt(self) -> Place {
+  :halted(at) = @phase else fail Refusal.no_roll_call
+  at
+}
+
+pub fn Tour.missing_riders(self) -> Map<Name, Rider> {
+  @riders.filter((_, rider) => rider.attendance is :missing)
+}
+
+fn Tour.check_nobody_is_missing(self) {
+  missing = @missing_riders()
+  if not missing.is_empty() { fail Refusal.riders_missing(missing) }
+}
+
+// The first roll call starts the tour, at any stop.
+pub fn Tour.open_roll_call(edit self, stop_name: Name) {
+  // Everyone has to answer.
+  claim if succeeds {
+    every _, rider in @riders { rider.attendance is :missing }
+  }
+
+  stop = @route.stop(stop_name)
+  if @phase is :halted(at) { fail Refusal.roll_call_open(at.name) }
+  for _, edit rider in @riders { rider.attendance = :missing }
+  @phase = :halted(stop.place())
+}
+
+pub fn Tour.mark(edit self, name: Name, attendance: Attendance) {
+  claim succeeds == (old @phase is :halted(_) and (old @riders).has(name))
+  claim if succeeds {
+    @riders.get(name) is some(rider) and rider.attendance == attendance
+  }
+
+  claim every other: Name {
+    other == name or @riders.get(other) == (old @riders).get(other)
+  }
+
+  _ = @halt()
+  @check_on_roster(name)
+  @riders[name].attendance = attendance
+}
+
+// Ends the tour, at whichever stop the convoy has reached. The route and the roster are kept.
+pub fn Tour.finish(edit self) {
+  claim succeeds == (old @phase is :halted(_) and nobody_is_missing(old @riders))
+
+  _ = @halt()
+  @check_nobody_is_missing()
+  @phase = :idle
 }

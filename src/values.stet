@@ -1,8 +1,9 @@
-// Names and distances. Each one's range is part of its type, so it's checked once, where it's read
-// from a request or from the disk.
+// Names, notes and distances. Each one's range is part of its type, so it's checked once, where
+// it's read from a request or from the disk.
 
 pub const max_km = 100_000
 pub const max_name_size = 32
+pub const max_note_size = 200
 
 pub type Km = Int where 0 <= it <= max_km
 
@@ -11,4 +12,11 @@ pub type Name = Text where is_name(it)
 
 fn is_name(text: Str) -> Bool {
   1 <= text.size <= max_name_size and text.bytes.all(c => c is 'a'..='z' | '0'..='9' | '-')
+}
+
+// Free text, such as a place or a reason. It's sent on to other clients, so it can't break a line.
+pub type Note = Text where is_note(it)
+
+fn is_note(text: Str) -> Bool {
+  1 <= text.size <= max_note_size and text.char_list().all(c => not c.is_unsafe_to_print())
 }

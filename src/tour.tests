@@ -1,0 +1,69 @@
+import ./helpers { outcome, send, send_all, tour_after }
+
+// Three riders, with a roll call open at the first stop.
+fn at_palu() -> Tour {
+  tour_after([
+    "STOP palu 0 fuel",
+    "STOP toboli 65 dry",
+    "STOP parigi 85 fuel",
+    "STOP poso 220 fuel",
+    "STOP tentena 275 dry",
+    "RIDER ayu 300 30 both",
+    "RIDER budi 180 20 both",
+    "RIDER citra 260 30",
+    "ROLLCALL palu",
+  ])
+}
+
+// ## The roll call
+
+test "a roll call records arrivals, excuses and withdrawals" {
+  var tour = at_palu()
+  send_all(edit tour, [
+    "HERE ayu",
+    "EXCUSE budi ban  bocor",
+    "WITHDRAW citra pulang ke Donggala 🏠",
+  ])
+  expect send(edit tour, "STATUS") == """
+    halted palu 0
+    present ayu
+    excused budi ban bocor
+    withdrawn citra pulang ke Donggala 🏠
+    OK
+    """
+  expect send(edit tour, "MISSING") == "OK"
+}
+
+test "the tour can't finish while a rider is missing" {
+  var tour = at_palu()
+  send_all(edit tour, ["HERE ayu budi citra", "ABSENT budi"])
+  expect send(edit tour, "FINISH") == "missing budi\nERR missing 1 rider not accounted for"
+  expect outcome(edit tour, "DROP budi") == "tour-under-way"
+  send_all(edit tour, ["HERE budi", "FINISH"])
+  expect send(edit tour, "STATUS") == "idle\nOK"
+}
+
+test "a rider who joins at a halt has to answer too" {
+  var tour = at_palu()
+  send_all(edit tour, ["HERE ayu budi citra", "RIDER dewi 200 20"])
+  expect send(edit tour, "MISSING") == "missing dewi\nOK"
+}
+
+test "a new tour calls everyone, even those who withdrew from the last one" {
+  var tour = at_palu()
+  send_all(edit tour, ["HERE ayu budi", "WITHDRAW citra ill", "FINISH", "ROLLCALL poso"])
+  expect tour.missing_riders().keys() == ["ayu", "budi", "citra"]
+}
+
+test "an open roll call can't be restarted, or lose its stop" {
+  var tour = at_palu()
+  expect outcome(edit tour, each("ROLLCALL palu", "ROLLCALL poso")) == "roll-call-open"
+  expect outcome(edit tour, "UNSTOP palu") == "stop-in-use"
+}
+
+test "nothing is recorded without a roll call" {
+  var tour = tour_after(["RIDER ayu 300 30"])
+  expect outcome(edit tour, each("HERE ayu", "EXCUSE ayu late", "MISSING", "FINISH"))
+    == "no-roll-call"
+  expect outcome(edit tour, "ROLLCALL palu") == "no-such-stop"
+}
