@@ -4,7 +4,7 @@ import ./replies
 import ./tour { Tour }
 
 // If this fails, discard the tour, since part of the command may have been done.
-pub fn run(edit tour: Tour, command: Command) -> Text {
+pub fn run(edit tour: Tour, command: Command, now: Moment) -> Text {
   match command {
     :add_stop(stop) => tour.add_stop(stop)
     :remove_stop(name) => tour.remove_stop(name)
@@ -14,7 +14,8 @@ pub fn run(edit tour: Tour, command: Command) -> Text {
     :set_bike(name, bike) => tour.set_bike(name, bike)
     :set_skill(name, skill) => tour.set_skill(name, skill)
     :open_roll_call(stop) => tour.open_roll_call(stop)
-    :mark(names, attendance) => for name in names { tour.mark(name, attendance) }
+    :mark(names, attendance) => for name in names { tour.mark(name, attendance, now) }
+    :record_sighting(name, place) => tour.record_sighting(name, place, now)
     :finish => tour.finish()
   }
 

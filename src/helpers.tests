@@ -15,7 +15,7 @@ pub fn send(edit tour: Tour, line: Str) -> Text {
 fn respond(edit tour: Tour, line: Str) -> Text {
   match protocol.parse(line) {
     :query(query) => commands.answer(tour, query)
-    :command(command) => commands.run(edit tour, command)
+    :command(command) => commands.run(edit tour, command, Moment.epoch())
   }
 }
 

@@ -1,5 +1,6 @@
 // These tests run the real main on a simulated network, disk and clock.
-import server/scenarios { checkpoint, power_loss, send_sigterm, start, write_bytes }
+import time
+import server/scenarios { checkpoint, power_loss, send_sigterm, start, wait, write_bytes }
 
 with scenarios
 
@@ -59,7 +60,25 @@ test "a list of arrivals with one wrong name records none of them" {
     }
 
     expect send("captain", "HERE ayu bdui") == "ERR no-such-rider bdui isn't on the roster"
-    expect send("captain", "MISSING") == "missing ayu\nOK"
+    expect send("captain", "MISSING") == "missing ayu never seen\nOK"
+  })
+}
+
+test "a sighting keeps the time at which it was reported" {
+  with_server(() => {
+    sign_in("captain")
+    for request in ["STOP palu 0 fuel", "RIDER ayu 300 30", "ROLLCALL palu"] {
+      expect send("captain", request) == "OK"
+    }
+
+    wait(1m)
+    reported = Clock.now()
+    expect send("captain", "SEEN ayu hotel") == "OK"
+    wait(1m)
+    reply = send("captain", "MISSING")
+    expect reply.words().list() is ["missing", "ayu", "seen", stamp, "at", "hotel", "OK"]
+      and time.parse(stamp) is some(seen)
+      and reported - 1s <= seen <= reported + 1s
   })
 }
 

@@ -18,6 +18,7 @@ pub type Command =
   | set_skill(name: Name, skill: Skill)
   | open_roll_call(stop: Name)
   | mark(names: List<Name>, attendance: Attendance)
+  | record_sighting(name: Name, place: Note)
   | finish
 
 pub table Verb | usage: Str {
@@ -35,6 +36,7 @@ pub table Verb | usage: Str {
   absent       | "ABSENT rider..."
   excuse       | "EXCUSE rider reason"
   withdraw     | "WITHDRAW rider reason"
+  seen         | "SEEN rider place"
   missing      | "MISSING"
   status       | "STATUS"
   finish       | "FINISH"
@@ -79,6 +81,7 @@ pub fn parse(line: [u8]) -> Request {
       :command(:mark([parse_name(name)], :excused(parse_note(words[2..]))))
     (:withdraw, [name, _, ..]) =>
       :command(:mark([parse_name(name)], :withdrawn(parse_note(words[2..]))))
+    (:seen, [name, _, ..]) => :command(:record_sighting(parse_name(name), parse_note(words[2..])))
     (:missing, []) => :query(:missing)
     (:status, []) => :query(:status)
     (:finish, []) => :command(:finish)

@@ -61,11 +61,16 @@ pub fn rider_line(name: Name, rider: Rider) -> Text {
 
 pub fn attendance_line(name: Name, rider: Rider) -> Text {
   match rider.attendance {
-    :missing => "missing {name}"
+    :missing => "missing {name} {last_seen(rider)}"
     :present => "present {name}"
     :excused(reason) => "excused {name} {reason}"
     :withdrawn(reason) => "withdrawn {name} {reason}"
   }
+}
+
+fn last_seen(rider: Rider) -> Text {
+  sighting = rider.last_seen else return "never seen"
+  "seen {sighting.time} at {sighting.place}"
 }
 
 pub fn status_lines(current: Tour) -> List<Text> {

@@ -15,4 +15,11 @@ pub table Skill | can_lead: Bool | can_sweep: Bool {
 // An excuse lasts for one halt, and a withdrawal for the rest of the tour.
 pub type Attendance = missing | present | excused(reason: Note) | withdrawn(reason: Note)
 
-pub data Rider { bike: Bike, skill: Skill, attendance: Attendance = :missing }
+pub data Sighting { place: Text, time: Moment }
+
+pub data Rider {
+  bike: Bike,
+  skill: Skill,
+  attendance: Attendance = :missing,
+  last_seen: Sighting? = none,
+}

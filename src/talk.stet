@@ -56,8 +56,10 @@ pub fn handle_connection(edit connection: listener.Connection, captains: config.
 fn respond(line: [u8]) -> Text {
   match protocol.parse(line) {
     :query(query) => commands.answer(database.state().tour, query)
-    :command(command) =>
-      database.change(rules.no_caller(), (state, _) => commands.run(edit state.tour, command))
+    :command(command) => database.change(
+      rules.no_caller(),
+      (state, tx) => commands.run(edit state.tour, command, tx.now),
+    )
   }
 }
 

@@ -1,9 +1,9 @@
 // The tour, and every way that it can change. Other modules can't write its fields.
 import bytes { Bytes }
 import ./refusal { Refusal }
-import ./riders { Attendance, Bike, Rider, Skill }
+import ./riders { Attendance, Bike, Rider, Sighting, Skill }
 import ./route { Place, Route, Stop }
-import ./values { Name }
+import ./values { Name, Note }
 
 pub const max_riders = 500
 
@@ -82,6 +82,11 @@ pub fn Tour.halt(self) -> Place {
 }
 
 pub fn Tour.missing_riders(self) -> Map<Name, Rider> {
+  claim every name: Name {
+    result.get(name)
+      == if @riders.get(name)?.attendance == :missing { @riders.get(name) } else { none }
+  }
+
   @riders.filter((_, rider) => rider.attendance is :missing)
 }
 
@@ -103,7 +108,7 @@ pub fn Tour.open_roll_call(edit self, stop_name: Name) {
   @phase = :halted(stop.place())
 }
 
-pub fn Tour.mark(edit self, name: Name, attendance: Attendance) {
+pub fn Tour.mark(edit self, name: Name, attendance: Attendance, now: Moment) {
   claim succeeds == (old @phase is :halted(_) and (old @riders).has(name))
   claim if succeeds {
     @riders.get(name) is some(rider) and rider.attendance == attendance
@@ -113,9 +118,26 @@ pub fn Tour.mark(edit self, name: Name, attendance: Attendance) {
     other == name or @riders.get(other) == (old @riders).get(other)
   }
 
-  _ = @halt()
+  // Answering the roll call counts as being seen at the halt.
+  claim if succeeds and attendance is :present and @phase is :halted(at) {
+    @riders[name].last_seen == Sighting { place: at.name, time: now }
+  }
+
+  at = @halt()
   @check_on_roster(name)
-  @riders[name].attendance = attendance
+  edit rider = @riders[name]
+  rider.attendance = attendance
+  if attendance is :present { rider.last_seen = Sighting { place: at.name, time: now } }
+}
+
+// A sighting doesn't account for a rider.
+pub fn Tour.record_sighting(edit self, name: Name, place: Note, now: Moment) {
+  claim if succeeds {
+    @riders[name] == Rider { ..(old @riders)[name], last_seen: Sighting { place, time: now } }
+  }
+
+  @check_on_roster(name)
+  @riders[name].last_seen = Sighting { place, time: now }
 }
 
 // Ends the tour, at whichever stop the convoy has reached. The route and the roster are kept.

@@ -37,16 +37,31 @@ test "a roll call records arrivals, excuses and withdrawals" {
 test "the tour can't finish while a rider is missing" {
   var tour = at_palu()
   send_all(edit tour, ["HERE ayu budi citra", "ABSENT budi"])
-  expect send(edit tour, "FINISH") == "missing budi\nERR missing 1 rider not accounted for"
+  expect send(edit tour, "FINISH") == """
+    missing budi seen 1970-01-01T00:00:00.000Z at palu
+    ERR missing 1 rider not accounted for
+    """
   expect outcome(edit tour, "DROP budi") == "tour-under-way"
   send_all(edit tour, ["HERE budi", "FINISH"])
   expect send(edit tour, "STATUS") == "idle\nOK"
 }
 
+test "a missing rider is listed with the last place they were seen" {
+  var tour = at_palu()
+  send_all(edit tour, ["HERE ayu", "ABSENT ayu", "SEEN budi hotel", "SEEN budi Warung Bu Sri"])
+  expect send(edit tour, "MISSING") == """
+    missing ayu seen 1970-01-01T00:00:00.000Z at palu
+    missing budi seen 1970-01-01T00:00:00.000Z at Warung Bu Sri
+    missing citra never seen
+    OK
+    """
+  expect outcome(edit tour, "SEEN dewi hotel") == "no-such-rider"
+}
+
 test "a rider who joins at a halt has to answer too" {
   var tour = at_palu()
   send_all(edit tour, ["HERE ayu budi citra", "RIDER dewi 200 20"])
-  expect send(edit tour, "MISSING") == "missing dewi\nOK"
+  expect send(edit tour, "MISSING") == "missing dewi never seen\nOK"
 }
 
 test "a new tour calls everyone, even those who withdrew from the last one" {
