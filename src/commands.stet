@@ -16,6 +16,8 @@ pub fn run(edit tour: Tour, command: Command, now: Moment) -> Text {
     :open_roll_call(stop) => tour.open_roll_call(stop)
     :mark(names, attendance) => for name in names { tour.mark(name, attendance, now) }
     :record_sighting(name, place) => tour.record_sighting(name, place, now)
+    :refuel(names) => for name in names { tour.refuel(name) }
+    :set_fuel(name, fuel) => tour.set_fuel(name, fuel)
     :finish => tour.finish()
   }
 

@@ -19,6 +19,8 @@ pub type Command =
   | open_roll_call(stop: Name)
   | mark(names: List<Name>, attendance: Attendance)
   | record_sighting(name: Name, place: Note)
+  | refuel(List<Name>)
+  | set_fuel(name: Name, fuel: Km)
   | finish
 
 pub table Verb | usage: Str {
@@ -37,6 +39,8 @@ pub table Verb | usage: Str {
   excuse       | "EXCUSE rider reason"
   withdraw     | "WITHDRAW rider reason"
   seen         | "SEEN rider place"
+  refuel       | "REFUEL rider..."
+  gauge        | "GAUGE rider km"
   missing      | "MISSING"
   status       | "STATUS"
   finish       | "FINISH"
@@ -82,6 +86,8 @@ pub fn parse(line: [u8]) -> Request {
     (:withdraw, [name, _, ..]) =>
       :command(:mark([parse_name(name)], :withdrawn(parse_note(words[2..]))))
     (:seen, [name, _, ..]) => :command(:record_sighting(parse_name(name), parse_note(words[2..])))
+    (:refuel, [_, ..]) => :command(:refuel(words[1..].map(parse_name)))
+    (:gauge, [name, km]) => :command(:set_fuel(parse_name(name), parse_km(km)))
     (:missing, []) => :query(:missing)
     (:status, []) => :query(:status)
     (:finish, []) => :command(:finish)

@@ -1,6 +1,6 @@
 // Why a request was refused. replies.stet has the words for each case.
 import ./riders { Rider }
-import ./values { Name }
+import ./values { Km, Name }
 
 pub type Refusal =
   | unknown_command
@@ -17,3 +17,6 @@ pub type Refusal =
   | no_roll_call
   | roll_call_open(at: Name)
   | riders_missing(Map<Name, Rider>)
+  | not_present(Name)
+  | no_pump(at: Name)
+  | over_range(name: Name, range: Km)

@@ -34,6 +34,9 @@ pub fn refused(refusal: Refusal) -> Text {
       "{missing.size.with_noun("rider", "riders")} not accounted for",
       missing.map(attendance_line),
     )
+    :not_present(name) => error("not-present", "mark {name} with HERE first")
+    :no_pump(name) => error("no-pump", "{name} has no fuel, so use GAUGE for a jerrycan")
+    :over_range(name, range) => error("over-range", "a full tank takes {name} only {range} km")
   }
 }
 
@@ -62,7 +65,7 @@ pub fn rider_line(name: Name, rider: Rider) -> Text {
 pub fn attendance_line(name: Name, rider: Rider) -> Text {
   match rider.attendance {
     :missing => "missing {name} {last_seen(rider)}"
-    :present => "present {name}"
+    :present => "present {name} fuel {if rider.fuel is some(km) { "{km}" } else { "unknown" }}"
     :excused(reason) => "excused {name} {reason}"
     :withdrawn(reason) => "withdrawn {name} {reason}"
   }

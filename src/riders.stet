@@ -22,4 +22,6 @@ pub data Rider {
   skill: Skill,
   attendance: Attendance = :missing,
   last_seen: Sighting? = none,
-}
+  // How far the bike can go from the convoy's latest halt. It's none if nobody has vouched for it.
+  fuel: Km? = none,
+} where (fuel else 0) <= bike.range

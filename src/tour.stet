@@ -3,7 +3,7 @@ import bytes { Bytes }
 import ./refusal { Refusal }
 import ./riders { Attendance, Bike, Rider, Sighting, Skill }
 import ./route { Place, Route, Stop }
-import ./values { Name, Note }
+import ./values { Km, Name, Note }
 
 pub const max_riders = 500
 
@@ -65,6 +65,7 @@ pub fn Tour.drop_rider(edit self, name: Name) {
 
 pub fn Tour.set_bike(edit self, name: Name, bike: Bike) {
   @check_on_roster(name)
+  @riders[name].fuel = none  // This may be another bike, with another tank.
   @riders[name].bike = bike
 }
 
@@ -104,7 +105,11 @@ pub fn Tour.open_roll_call(edit self, stop_name: Name) {
 
   stop = @route.stop(stop_name)
   if @phase is :halted(at) { fail Refusal.roll_call_open(at.name) }
-  for _, edit rider in @riders { rider.attendance = :missing }
+  for _, edit rider in @riders {
+    rider.attendance = :missing
+    rider.fuel = none
+  }
+
   @phase = :halted(stop.place())
 }
 
@@ -118,6 +123,10 @@ pub fn Tour.mark(edit self, name: Name, attendance: Attendance, now: Moment) {
     other == name or @riders.get(other) == (old @riders).get(other)
   }
 
+  claim if succeeds {
+    @riders[name].fuel == if attendance is :present { (old @riders)[name].fuel } else { none }
+  }
+
   // Answering the roll call counts as being seen at the halt.
   claim if succeeds and attendance is :present and @phase is :halted(at) {
     @riders[name].last_seen == Sighting { place: at.name, time: now }
@@ -127,7 +136,11 @@ pub fn Tour.mark(edit self, name: Name, attendance: Attendance, now: Moment) {
   @check_on_roster(name)
   edit rider = @riders[name]
   rider.attendance = attendance
-  if attendance is :present { rider.last_seen = Sighting { place: at.name, time: now } }
+  if attendance is :present {
+    rider.last_seen = Sighting { place: at.name, time: now }
+  } else {
+    rider.fuel = none  // Nobody knows how far a bike goes while it's away from the convoy.
+  }
 }
 
 // A sighting doesn't account for a rider.
@@ -139,6 +152,42 @@ pub fn Tour.record_sighting(edit self, name: Name, place: Note, now: Moment) {
   @check_on_roster(name)
   @riders[name].last_seen = Sighting { place, time: now }
 }
+
+// ## Fuel
+
+fn Tour.check_present(self, name: Name) {
+  _ = @halt()
+  @check_on_roster(name)
+  if @riders[name].attendance is not :present { fail Refusal.not_present(name) }
+}
+
+// Records a full tank from the halt's pump.
+pub fn Tour.refuel(edit self, name: Name) {
+  claim if succeeds { @riders[name].fuel == (old @riders)[name].bike.range }
+  claim every other: Name {
+    other == name or @riders.get(other) == (old @riders).get(other)
+  }
+
+  @check_present(name)
+  stop = @route.stop(@halt().name)
+  if not stop.has_fuel { fail Refusal.no_pump(stop.name) }
+  @riders[name].fuel = @riders[name].bike.range
+}
+
+// Records how far a bike can go now, as after a part fill, a jerrycan or a detour.
+pub fn Tour.set_fuel(edit self, name: Name, fuel: Km) {
+  claim if succeeds { @riders[name].fuel == fuel }
+  claim every other: Name {
+    other == name or @riders.get(other) == (old @riders).get(other)
+  }
+
+  @check_present(name)
+  range = @riders[name].bike.range
+  if fuel > range { fail Refusal.over_range(name, range) }
+  @riders[name].fuel = fuel
+}
+
+// ## Leaving a halt
 
 // Ends the tour, at whichever stop the convoy has reached. The route and the roster are kept.
 pub fn Tour.finish(edit self) {

@@ -26,7 +26,7 @@ test "a roll call records arrivals, excuses and withdrawals" {
   ])
   expect send(edit tour, "STATUS") == """
     halted palu 0
-    present ayu
+    present ayu fuel unknown
     excused budi ban bocor
     withdrawn citra pulang ke Donggala 🏠
     OK
@@ -81,4 +81,45 @@ test "nothing is recorded without a roll call" {
   expect outcome(edit tour, each("HERE ayu", "EXCUSE ayu late", "MISSING", "FINISH"))
     == "no-roll-call"
   expect outcome(edit tour, "ROLLCALL palu") == "no-such-stop"
+}
+
+// ## Fuel
+
+test "a bike's fuel is unknown until it's filled or read" {
+  var tour = at_palu()
+  send_all(edit tour, ["HERE ayu budi citra", "REFUEL ayu budi", "GAUGE budi 95", "HERE ayu"])
+  expect send(edit tour, "STATUS") == """
+    halted palu 0
+    present ayu fuel 300
+    present budi fuel 95
+    present citra fuel unknown
+    OK
+    """
+}
+
+test "fuel is recorded only for a bike that's here, and no more than it holds" {
+  var tour = at_palu()
+  expect outcome(edit tour, each("REFUEL budi", "GAUGE budi 95")) == "not-present"
+  send_all(edit tour, ["HERE budi", "GAUGE budi 180"])
+  expect outcome(edit tour, "GAUGE budi 181") == "over-range"
+}
+
+test "a pump that turns out to be dry fills no tank" {
+  var tour = at_palu()
+  send_all(edit tour, ["HERE budi", "PUMP palu dry"])
+  expect outcome(edit tour, "REFUEL budi") == "no-pump"
+  expect outcome(edit tour, "GAUGE budi 95") == "OK"
+}
+
+test "a reading is forgotten if the rider goes away, or changes bikes" {
+  var tour = at_palu()
+  change = each("ABSENT ayu", "EXCUSE ayu workshop", "WITHDRAW ayu ill", "BIKE ayu 300 30")
+  send_all(edit tour, ["HERE ayu", "REFUEL ayu", change, "HERE ayu"])
+  expect send(edit tour, "STATUS").contains("present ayu fuel unknown")
+}
+
+test "a new tour doesn't trust the last one's readings" {
+  var tour = at_palu()
+  send_all(edit tour, ["HERE ayu budi citra", "REFUEL ayu", "FINISH", "ROLLCALL palu", "HERE ayu"])
+  expect send(edit tour, "STATUS").contains("present ayu fuel unknown")
 }
