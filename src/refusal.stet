@@ -20,3 +20,4 @@ pub type Refusal =
   | not_present(Name)
   | no_pump(at: Name)
   | over_range(name: Name, range: Km)
+  | too_few_qualified(groups: Int, front_only: Int, rear_only: Int, either: Int)

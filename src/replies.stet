@@ -37,6 +37,10 @@ pub fn refused(refusal: Refusal) -> Text {
     :not_present(name) => error("not-present", "mark {name} with HERE first")
     :no_pump(name) => error("no-pump", "{name} has no fuel, so use GAUGE for a jerrycan")
     :over_range(name, range) => error("over-range", "a full tank takes {name} only {range} km")
+    :too_few_qualified(count, front_only, rear_only, either) => error(
+      "unqualified",
+      "need {count} front and {count} rear, have {front_only} front, {rear_only} rear and {either} both",
+    )
   }
 }
 

@@ -1,0 +1,166 @@
+// Divides the riders who go on into small groups, each with a qualified front and rear rider.
+import ./refusal { Refusal }
+import ./riders { Rider }
+import ./values { Name }
+
+pub const max_group_size = 20
+
+// The most riders in one group, counting its front and its rear.
+pub type GroupSize = Int where 2 <= it <= max_group_size
+
+pub data Group { front: Name, middle: List<Name>, rear: Name }
+
+// The number of places that the groups give to a rider.
+pub spec fn places_of(groups: [Group], name: Name) -> Int {
+  groups.sum(
+    group => Int(group.front == name) + group.middle.count_of(name) + Int(group.rear == name)
+  )
+}
+
+// Forms as few groups as their size allows, and as evenly as it can. The same riders always get the
+// same groups.
+pub fn form(convoy: Map<Name, Rider>, size: GroupSize) -> List<Group> {
+  // **One group each.** Every rider has exactly one place, and nobody else has any.
+  claim if succeeds {
+    every name: Name { places_of(result, name) == Int(convoy.has(name)) }
+  }
+
+  // **Small, and well led.**
+  claim if succeeds {
+    every group in result {
+      group.middle.size + 2 <= size
+        and convoy.get(group.front) is some(front)
+        and front.skill.can_lead
+        and convoy.get(group.rear) is some(rear)
+        and rear.skill.can_sweep
+    }
+  }
+
+  // It's refused only if there are too few qualified riders for even the fewest groups.
+  spec fewest = convoy.size.ceil_div(size)
+  claim succeeds
+    == (convoy.values().count(rider => rider.skill.can_lead) >= fewest
+      and convoy.values().count(rider => rider.skill.can_sweep) >= fewest
+      and convoy.values().count(rider => rider.skill is not :plain) >= 2 * fewest)
+
+  count = convoy.size.ceil_div(size)
+  pools = sort_by_skill(convoy)
+  Lineup { fronts, others, rears } = line_up(pools, count)
+  prove convoy.size <= count * size
+  prove others.size <= count * (size - 2)
+  prove every name in fronts { convoy.get(name) is some(rider) and rider.skill.can_lead }
+  prove every name in rears { convoy.get(name) is some(rider) and rider.skill.can_sweep }
+  deal(fronts, others, rears, size)
+}
+
+data Pools {
+  plain: List<Name> = [],
+  front: List<Name> = [],
+  rear: List<Name> = [],
+  both: List<Name> = [],
+}
+
+spec fn Pools.total(self) -> Int { @plain.size + @front.size + @rear.size + @both.size }
+
+spec fn Pools.count_of(self, name: Name) -> Int {
+  @plain.count_of(name) + @front.count_of(name) + @rear.count_of(name) + @both.count_of(name)
+}
+
+fn sort_by_skill(convoy: Map<Name, Rider>) -> Pools {
+  claim result.total() == convoy.size
+  claim every name: Name { result.count_of(name) == Int(convoy.has(name)) }
+  claim every name in result.front + result.both {
+    convoy.get(name) is some(rider) and rider.skill.can_lead
+  }
+
+  claim every name in result.rear + result.both {
+    convoy.get(name) is some(rider) and rider.skill.can_sweep
+  }
+
+  claim convoy.values().count(rider => rider.skill.can_lead) == result.front.size + result.both.size
+  claim convoy.values().count(rider => rider.skill.can_sweep) == result.rear.size + result.both.size
+  claim convoy.values().count(rider => rider.skill is not :plain) == convoy.size - result.plain.size
+
+  var pools = Pools {}
+  for name, rider in convoy {
+    match rider.skill {
+      :plain => pools.plain.push(name)
+      :front => pools.front.push(name)
+      :rear => pools.rear.push(name)
+      :both => pools.both.push(name)
+    }
+  }
+
+  pools
+}
+
+data Lineup { fronts: List<Name>, others: List<Name>, rears: List<Name> }
+
+// Picks the ends of `count` groups. Riders who can take only one end go first, and those who can
+// take either fill the gaps.
+fn line_up(pools: Pools, count: Size) -> Lineup {
+  claim succeeds
+    == (pools.front.size + pools.both.size >= count
+      and pools.rear.size + pools.both.size >= count
+      and pools.front.size + pools.rear.size + pools.both.size >= 2 * count)
+  claim if succeeds {
+    result.fronts.size == count
+      and result.rears.size == count
+      and result.others.size == pools.total() - 2 * count
+  }
+
+  claim if succeeds {
+    every name in result.fronts { pools.front.has(name) or pools.both.has(name) }
+  }
+
+  claim if succeeds {
+    every name in result.rears { pools.rear.has(name) or pools.both.has(name) }
+  }
+
+  claim if succeeds {
+    every name: Name {
+      result.fronts.count_of(name) + result.others.count_of(name) + result.rears.count_of(name)
+        == pools.count_of(name)
+    }
+  }
+
+  Pools { plain, front, rear, both } = pools
+  (led, swept) = (min(count, front.size), min(count, rear.size))
+  gaps = (count - led) + (count - swept)
+  if gaps > both.size {
+    fail Refusal.too_few_qualified(count, front.size, rear.size, both.size)
+  }
+
+  Lineup {
+    fronts: front[..led] + both[..count - led],
+    others: plain + front[led..] + rear[swept..] + both[gaps..],
+    rears: rear[..swept] + both[count - led..gaps],
+  }
+}
+
+// Shares the others out among the pairs of front and rear riders, keeping neighbors together.
+fn deal(fronts: [Name], others: [Name], rears: [Name], size: GroupSize) -> List<Group> {
+  proved require fronts.size == rears.size and others.size <= fronts.size * (size - 2)
+  claim every name: Name {
+    places_of(result, name) == fronts.count_of(name) + others.count_of(name) + rears.count_of(name)
+  }
+
+  claim every group in result {
+    group.middle.size + 2 <= size and fronts.has(group.front) and rears.has(group.rear)
+  }
+
+  var groups = List<Group>(), dealt = 0
+  for at, front in fronts {
+    invariant 0 <= dealt <= others.size and others.size - dealt <= (fronts.size - at) * (size - 2)
+    invariant every name: Name {
+      places_of(groups, name)
+        == fronts[..at].count_of(name) + others[..dealt].count_of(name) + rears[..at].count_of(name)
+    }
+
+    share = (others.size - dealt).ceil_div(fronts.size - at)
+    groups.push(Group { front, middle: others[dealt..dealt + share], rear: rears[at] })
+    dealt += share
+  }
+
+  groups
+}
