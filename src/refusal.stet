@@ -21,3 +21,6 @@ pub type Refusal =
   | no_pump(at: Name)
   | over_range(name: Name, range: Km)
   | too_few_qualified(groups: Int, front_only: Int, rear_only: Int, either: Int)
+  | end_of_route
+  | fuel_unknown(List<Name>)
+  | out_of_range(nearest: Name, distance: Int, short: Map<Name, Rider>)

@@ -41,6 +41,14 @@ pub fn refused(refusal: Refusal) -> Text {
       "unqualified",
       "need {count} front and {count} rear, have {front_only} front, {rear_only} rear and {either} both",
     )
+    :end_of_route => error("end-of-route", "this is the last stop, so use FINISH")
+    :fuel_unknown(names) =>
+      error("fuel-unknown", "use REFUEL or GAUGE", names.map(name => "unknown {name}"))
+    :out_of_range(nearest, distance, short) => error(
+      "out-of-range",
+      "{short.size.with_noun("bike", "bikes")} can't cover the {distance} km to {nearest}",
+      short.map((name, rider) => "short {name} {fuel_words(rider)} reserve {rider.bike.reserve}"),
+    )
   }
 }
 
@@ -69,10 +77,14 @@ pub fn rider_line(name: Name, rider: Rider) -> Text {
 pub fn attendance_line(name: Name, rider: Rider) -> Text {
   match rider.attendance {
     :missing => "missing {name} {last_seen(rider)}"
-    :present => "present {name} fuel {if rider.fuel is some(km) { "{km}" } else { "unknown" }}"
+    :present => "present {name} {fuel_words(rider)}"
     :excused(reason) => "excused {name} {reason}"
     :withdrawn(reason) => "withdrawn {name} {reason}"
   }
+}
+
+fn fuel_words(rider: Rider) -> Text {
+  if rider.fuel is some(km) { "fuel {km}" } else { "fuel unknown" }
 }
 
 fn last_seen(rider: Rider) -> Text {

@@ -1,0 +1,56 @@
+// Chooses how far the convoy rides before it has to stop for fuel.
+import ./refusal { Refusal }
+import ./riders { Rider }
+import ./route { Stop }
+import ./values { Km, Name }
+
+// Whether every bike is known to have the fuel for this distance, with its reserve left over.
+pub spec fn all_can_ride(convoy: Map<Name, Rider>, distance: Int) -> Bool {
+  every _, rider in convoy {
+    rider.fuel is some(fuel) and fuel - distance >= rider.bike.reserve
+  }
+}
+
+// A leg may end at a pump or at the finish, since the convoy would be stranded anywhere else.
+pub spec fn can_end_leg(stops: [Stop], from: Km, stop: Stop) -> Bool {
+  stop.km > from and (stop.has_fuel or every other in stops { other.km <= stop.km })
+}
+
+// Returns the stop at which the leg from `from` ends.
+pub fn next_stop(stops: [Stop], from: Km, convoy: Map<Name, Rider>) -> Stop {
+  // **Nobody runs dry,** on the way or for want of a pump at the end.
+  claim if succeeds {
+    stops.has(result)
+      and can_end_leg(stops, from, result)
+      and all_can_ride(convoy, result.km - from)
+  }
+
+  // **No needless stop.** If the convoy could safely get to a stop, the leg goes at least that far.
+  claim every stop in stops {
+    if can_end_leg(stops, from, stop) and all_can_ride(convoy, stop.km - from) {
+      succeeds and result.km >= stop.km
+    }
+  }
+
+  ends = leg_ends(stops, from)
+  nearest = ends.min_by(stop => stop.km) else fail Refusal.end_of_route
+  unread = convoy.filter((_, rider) => rider.fuel is none)
+  if not unread.is_empty() { fail Refusal.fuel_unknown(unread.keys()) }
+
+  in_range = ends.filter(stop => convoy.all((_, rider) => has_fuel_for(rider, stop.km - from)))
+  if in_range.max_by(stop => stop.km) is some(furthest) { return furthest }
+
+  distance = nearest.km - from
+  short = convoy.filter((_, rider) => not has_fuel_for(rider, distance))
+  fail Refusal.out_of_range(nearest.name, distance, short)
+}
+
+// The pumps that are ahead of `from`, and the finish.
+fn leg_ends(stops: [Stop], from: Km) -> List<Stop> {
+  finish = stops.max_by(stop => stop.km) else return []
+  stops.filter(stop => stop.km > from and (stop.has_fuel or stop.km == finish.km))
+}
+
+fn has_fuel_for(rider: Rider, distance: Int) -> Bool {
+  rider.fuel is some(fuel) and distance <= fuel - rider.bike.reserve
+}
