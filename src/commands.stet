@@ -13,6 +13,7 @@ pub fn run(edit tour: Tour, command: Command, now: Moment) -> Text {
     :drop_rider(name) => tour.drop_rider(name)
     :set_bike(name, bike) => tour.set_bike(name, bike)
     :set_skill(name, skill) => tour.set_skill(name, skill)
+    :set_group_size(size) => tour.set_group_size(size)
     :open_roll_call(stop) => tour.open_roll_call(stop)
     :mark(names, attendance) => for name in names { tour.mark(name, attendance, now) }
     :record_sighting(name, place) => tour.record_sighting(name, place, now)
@@ -34,5 +35,6 @@ pub fn answer(tour: Tour, query: Query) -> Text {
       tour.missing_riders().map(replies.attendance_line)
     }
     :status => replies.status_lines(tour)
+    :plan => replies.leg_lines(tour, tour.plan())
   })
 }

@@ -4,15 +4,17 @@ import ./riders { Rider }
 import ./route { Stop }
 import ./values { Km, Name }
 
-// Whether every bike is known to have the fuel for this distance, with its reserve left over.
-pub spec fn all_can_ride(convoy: Map<Name, Rider>, distance: Int) -> Bool {
-  every _, rider in convoy {
-    rider.fuel is some(fuel) and fuel - distance >= rider.bike.reserve
-  }
+// Whether a bike is known to have the fuel for this distance, with its reserve left over.
+pub spec fn can_ride(rider: Rider, distance: Int) -> Bool {
+  rider.fuel is some(fuel) and fuel - distance >= rider.bike.reserve
+}
+
+spec fn all_can_ride(convoy: Map<Name, Rider>, distance: Int) -> Bool {
+  every _, rider in convoy { can_ride(rider, distance) }
 }
 
 // A leg may end at a pump or at the finish, since the convoy would be stranded anywhere else.
-pub spec fn can_end_leg(stops: [Stop], from: Km, stop: Stop) -> Bool {
+spec fn can_end_leg(stops: [Stop], from: Km, stop: Stop) -> Bool {
   stop.km > from and (stop.has_fuel or every other in stops { other.km <= stop.km })
 }
 

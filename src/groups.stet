@@ -10,11 +10,21 @@ pub type GroupSize = Int where 2 <= it <= max_group_size
 
 pub data Group { front: Name, middle: List<Name>, rear: Name }
 
+pub fn Group.in_order(self) -> List<Name> { [@front] + @middle + [@rear] }
+
 // The number of places that the groups give to a rider.
 pub spec fn places_of(groups: [Group], name: Name) -> Int {
   groups.sum(
     group => Int(group.front == name) + group.middle.count_of(name) + Int(group.rear == name)
   )
+}
+
+pub spec fn is_small_and_led(group: Group, roster: Map<Name, Rider>, size: GroupSize) -> Bool {
+  group.middle.size + 2 <= size
+    and roster.get(group.front) is some(front)
+    and front.skill is :front | :both
+    and roster.get(group.rear) is some(rear)
+    and rear.skill is :rear | :both
 }
 
 // Forms as few groups as their size allows, and as evenly as it can. The same riders always get the
@@ -27,13 +37,7 @@ pub fn form(convoy: Map<Name, Rider>, size: GroupSize) -> List<Group> {
 
   // **Small, and well led.**
   claim if succeeds {
-    every group in result {
-      group.middle.size + 2 <= size
-        and convoy.get(group.front) is some(front)
-        and front.skill.can_lead
-        and convoy.get(group.rear) is some(rear)
-        and rear.skill.can_sweep
-    }
+    every group in result { is_small_and_led(group, convoy, size) }
   }
 
   // It's refused only if there are too few qualified riders for even the fewest groups.

@@ -10,8 +10,6 @@ fn convoy_of(skills: [Skill]) -> Map<Name, Rider> {
   convoy
 }
 
-fn Group.in_order(self) -> List<Name> { [@front] + @middle + [@rear] }
-
 test "a rider who can take either end takes the one that needs them" {
   groups = form(convoy_of([:both, :front, :plain, :front, :plain, :rear, :plain]), 4)
   expect groups.map(group => group.in_order().join(" ")) == ["r1 r2 r4 r5", "r3 r6 r0"]

@@ -1,4 +1,5 @@
 // Parses a line into a request. README.md describes the commands.
+import ./groups { GroupSize }
 import ./refusal { Refusal }
 import ./riders { Attendance, Bike, Skill }
 import ./route { Stop }
@@ -6,7 +7,7 @@ import ./values { Km, Name, Note }
 
 pub type Request = query(Query) | command(Command)
 
-pub type Query = help | route | roster | missing | status
+pub type Query = help | route | roster | missing | status | plan
 
 pub type Command =
   | add_stop(Stop)
@@ -16,6 +17,7 @@ pub type Command =
   | drop_rider(Name)
   | set_bike(name: Name, bike: Bike)
   | set_skill(name: Name, skill: Skill)
+  | set_group_size(GroupSize)
   | open_roll_call(stop: Name)
   | mark(names: List<Name>, attendance: Attendance)
   | record_sighting(name: Name, place: Note)
@@ -33,6 +35,7 @@ pub table Verb | usage: Str {
   skill        | "SKILL rider plain|front|rear|both"
   drop         | "DROP rider"
   roster       | "ROSTER"
+  groupsize    | "GROUPSIZE riders"
   rollcall     | "ROLLCALL stop"
   here         | "HERE rider..."
   absent       | "ABSENT rider..."
@@ -43,6 +46,7 @@ pub table Verb | usage: Str {
   gauge        | "GAUGE rider km"
   missing      | "MISSING"
   status       | "STATUS"
+  plan         | "PLAN"
   finish       | "FINISH"
   help         | "HELP"
 }
@@ -78,6 +82,7 @@ pub fn parse(line: [u8]) -> Request {
     (:skill, [name, skill]) => :command(:set_skill(parse_name(name), parse_skill(skill)))
     (:drop, [name]) => :command(:drop_rider(parse_name(name)))
     (:roster, []) => :query(:roster)
+    (:groupsize, [size]) => :command(:set_group_size(parse_group_size(size)))
     (:rollcall, [stop]) => :command(:open_roll_call(parse_name(stop)))
     (:here, [_, ..]) => :command(:mark(words[1..].map(parse_name), :present))
     (:absent, [_, ..]) => :command(:mark(words[1..].map(parse_name), :missing))
@@ -90,6 +95,7 @@ pub fn parse(line: [u8]) -> Request {
     (:gauge, [name, km]) => :command(:set_fuel(parse_name(name), parse_km(km)))
     (:missing, []) => :query(:missing)
     (:status, []) => :query(:status)
+    (:plan, []) => :query(:plan)
     (:finish, []) => :command(:finish)
     (:help, []) => :query(:help)
     else => fail Refusal.usage(verb.usage)
@@ -130,4 +136,9 @@ fn parse_bike(range_word: Str, reserve_word: Str) -> Bike {
 
 fn parse_skill(word: Str) -> Skill {
   Skill.from_name(word.lower_ascii()) else fail Refusal.bad_value("plain, front, rear or both")
+}
+
+fn parse_group_size(word: Str) -> GroupSize {
+  if word.parse_digits(10) is some(number) and GroupSize.of(number) is some(size) { return size }
+  fail Refusal.bad_value("2 to {groups.max_group_size} riders")
 }

@@ -11,6 +11,8 @@ test "a malformed request is told what's wrong" {
     ("STOP palu 1.5 fuel", "bad-value"),
     ("STOP palu 100001 fuel", "bad-value"),
     ("STOP palu 99999999999999999999 fuel", "bad-value"),
+    ("GROUPSIZE 1", "bad-value"),
+    ("GROUPSIZE 21", "bad-value"),
     ("HERE", "usage"),
     ("EXCUSE budi", "usage"),
     ("WITHDRAW budi \u{1b}[2J", "bad-value"),

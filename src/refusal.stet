@@ -24,3 +24,4 @@ pub type Refusal =
   | end_of_route
   | fuel_unknown(List<Name>)
   | out_of_range(nearest: Name, distance: Int, short: Map<Name, Rider>)
+  | nobody_present

@@ -3,7 +3,7 @@
 import ./refusal { Refusal }
 import ./riders { Rider }
 import ./route { Stop }
-import ./tour { Tour }
+import ./tour { Leg, Tour }
 import ./values { Name }
 
 pub fn ok(details: [Text] = []) -> Text { "{lines(details)}OK\n" }
@@ -41,6 +41,7 @@ pub fn refused(refusal: Refusal) -> Text {
       "unqualified",
       "need {count} front and {count} rear, have {front_only} front, {rear_only} rear and {either} both",
     )
+    :nobody_present => error("nobody-present", "nobody is riding on, so use FINISH")
     :end_of_route => error("end-of-route", "this is the last stop, so use FINISH")
     :fuel_unknown(names) =>
       error("fuel-unknown", "use REFUEL or GAUGE", names.map(name => "unknown {name}"))
@@ -90,6 +91,14 @@ fn fuel_words(rider: Rider) -> Text {
 fn last_seen(rider: Rider) -> Text {
   sighting = rider.last_seen else return "never seen"
   "seen {sighting.time} at {sighting.place}"
+}
+
+// Each group's riders are in the order that they ride, from front to rear.
+pub fn leg_lines(current: Tour, leg: Leg) -> List<Text> {
+  reason = if current.route.is_finish(leg.to) { "finish" } else { "fuel" }
+  var details: List<Text> = ["leg {leg.from.name} {leg.to.name} {leg.to.km - leg.from.km} {reason}"]
+  for at, group in leg.groups { details.push("group {at + 1} {group.in_order().join(" ")}") }
+  details
 }
 
 pub fn status_lines(current: Tour) -> List<Text> {

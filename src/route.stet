@@ -35,6 +35,8 @@ fn Route.position(self, name: Name) -> Size {
 
 pub fn Route.stop(self, name: Name) -> Stop { @stops[@position(name)] }
 
+pub fn Route.is_finish(self, place: Place) -> Bool { @stops.all(stop => stop.km <= place.km) }
+
 pub fn Route.remove(edit self, name: Name) { _ = @stops.remove(@position(name)) }
 
 pub fn Route.set_pump(edit self, name: Name, has_fuel: Bool) {

@@ -1,5 +1,7 @@
 // The tour, and every way that it can change. Other modules can't write its fields.
 import bytes { Bytes }
+import ./fuel
+import ./groups { Group, GroupSize }
 import ./refusal { Refusal }
 import ./riders { Attendance, Bike, Rider, Sighting, Skill }
 import ./route { Place, Route, Stop }
@@ -7,12 +9,16 @@ import ./values { Km, Name, Note }
 
 pub const max_riders = 500
 
+// One ride from a halt to the next necessary stop.
+pub data Leg { from: Place, to: Place, groups: List<Group> }
+
 // A roll call is open for as long as the convoy is halted.
 pub type Phase = idle | halted(at: Place)
 
 pub type Tour {
   pub readonly route: Route = Route(),
   pub readonly riders: Map<Name, Rider> = Map(),
+  pub readonly group_size: GroupSize = 6,
   pub readonly phase: Phase = :idle,
 }
   // **Nobody is left behind.** A roll call doesn't close while a rider is missing, and nobody can
@@ -28,6 +34,19 @@ pub type Tour {
 
 spec fn nobody_is_missing(roster: Map<Name, Rider>) -> Bool {
   every _, rider in roster { rider.attendance is not :missing }
+}
+
+// Whether these riders may set out on the leg. NOTES.md gives the rules in words.
+spec fn is_safe(leg: Leg, roster: Map<Name, Rider>, group_size: GroupSize) -> Bool {
+  nobody_is_missing(roster)
+    and every name: Name {
+      groups.places_of(leg.groups, name)
+        == Int(roster.get(name) is some(rider) and rider.attendance is :present)
+    }
+    and every group in leg.groups { groups.is_small_and_led(group, roster, group_size) }
+    and every _, rider in roster {
+      rider.attendance is not :present or fuel.can_ride(rider, leg.to.km - leg.from.km)
+    }
 }
 
 pub Tour is Bytes
@@ -73,6 +92,8 @@ pub fn Tour.set_skill(edit self, name: Name, skill: Skill) {
   @check_on_roster(name)
   @riders[name].skill = skill
 }
+
+pub fn Tour.set_group_size(edit self, size: GroupSize) { @group_size = size }
 
 // ## The roll call
 
@@ -175,19 +196,46 @@ pub fn Tour.refuel(edit self, name: Name) {
 }
 
 // Records how far a bike can go now, as after a part fill, a jerrycan or a detour.
-pub fn Tour.set_fuel(edit self, name: Name, fuel: Km) {
-  claim if succeeds { @riders[name].fuel == fuel }
+pub fn Tour.set_fuel(edit self, name: Name, km: Km) {
+  claim if succeeds { @riders[name].fuel == km }
   claim every other: Name {
     other == name or @riders.get(other) == (old @riders).get(other)
   }
 
   @check_present(name)
   range = @riders[name].bike.range
-  if fuel > range { fail Refusal.over_range(name, range) }
-  @riders[name].fuel = fuel
+  if km > range { fail Refusal.over_range(name, range) }
+  @riders[name].fuel = km
 }
 
 // ## Leaving a halt
+
+pub fn Tour.present_riders(self) -> Map<Name, Rider> {
+  claim every name: Name {
+    result.get(name)
+      == if @riders.get(name)?.attendance == :present { @riders.get(name) } else { none }
+  }
+
+  @riders.filter((_, rider) => rider.attendance is :present)
+}
+
+// Returns the leg that the convoy would ride if it left now.
+pub fn Tour.plan(self) -> Leg {
+  claim if succeeds {
+    @phase == :halted(result.from) and is_safe(result, @riders, @group_size)
+  }
+
+  claim if succeeds {
+    result.to == fuel.next_stop(@route.stops, result.from.km, @present_riders()).place()
+  }
+
+  from = @halt()
+  @check_nobody_is_missing()
+  convoy = @present_riders()
+  if convoy.is_empty() { fail Refusal.nobody_present }
+  to = fuel.next_stop(@route.stops, from.km, convoy)
+  Leg { from, to: to.place(), groups: groups.form(convoy, @group_size) }
+}
 
 // Ends the tour, at whichever stop the convoy has reached. The route and the roster are kept.
 pub fn Tour.finish(edit self) {

@@ -123,3 +123,50 @@ test "a new tour doesn't trust the last one's readings" {
   send_all(edit tour, ["HERE ayu budi citra", "REFUEL ayu", "FINISH", "ROLLCALL palu", "HERE ayu"])
   expect send(edit tour, "STATUS").contains("present ayu fuel unknown")
 }
+
+// ## Planning
+
+fn ready_at_palu() -> Tour {
+  var tour = at_palu()
+  send_all(edit tour, ["HERE ayu budi citra", "REFUEL ayu budi citra"])
+  tour
+}
+
+test "the plan has the next necessary fuel stop and the groups" {
+  var tour = ready_at_palu()
+  expect send(edit tour, "PLAN") == "leg palu parigi 85 fuel\ngroup 1 ayu citra budi\nOK"
+}
+
+test "only the bikes that are present count" {
+  var tour = ready_at_palu()
+  send_all(edit tour, ["SKILL citra rear", each("EXCUSE budi workshop", "WITHDRAW budi ill")])
+  expect send(edit tour, "PLAN") == "leg palu poso 220 fuel\ngroup 1 ayu citra\nOK"
+
+  send_all(edit tour, ["BIKE ayu 305 30", "BIKE citra 305 30", "REFUEL ayu citra"])
+  expect send(edit tour, "PLAN") == "leg palu tentena 275 finish\ngroup 1 ayu citra\nOK"
+}
+
+test "a plan that's refused says what stands in the way" {
+  var tour = ready_at_palu()
+  (change, refusal) = each(
+    ("RIDER dewi 200 20", "missing dewi never seen\nERR missing 1 rider not accounted for"),
+    ("BIKE budi 200 20", "unknown budi\nERR fuel-unknown use REFUEL or GAUGE"),
+    (
+      "GAUGE budi 104",
+      "short budi fuel 104 reserve 20\nERR out-of-range 1 bike can't cover the 85 km to parigi",
+    ),
+    (
+      "SKILL budi plain",
+      "ERR unqualified need 1 front and 1 rear, have 0 front, 0 rear and 1 both",
+    ),
+    ("GROUPSIZE 2", "ERR unqualified need 2 front and 2 rear, have 0 front, 0 rear and 2 both"),
+  )
+  send_all(edit tour, [change])
+  expect send(edit tour, "PLAN") == refusal
+}
+
+test "there's no plan if nobody rides on" {
+  var tour = at_palu()
+  send_all(edit tour, ["EXCUSE ayu rain", "EXCUSE budi rain", "WITHDRAW citra rain"])
+  expect outcome(edit tour, "PLAN") == "nobody-present"
+}
