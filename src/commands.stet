@@ -19,6 +19,10 @@ pub fn run(edit tour: Tour, command: Command, now: Moment) -> Text {
     :record_sighting(name, place) => tour.record_sighting(name, place, now)
     :refuel(names) => for name in names { tour.refuel(name) }
     :set_fuel(name, fuel) => tour.set_fuel(name, fuel)
+    :depart => {
+      leg = tour.depart(now)
+      return replies.ok(replies.leg_lines(tour, leg))
+    }
     :finish => tour.finish()
   }
 

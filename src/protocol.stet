@@ -23,6 +23,7 @@ pub type Command =
   | record_sighting(name: Name, place: Note)
   | refuel(List<Name>)
   | set_fuel(name: Name, fuel: Km)
+  | depart
   | finish
 
 pub table Verb | usage: Str {
@@ -47,6 +48,7 @@ pub table Verb | usage: Str {
   missing      | "MISSING"
   status       | "STATUS"
   plan         | "PLAN"
+  depart       | "DEPART"
   finish       | "FINISH"
   help         | "HELP"
 }
@@ -96,6 +98,7 @@ pub fn parse(line: [u8]) -> Request {
     (:missing, []) => :query(:missing)
     (:status, []) => :query(:status)
     (:plan, []) => :query(:plan)
+    (:depart, []) => :command(:depart)
     (:finish, []) => :command(:finish)
     (:help, []) => :query(:help)
     else => fail Refusal.usage(verb.usage)

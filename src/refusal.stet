@@ -25,3 +25,5 @@ pub type Refusal =
   | fuel_unknown(List<Name>)
   | out_of_range(nearest: Name, distance: Int, short: Map<Name, Rider>)
   | nobody_present
+  | riding
+  | behind(left: Name)

@@ -27,6 +27,8 @@ pub fn refused(refusal: Refusal) -> Text {
     :roster_full => error("roster-full", "a roster has {tour.max_riders} riders at most")
     :stop_in_use(name) => error("stop-in-use", "the convoy is using {name}")
     :tour_under_way => error("tour-under-way", "use WITHDRAW until the tour is finished")
+    :riding => error("riding", "that has to wait for the next roll call")
+    :behind(left) => error("behind", "that stop comes before {left}, which the convoy has left")
     :no_roll_call => error("no-roll-call", "open one with ROLLCALL")
     :roll_call_open(name) => error("roll-call-open", "one is already open at {name}")
     :riders_missing(missing) => error(
@@ -95,7 +97,14 @@ fn last_seen(rider: Rider) -> Text {
 
 // Each group's riders are in the order that they ride, from front to rear.
 pub fn leg_lines(current: Tour, leg: Leg) -> List<Text> {
-  reason = if current.route.is_finish(leg.to) { "finish" } else { "fuel" }
+  reason = if current.route.is_finish(leg.to) {
+    "finish"
+  } else if current.route.has_fuel_at(leg.to) {
+    "fuel"
+  } else {
+    "dry"  // The route has changed since the convoy left.
+  }
+
   var details: List<Text> = ["leg {leg.from.name} {leg.to.name} {leg.to.km - leg.from.km} {reason}"]
   for at, group in leg.groups { details.push("group {at + 1} {group.in_order().join(" ")}") }
   details
@@ -105,5 +114,6 @@ pub fn status_lines(current: Tour) -> List<Text> {
   match current.phase {
     :idle => ["idle"]
     :halted(at) => ["halted {at.name} {at.km}"] + current.riders.map(attendance_line)
+    :riding(leg) => leg_lines(current, leg) + current.riders.map(attendance_line)
   }
 }

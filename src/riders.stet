@@ -25,3 +25,15 @@ pub data Rider {
   // How far the bike can go from the convoy's latest halt. It's none if nobody has vouched for it.
   fuel: Km? = none,
 } where (fuel else 0) <= bike.range
+
+pub fn Rider.call_to_start(edit self) {
+  @attendance = :missing
+  @fuel = none
+}
+
+// Calls the rider at the end of a ride. If the convoy rode past its planned stop, and further than
+// the recorded fuel goes, the record was wrong and the fuel is unknown.
+pub fn Rider.call_after(edit self, distance: Km) {
+  if @attendance is not :withdrawn(_) { @attendance = :missing }
+  if @fuel is some(before) { @fuel = Km.of(before - distance) }
+}

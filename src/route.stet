@@ -37,6 +37,10 @@ pub fn Route.stop(self, name: Name) -> Stop { @stops[@position(name)] }
 
 pub fn Route.is_finish(self, place: Place) -> Bool { @stops.all(stop => stop.km <= place.km) }
 
+pub fn Route.has_fuel_at(self, place: Place) -> Bool {
+  @stops.any(stop => stop.km == place.km and stop.has_fuel)
+}
+
 pub fn Route.remove(edit self, name: Name) { _ = @stops.remove(@position(name)) }
 
 pub fn Route.set_pump(edit self, name: Name, has_fuel: Bool) {

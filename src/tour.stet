@@ -13,7 +13,7 @@ pub const max_riders = 500
 pub data Leg { from: Place, to: Place, groups: List<Group> }
 
 // A roll call is open for as long as the convoy is halted.
-pub type Phase = idle | halted(at: Place)
+pub type Phase = idle | halted(at: Place) | riding(Leg)
 
 pub type Tour {
   pub readonly route: Route = Route(),
@@ -21,6 +21,12 @@ pub type Tour {
   pub readonly group_size: GroupSize = 6,
   pub readonly phase: Phase = :idle,
 }
+  // **The convoy is never on an unsafe leg,** whatever is done before or after it departs. That's
+  // true of a new tour, and every method keeps it true.
+  claim every method {
+    if rides_safely(old self) { rides_safely(self) }
+  }
+
   // **Nobody is left behind.** A roll call doesn't close while a rider is missing, and nobody can
   // be taken off the roster to get around that.
   claim every method {
@@ -49,16 +55,31 @@ spec fn is_safe(leg: Leg, roster: Map<Name, Rider>, group_size: GroupSize) -> Bo
     }
 }
 
+spec fn rides_safely(tour: Tour) -> Bool {
+  :riding(leg) = tour.phase else return true
+  is_safe(leg, tour.riders, tour.group_size)
+}
+
 pub Tour is Bytes
 
-pub fn Tour.new() -> Tour { Tour {} }
+pub fn Tour.new() -> Tour {
+  claim rides_safely(result)
+
+  Tour {}
+}
 
 // ## The route
 
 pub fn Tour.add_stop(edit self, stop: Stop) { @route.add(stop) }
 
 pub fn Tour.remove_stop(edit self, name: Name) {
-  if @phase is :halted(at) and at.name == name { fail Refusal.stop_in_use(name) }
+  is_in_use = match @phase {
+    :idle => false
+    :halted(at) => at.name == name
+    :riding(leg) => leg.from.name == name or leg.to.name == name
+  }
+
+  if is_in_use { fail Refusal.stop_in_use(name) }
   @route.remove(name)
 }
 
@@ -70,7 +91,13 @@ fn Tour.check_on_roster(self, name: Name) {
   if not @riders.has(name) { fail Refusal.no_such_rider(name) }
 }
 
+// A leg was planned for the roster as it was at the departure.
+fn Tour.check_not_riding(self) {
+  if @phase is :riding(_) { fail Refusal.riding }
+}
+
 pub fn Tour.add_rider(edit self, name: Name, bike: Bike, skill: Skill) {
+  @check_not_riding()
   if @riders.has(name) { fail Refusal.rider_exists(name) }
   if @riders.size >= max_riders { fail Refusal.roster_full }
   @riders[name] = Rider { bike, skill }
@@ -83,17 +110,22 @@ pub fn Tour.drop_rider(edit self, name: Name) {
 }
 
 pub fn Tour.set_bike(edit self, name: Name, bike: Bike) {
+  @check_not_riding()
   @check_on_roster(name)
   @riders[name].fuel = none  // This may be another bike, with another tank.
   @riders[name].bike = bike
 }
 
 pub fn Tour.set_skill(edit self, name: Name, skill: Skill) {
+  @check_not_riding()
   @check_on_roster(name)
   @riders[name].skill = skill
 }
 
-pub fn Tour.set_group_size(edit self, size: GroupSize) { @group_size = size }
+pub fn Tour.set_group_size(edit self, size: GroupSize) {
+  @check_not_riding()
+  @group_size = size
+}
 
 // ## The roll call
 
@@ -117,21 +149,44 @@ fn Tour.check_nobody_is_missing(self) {
   if not missing.is_empty() { fail Refusal.riders_missing(missing) }
 }
 
-// The first roll call starts the tour, at any stop.
+// The first roll call starts the tour, at any stop. A later one needn't be where the leg ends,
+// since a convoy may halt early, ride past, or not have left after all.
 pub fn Tour.open_roll_call(edit self, stop_name: Name) {
-  // Everyone has to answer.
+  // Everyone has to answer again, except those who have withdrawn from this tour.
   claim if succeeds {
-    every _, rider in @riders { rider.attendance is :missing }
+    every name, rider in @riders {
+      rider.attendance is :missing
+        or (old @phase is :riding(_) and (old @riders).get(name)?.attendance is some(:withdrawn(_)))
+    }
   }
 
-  stop = @route.stop(stop_name)
-  if @phase is :halted(at) { fail Refusal.roll_call_open(at.name) }
+  // A bike has no more fuel than it left with, less the distance that it has come.
+  claim if succeeds {
+    every name, rider in @riders {
+      if rider.fuel is some(left) {
+        old @phase is :riding(leg)
+          and @phase is :halted(at)
+          and (old @riders).get(name)?.fuel == left + (at.km - leg.from.km)
+      }
+    }
+  }
+
+  // Nobody's last sighting is forgotten.
+  claim every name: Name {
+    @riders.get(name)?.last_seen == (old @riders).get(name)?.last_seen
+  }
+
+  at = @route.stop(stop_name).place()
+  ridden: Km? = match @phase {
+    :idle => none
+    :halted(open) => fail Refusal.roll_call_open(open.name)
+    :riding(leg) => Km.of(at.km - leg.from.km) else fail Refusal.behind(leg.from.name)
+  }
+
+  @phase = :halted(at)
   for _, edit rider in @riders {
-    rider.attendance = :missing
-    rider.fuel = none
+    if ridden is some(distance) { rider.call_after(distance) } else { rider.call_to_start() }
   }
-
-  @phase = :halted(stop.place())
 }
 
 pub fn Tour.mark(edit self, name: Name, attendance: Attendance, now: Moment) {
@@ -235,6 +290,26 @@ pub fn Tour.plan(self) -> Leg {
   if convoy.is_empty() { fail Refusal.nobody_present }
   to = fuel.next_stop(@route.stops, from.km, convoy)
   Leg { from, to: to.place(), groups: groups.form(convoy, @group_size) }
+}
+
+// Closes the roll call, and returns the leg that the convoy has set out on.
+pub fn Tour.depart(edit self, now: Moment) -> Leg {
+  claim if succeeds { @phase == :riding(result) and result == (old self).plan() }
+
+  // It's the riders' recorded fuel and attendance that the leg is safe for.
+  claim every name, rider in old @riders {
+    @riders.get(name) is some(after) and after == Rider { ..rider, last_seen: after.last_seen }
+  }
+
+  leg = @plan()
+  for _, edit rider in @riders {
+    if rider.attendance is :present {
+      rider.last_seen = Sighting { place: leg.from.name, time: now }
+    }
+  }
+
+  @phase = :riding(leg)
+  leg
 }
 
 // Ends the tour, at whichever stop the convoy has reached. The route and the roster are kept.
