@@ -26,7 +26,7 @@ pub fn run(edit tour: Tour, command: Command, now: Moment) -> Text {
     :finish => tour.finish()
   }
 
-  replies.ok()
+  replies.ok(replies.dry_stop_warning(tour))
 }
 
 pub fn answer(tour: Tour, query: Query) -> Text {

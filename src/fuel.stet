@@ -1,7 +1,7 @@
 // Chooses how far the convoy rides before it has to stop for fuel.
 import ./refusal { Refusal }
-import ./riders { Rider }
-import ./route { Stop }
+import ./riders { Bike, Rider }
+import ./route { Place, Stop }
 import ./values { Km, Name }
 
 // Whether a bike is known to have the fuel for this distance, with its reserve left over.
@@ -45,6 +45,24 @@ pub fn next_stop(stops: [Stop], from: Km, convoy: Map<Name, Rider>) -> Stop {
   distance = nearest.km - from
   short = convoy.filter((_, rider) => not has_fuel_for(rider, distance))
   fail Refusal.out_of_range(nearest.name, distance, short)
+}
+
+// A stretch of the route with no pump along it.
+pub data Gap { from: Place, to: Place }
+
+// Returns the first gap after `from` that the bike can't cross even on a full tank. The stops have
+// to be in order.
+pub fn first_gap_beyond_range(stops: [Stop], from: Place, bike: Bike) -> Gap? {
+  var previous = copy from
+  for stop in leg_ends(stops, from.km) {
+    if stop.km - previous.km > bike.range - bike.reserve {
+      return Gap { from: previous, to: stop.place() }
+    }
+
+    previous = stop.place()
+  }
+
+  none
 }
 
 // The pumps that are ahead of `from`, and the finish.

@@ -1,5 +1,6 @@
 // The words of each reply. A reply is any number of detail lines, which begin in lower case, and
 // then one line that begins with OK or ERR.
+import ./fuel
 import ./refusal { Refusal }
 import ./riders { Rider }
 import ./route { Stop }
@@ -107,7 +108,23 @@ pub fn leg_lines(current: Tour, leg: Leg) -> List<Text> {
 
   var details: List<Text> = ["leg {leg.from.name} {leg.to.name} {leg.to.km - leg.from.km} {reason}"]
   for at, group in leg.groups { details.push("group {at + 1} {group.in_order().join(" ")}") }
-  details
+  details + dry_stop_warning(current) + gap_warnings(current, leg)
+}
+
+// Says so if a change to the route has left the convoy riding toward a stop with no fuel.
+pub fn dry_stop_warning(current: Tour) -> List<Text> {
+  :riding(leg) = current.phase else return []
+  if current.route.is_finish(leg.to) or current.route.has_fuel_at(leg.to) { return [] }
+  ["warning {leg.to.name} has no fuel, so halt sooner if you can and plan again"]
+}
+
+// The captain hears of a gap while there's still time to find a jerrycan or another bike.
+fn gap_warnings(current: Tour, leg: Leg) -> List<Text> {
+  current.present_riders().filter_map((name, rider) => {
+    gap = try fuel.first_gap_beyond_range(current.route.stops, leg.to, rider.bike)
+    distance = gap.to.km - gap.from.km
+    "warning {name} can't cover the {distance} km from {gap.from.name} to {gap.to.name} on a full tank"
+  })
 }
 
 pub fn status_lines(current: Tour) -> List<Text> {

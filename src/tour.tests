@@ -232,3 +232,33 @@ test "what a leg was planned for can't change while it's ridden" {
   for line in ["UNSTOP palu", "UNSTOP parigi"] { expect outcome(edit tour, line) == "stop-in-use" }
   expect send(edit tour, "STATUS").starts_with("leg palu parigi 85 fuel\ngroup 1 ayu citra budi\n")
 }
+
+// ## Warnings
+
+test "the captain is warned of a later gap that a full tank won't cross" {
+  var tour = ready_at_palu()
+  send_all(edit tour, ["BIKE budi 155 20", "BIKE citra 164 30", "REFUEL budi citra"])
+  expect send(edit tour, each("PLAN", "DEPART")) == """
+    leg palu parigi 85 fuel
+    group 1 ayu citra budi
+    warning citra can't cover the 135 km from parigi to poso on a full tank
+    OK
+    """
+}
+
+test "the last stretch to the finish counts as a gap, and an absent bike doesn't count" {
+  var tour = ready_at_palu()
+  send_all(edit tour, ["STOP pendolo 460 dry", "EXCUSE citra workshop"])
+  expect send(edit tour, "PLAN").lines()[2..]
+    == ["warning budi can't cover the 240 km from poso to pendolo on a full tank", "OK"]
+}
+
+test "the captain is warned if the pump ahead runs dry during the ride" {
+  var tour = ready_at_palu()
+  send_all(edit tour, ["DEPART"])
+  warning = "warning parigi has no fuel, so halt sooner if you can and plan again"
+  expect send(edit tour, "PUMP parigi dry") == "{warning}\nOK"
+  expect send(edit tour, "STATUS").lines()[..3]
+    == ["leg palu parigi 85 dry", "group 1 ayu citra budi", warning]
+  expect send(edit tour, "PUMP parigi fuel") == "OK"
+}
