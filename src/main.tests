@@ -1,6 +1,9 @@
 // These tests run the real main on a simulated network, disk and clock.
+import tasks
 import time
-import server/scenarios { checkpoint, power_loss, send_sigterm, start, wait, write_bytes }
+import server/scenarios {
+  checkpoint, power_loss, send_sigterm, set_disk_fault, start, wait, write_bytes,
+}
 
 with scenarios
 
@@ -98,5 +101,105 @@ test "a shutdown doesn't wait for an idle client" {
     send_sigterm()
     expect since.exit_codes() == [0]
     expect checkpoint().at - since.at < 1000
+  })
+}
+
+// ## Races and failures
+
+const departure = "leg palu poso 220 fuel\ngroup 1 ayu citra budi\nOK"
+
+// Leaves three riders fueled and ready to depart.
+fn prepare(connection: Str) {
+  sign_in(connection)
+  for request in [
+    "STOP palu 0 fuel",
+    "STOP poso 220 fuel",
+    "STOP tentena 275 dry",
+    "RIDER ayu 300 30 front",
+    "RIDER budi 250 20 rear",
+    "RIDER citra 260 30",
+    "ROLLCALL palu",
+    "HERE ayu budi citra",
+    "REFUEL ayu budi citra",
+  ] {
+    expect send(connection, request) == "OK"
+  }
+}
+
+// Sends each request from a captain of its own, at the same time.
+fn send_together(requests: [Str]) -> List<Text> {
+  for at in 0..requests.size { sign_in("captain-{at}") }
+  simulate(only: [], () => tasks.map_index(requests.size, at => send("captain-{at}", requests[at])))
+}
+
+test "when two captains depart at once, the convoy leaves once" {
+  with_server(() => {
+    prepare("setup")
+    expect send_together(["DEPART", "DEPART"]).sorted()
+      == ["ERR no-roll-call open one with ROLLCALL", departure]
+  })
+}
+
+test "bad news that races with a departure either stops it or is refused" {
+  with_server(() => {
+    prepare("setup")
+    news = each("ABSENT citra", "GAUGE citra 100", "RIDER dewi 200 20")
+    replies = send_together(["DEPART", news])
+    expect (replies[0] == departure) != (replies[1] == "OK")
+  })
+}
+
+test "when captains record riders at once, none of the marks is lost" {
+  with_server(() => {
+    prepare("setup")
+    replies = send_together(["GAUGE ayu 7", "EXCUSE budi late", "WITHDRAW citra ill"])
+    expect replies == ["OK", "OK", "OK"]
+    expect send("setup", "STATUS")
+      == "halted palu 0\npresent ayu fuel 7\nexcused budi late\nwithdrawn citra ill\nOK"
+  })
+}
+
+test "a tour carries on after a power failure in the middle of a leg" {
+  with_server(() => {
+    prepare("before")
+    expect send("before", "DEPART") == departure
+    expect send("before", "SEEN citra Kebun Kopi") == "OK"
+    status = send("before", "STATUS")
+
+    power_loss()
+    start([])
+    sign_in("after")
+    expect send("after", "STATUS") == status
+    for request in ["ROLLCALL poso", "HERE ayu budi"] { expect send("after", request) == "OK" }
+    expect send("after", "MISSING").ends_with(" at Kebun Kopi\nOK")
+    expect send("after", "STATUS").contains("present budi fuel 30\n")
+  })
+}
+
+test "a departure that can't be saved doesn't happen" {
+  with_server(() => {
+    prepare("captain")
+    set_disk_fault(:full)
+    expect send("captain", "DEPART") == "ERR not-saved nothing was changed, so try again later"
+    expect send("captain", "STATUS").starts_with("halted palu 0\n")
+
+    set_disk_fault(:ok)
+    expect send("captain", "DEPART") == departure
+  })
+}
+
+// This runs many times, with a crash, a power loss or a bad disk at each write in turn.
+test "whatever fails, a departure happens whole or not at all, as its reply says" {
+  with_server(() => {
+    prepare("writer")
+    reply = simulate(() => send("writer", "DEPART"))
+
+    sign_in("reader")
+    riders = "present ayu fuel 300\npresent budi fuel 250\npresent citra fuel 260\nOK"
+    status = send("reader", "STATUS")
+    has_left = status == "{departure.trim_suffix("OK")}{riders}"
+    has_stayed = status == "halted palu 0\n{riders}"
+    expect (has_left and not reply.starts_with("ERR not-saved"))
+      or (has_stayed and reply != departure)
   })
 }
