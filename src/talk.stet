@@ -19,6 +19,8 @@ pub const options: listener.Options = listener.Options {
   read_timeout: 1m,
   request_read_timeout: 1m,
   shutdown_timeout: 4s,
+  files_per_connection: 0,
+  memory_per_connection: 512 << 10,  // The largest reply is about 140 KB.
 }
 
 pub fn handle_connection(edit connection: listener.Connection, captains: config.Tokens) {

@@ -1,12 +1,17 @@
 #!/usr/bin/env python3
-# Runs the built server, for what a simulation can't show: real sockets and a real disk.
+# Runs the built server, for what a simulation can't show: real sockets, a real disk, and the
+# largest tour that the limits allow.
 import os
 import secrets
 import socket
 import subprocess
+from concurrent.futures import ThreadPoolExecutor
 
 PORT = int(os.environ["PORT"])
 TOKEN = secrets.token_hex(16)
+STOPS = [f"stop-{number:027}" for number in range(500)]
+RIDERS = [f"rider-{number:026}" for number in range(500)]
+NOTE = "x" * 200
 
 
 class Server:
@@ -47,7 +52,59 @@ class Captain:
         return details
 
 
+def for_everyone(captain, verb):
+    for at in range(0, len(RIDERS), 100):
+        captain.ok(f"{verb} {' '.join(RIDERS[at:at + 100])}")
+
+
+def report_sightings(riders):
+    captain = Captain()
+    for rider in riders:
+        captain.ok(f"SEEN {rider} {NOTE}")
+
+
+with Server():
+    captain = Captain()
+    for number, stop in enumerate(STOPS):
+        captain.ok(f"STOP {stop} {number * 200} fuel")
+    for rider in RIDERS:
+        captain.ok(f"RIDER {rider} 450 50 both")
+    assert len(captain.ok("ROUTE")) == len(captain.ok("ROSTER")) == 500
+
+    # Two dry pumps near the end make a gap that every rider is warned of.
+    captain.ok(f"PUMP {STOPS[-3]} dry")
+    captain.ok(f"PUMP {STOPS[-2]} dry")
+    captain.ok("GROUPSIZE 2")
+    captain.ok(f"ROLLCALL {STOPS[0]}")
+    for_everyone(captain, "HERE")
+    for_everyone(captain, "REFUEL")
+    leg, *details = captain.ok("DEPART")
+    assert leg == f"leg {STOPS[0]} {STOPS[2]} 400 fuel"
+    groups = [line.split()[2:] for line in details if line.startswith("group ")]
+    assert len(groups) == 250 and sorted(sum(groups, [])) == RIDERS
+    assert sum(line.startswith("warning ") for line in details) == 500
+
+    with ThreadPoolExecutor(50) as pool:
+        list(pool.map(report_sightings, [RIDERS[at::50] for at in range(50)]))
+    status = captain.ok("STATUS")
+
+# The first server was killed, and this one starts from what it had saved.
 with Server() as server:
-    Captain().ok("STOP palu 0 fuel")
+    captain = Captain()
+    assert captain.ok("STATUS") == status
+    captain.ok(f"ROLLCALL {STOPS[2]}")
+    missing = captain.ok("MISSING")
+    assert len(missing) == 500 and all(line.endswith(f" at {NOTE}") for line in missing)
+    assert captain.send("DEPART") == missing + ["ERR missing 500 riders not accounted for"]
+
+    for_everyone(captain, "HERE")
+    assert len(captain.send("PLAN")) == 501  # Every bike is short of fuel.
+    for rider in RIDERS:
+        captain.ok(f"WITHDRAW {rider} {NOTE}")
+    assert len(captain.ok("STATUS")) == 501
+    captain.ok("FINISH")
+    captain.ok(f"DROP {RIDERS[0]}")
+    captain.ok(f"UNSTOP {STOPS[0]}")
+
     server.terminate()
     assert server.wait(10) == 0, "the server didn't stop cleanly"
