@@ -15,3 +15,18 @@
 5. **We stop for fuel only when we have to.** A leg ends at the finish if every bike can get there, and otherwise at the furthest pump that they all can reach.
 6. **A missing rider is listed with the last place they were seen.**
 7. **What the server has confirmed isn't lost,** even if the power fails.
+
+## Other rules
+- A server holds one route, one roster and one tour at a time, and keeps no history.
+- A bike's fuel is unknown when a tour starts, after `BIKE`, and once its rider is marked absent, excused or withdrawn. It's never assumed to be full.
+- A rider who is late to a roll call is assumed to have kept to the route.
+- A roll call may be at any stop from the one that the convoy left onward, even past the leg's end. For a halt that isn't on the route, add a stop first.
+- The convoy never goes back. To undo a roll call at the wrong stop, account for everyone, `FINISH`, and start again at the right one.
+- A new tour calls everyone on the roster, including those who withdrew from the last. Sightings are kept from tour to tour.
+- The sighting that was reported last is the one shown. Answering a roll call and departing both count as being seen at that stop.
+- While the convoy is riding, the roster, the group size, attendance and fuel can't change. The route can, and if the leg's end is left without fuel, `STATUS` and the reply to each change warn of it.
+- The stop where the convoy is halted, and the two ends of its leg, can't be removed.
+- No two stops share a name or a km, and no two riders share a name. A reserve is less than its bike's range.
+- Groups are formed afresh at each departure, and the same riders get the same groups. Their sizes differ by one at most.
+- The limits are 500 riders, 500 stops, 100,000 km, 32 bytes for a name, 200 for a place or a reason, and 4,096 for a line.
+- A connection is closed after a failed sign-in, a line that's too long, or 30 minutes of silence. Once a captain has signed in, a typo doesn't close it.
