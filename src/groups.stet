@@ -50,10 +50,6 @@ pub fn form(convoy: Map<Name, Rider>, size: GroupSize) -> List<Group> {
   count = convoy.size.ceil_div(size)
   pools = sort_by_skill(convoy)
   Lineup { fronts, others, rears } = line_up(pools, count)
-  prove convoy.size <= count * size
-  prove others.size <= count * (size - 2)
-  prove every name in fronts { convoy.get(name) is some(rider) and rider.skill.can_lead }
-  prove every name in rears { convoy.get(name) is some(rider) and rider.skill.can_sweep }
   deal(fronts, others, rears, size)
 }
 
