@@ -14,12 +14,39 @@ pub data Place { name: Name, km: Km }
 pub fn Stop.place(self) -> Place { Place { name: @name, km: @km } }
 
 pub type Route { pub readonly stops: List<Stop> = [] }
+  // The stops are in order, and no two share a km.
+  claim every at in 1..@stops.size { @stops[at - 1].km < @stops[at].km }
+
+  // No two share a name. As a claim on every Route, this would be tested pair by pair whenever the
+  // store reads one, which slows each save.
+  claim every method {
+    if (old self).has_distinct_names() { @has_distinct_names() }
+  }
+
+pub spec fn Route.has_distinct_names(self) -> Bool {
+  every at, stop in @stops {
+    every earlier in 0..at { @stops[earlier].name != stop.name }
+  }
+}
 
 pub Route is Bytes
 
-pub fn Route.new() -> Route { Route {} }
+pub fn Route.new() -> Route {
+  claim result.stops.is_empty()
+
+  Route {}
+}
+
+pub spec fn Route.has_stop(self, name: Name) -> Bool {
+  any stop in @stops { stop.name == name }
+}
 
 pub fn Route.add(edit self, stop: Stop) {
+  claim succeeds
+    == (old @stops.size < max_stops
+      and every other in old @stops { other.name != stop.name and other.km != stop.km })
+  claim is_permutation(@stops, if succeeds { old @stops + [stop] } else { old @stops })
+
   if @stops.first_where(other => other.name == stop.name or other.km == stop.km) is some(other) {
     fail Refusal.stop_exists(other.name)
   }
@@ -33,7 +60,12 @@ fn Route.position(self, name: Name) -> Size {
   @stops.find_where(stop => stop.name == name) else fail Refusal.no_such_stop(name)
 }
 
-pub fn Route.stop(self, name: Name) -> Stop { @stops[@position(name)] }
+pub fn Route.stop(self, name: Name) -> Stop {
+  claim succeeds == @has_stop(name)
+  claim if succeeds { result.name == name and @stops.has(result) }
+
+  @stops[@position(name)]
+}
 
 pub fn Route.is_finish(self, place: Place) -> Bool { @stops.all(stop => stop.km <= place.km) }
 
@@ -41,8 +73,26 @@ pub fn Route.has_fuel_at(self, place: Place) -> Bool {
   @stops.any(stop => stop.km == place.km and stop.has_fuel)
 }
 
-pub fn Route.remove(edit self, name: Name) { _ = @stops.remove(@position(name)) }
+pub fn Route.remove(edit self, name: Name) {
+  claim succeeds == (old self).has_stop(name)
+  claim if (old self).has_distinct_names() {
+    every stop: Stop {
+      @stops.has(stop) == ((old @stops).has(stop) and stop.name != name)
+    }
+  }
+
+  _ = @stops.remove(@position(name))
+}
 
 pub fn Route.set_pump(edit self, name: Name, has_fuel: Bool) {
+  claim succeeds == (old self).has_stop(name)
+  claim @stops.size == old @stops.size
+  claim every at, stop in old @stops { @stops[at].place() == stop.place() }
+  claim if (old self).has_distinct_names() {
+    every at, stop in old @stops {
+      @stops[at].has_fuel == if stop.name == name { has_fuel } else { stop.has_fuel }
+    }
+  }
+
   @stops[@position(name)].has_fuel = has_fuel
 }
