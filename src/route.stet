@@ -41,6 +41,10 @@ pub spec fn Route.has_stop(self, name: Name) -> Bool {
   any stop in @stops { stop.name == name }
 }
 
+pub spec fn Route.has_place(self, place: Place) -> Bool {
+  any stop in @stops { stop.name == place.name and stop.km == place.km }
+}
+
 pub fn Route.add(edit self, stop: Stop) {
   claim succeeds
     == (old @stops.size < max_stops

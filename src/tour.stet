@@ -38,6 +38,19 @@ pub type Tour {
     }
   }
 
+  // **The convoy is where the captain said.** Only a roll call, a departure or the finish moves it,
+  // and no change to the route takes away or moves a stop that it's using.
+  claim every method except [open_roll_call, depart, finish] { @phase == old @phase }
+  claim every method except [add_stop, remove_stop, set_pump] { @route == old @route }
+  claim every method {
+    if is_on_route(old self) { is_on_route(self) }
+  }
+
+  // A method that refuses changes nothing.
+  claim every method {
+    if fails { identical(self, old self) }
+  }
+
 spec fn nobody_is_missing(roster: Map<Name, Rider>) -> Bool {
   every _, rider in roster { rider.attendance is not :missing }
 }
@@ -60,10 +73,18 @@ spec fn rides_safely(tour: Tour) -> Bool {
   is_safe(leg, tour.riders, tour.group_size)
 }
 
+spec fn is_on_route(tour: Tour) -> Bool {
+  tour.route.has_distinct_names() and match tour.phase {
+    :idle => true
+    :halted(at) => tour.route.has_place(at)
+    :riding(leg) => tour.route.has_place(leg.from) and tour.route.has_place(leg.to)
+  }
+}
+
 pub Tour is Bytes
 
 pub fn Tour.new() -> Tour {
-  claim rides_safely(result)
+  claim rides_safely(result) and is_on_route(result)
 
   Tour {}
 }
@@ -152,6 +173,18 @@ fn Tour.check_nobody_is_missing(self) {
 // The first roll call starts the tour, at any stop. A later one needn't be where the leg ends,
 // since a convoy may halt early, ride past, or not have left after all.
 pub fn Tour.open_roll_call(edit self, stop_name: Name) {
+  // It opens at the stop that was named, unless one is open already or that would be going back.
+  claim if succeeds {
+    @phase is :halted(at) and at.name == stop_name and @route.has_place(at)
+  }
+
+  claim succeeds
+    == (@route.has_stop(stop_name) and match old @phase {
+      :idle => true
+      :halted(_) => false
+      :riding(leg) => @route.stop(stop_name).km >= leg.from.km
+    })
+
   // Everyone has to answer again, except those who have withdrawn from this tour.
   claim if succeeds {
     every name, rider in @riders {
@@ -167,6 +200,15 @@ pub fn Tour.open_roll_call(edit self, stop_name: Name) {
         old @phase is :riding(leg)
           and @phase is :halted(at)
           and (old @riders).get(name)?.fuel == left + (at.km - leg.from.km)
+      }
+    }
+  }
+
+  // A bike's fuel is only forgotten if the record says that it couldn't have come this far.
+  claim if old @phase is :riding(leg) and @phase is :halted(at) {
+    every name, rider in old @riders {
+      if rider.fuel is some(before) and before >= at.km - leg.from.km {
+        @riders.get(name)?.fuel is not none
       }
     }
   }
@@ -315,6 +357,7 @@ pub fn Tour.depart(edit self, now: Moment) -> Leg {
 // Ends the tour, at whichever stop the convoy has reached. The route and the roster are kept.
 pub fn Tour.finish(edit self) {
   claim succeeds == (old @phase is :halted(_) and nobody_is_missing(old @riders))
+  claim if succeeds { @phase is :idle }
 
   _ = @halt()
   @check_nobody_is_missing()
