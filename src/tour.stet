@@ -1,5 +1,6 @@
 // The tour, and every way that it can change. Other modules can't write its fields.
 import bytes { Bytes }
+import ./changes { adds_no_fuel, differs_only_at, keeps_bikes, keeps_skills }
 import ./fuel
 import ./groups { Group, GroupSize }
 import ./refusal { Refusal }
@@ -45,6 +46,13 @@ pub type Tour {
   claim every method {
     if is_on_route(old self) { is_on_route(self) }
   }
+
+  // **A leg is planned from what the captain gave,** and nothing else adds fuel, shrinks a reserve,
+  // qualifies a rider or enlarges the groups.
+  claim every method except [refuel, set_fuel] { adds_no_fuel(old @riders, @riders) }
+  claim every method except [set_bike] { keeps_bikes(old @riders, @riders) }
+  claim every method except [set_skill] { keeps_skills(old @riders, @riders) }
+  claim every method except [set_group_size] { @group_size == old @group_size }
 
   // A method that refuses changes nothing.
   claim every method {
@@ -118,6 +126,14 @@ fn Tour.check_not_riding(self) {
 }
 
 pub fn Tour.add_rider(edit self, name: Name, bike: Bike, skill: Skill) {
+  claim succeeds
+    == (@phase is not :riding(_) and not (old @riders).has(name) and old @riders.size < max_riders)
+  claim if succeeds {
+    @riders.get(name) is some(rider) and rider.bike == bike and rider.skill == skill
+  }
+
+  claim differs_only_at(old @riders, @riders, name)
+
   @check_not_riding()
   if @riders.has(name) { fail Refusal.rider_exists(name) }
   if @riders.size >= max_riders { fail Refusal.roster_full }
@@ -125,12 +141,23 @@ pub fn Tour.add_rider(edit self, name: Name, bike: Bike, skill: Skill) {
 }
 
 pub fn Tour.drop_rider(edit self, name: Name) {
+  claim succeeds == (@phase is :idle and (old @riders).has(name))
+  claim if succeeds { not @riders.has(name) }
+  claim differs_only_at(old @riders, @riders, name)
+
   @check_on_roster(name)
   if @phase is not :idle { fail Refusal.tour_under_way }
   @riders.retain((other, _) => other != name)  // This keeps the others in order.
 }
 
 pub fn Tour.set_bike(edit self, name: Name, bike: Bike) {
+  claim succeeds == (@phase is not :riding(_) and (old @riders).has(name))
+  claim if succeeds {
+    @riders[name] == Rider { ..(old @riders)[name], bike, fuel: none }
+  }
+
+  claim differs_only_at(old @riders, @riders, name)
+
   @check_not_riding()
   @check_on_roster(name)
   @riders[name].fuel = none  // This may be another bike, with another tank.
@@ -138,12 +165,19 @@ pub fn Tour.set_bike(edit self, name: Name, bike: Bike) {
 }
 
 pub fn Tour.set_skill(edit self, name: Name, skill: Skill) {
+  claim succeeds == (@phase is not :riding(_) and (old @riders).has(name))
+  claim if succeeds { @riders[name] == Rider { ..(old @riders)[name], skill } }
+  claim differs_only_at(old @riders, @riders, name)
+
   @check_not_riding()
   @check_on_roster(name)
   @riders[name].skill = skill
 }
 
 pub fn Tour.set_group_size(edit self, size: GroupSize) {
+  claim succeeds == (@phase is not :riding(_))
+  claim if succeeds { @group_size == size }
+
   @check_not_riding()
   @group_size = size
 }
@@ -237,9 +271,7 @@ pub fn Tour.mark(edit self, name: Name, attendance: Attendance, now: Moment) {
     @riders.get(name) is some(rider) and rider.attendance == attendance
   }
 
-  claim every other: Name {
-    other == name or @riders.get(other) == (old @riders).get(other)
-  }
+  claim differs_only_at(old @riders, @riders, name)
 
   claim if succeeds {
     @riders[name].fuel == if attendance is :present { (old @riders)[name].fuel } else { none }
@@ -281,10 +313,18 @@ fn Tour.check_present(self, name: Name) {
 
 // Records a full tank from the halt's pump.
 pub fn Tour.refuel(edit self, name: Name) {
-  claim if succeeds { @riders[name].fuel == (old @riders)[name].bike.range }
-  claim every other: Name {
-    other == name or @riders.get(other) == (old @riders).get(other)
+  claim if is_on_route(old self) {
+    succeeds
+      == (@phase is :halted(at)
+        and (old @riders).get(name)?.attendance == :present
+        and any stop in @route.stops { stop.km == at.km and stop.has_fuel })
   }
+
+  claim if succeeds {
+    @riders[name] == Rider { ..(old @riders)[name], fuel: (old @riders)[name].bike.range }
+  }
+
+  claim differs_only_at(old @riders, @riders, name)
 
   @check_present(name)
   stop = @route.stop(@halt().name)
@@ -294,10 +334,13 @@ pub fn Tour.refuel(edit self, name: Name) {
 
 // Records how far a bike can go now, as after a part fill, a jerrycan or a detour.
 pub fn Tour.set_fuel(edit self, name: Name, km: Km) {
-  claim if succeeds { @riders[name].fuel == km }
-  claim every other: Name {
-    other == name or @riders.get(other) == (old @riders).get(other)
-  }
+  claim succeeds
+    == (@phase is :halted(_)
+      and (old @riders).get(name) is some(rider)
+      and rider.attendance is :present
+      and km <= rider.bike.range)
+  claim if succeeds { @riders[name] == Rider { ..(old @riders)[name], fuel: km } }
+  claim differs_only_at(old @riders, @riders, name)
 
   @check_present(name)
   range = @riders[name].bike.range
