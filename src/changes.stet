@@ -2,6 +2,13 @@
 import ./riders { Rider }
 import ./values { Name }
 
+// Anyone who is accounted for now was accounted for before, and in the same way.
+pub spec fn accounts_for_nobody(before: Map<Name, Rider>, after: Map<Name, Rider>) -> Bool {
+  every name, rider in after {
+    rider.attendance is :missing or before.get(name)?.attendance == rider.attendance
+  }
+}
+
 // No bike's recorded fuel has gone up, and no unknown fuel has become known.
 pub spec fn adds_no_fuel(before: Map<Name, Rider>, after: Map<Name, Rider>) -> Bool {
   every name, rider in after {

@@ -1,6 +1,6 @@
 // The tour, and every way that it can change. Other modules can't write its fields.
 import bytes { Bytes }
-import ./changes { adds_no_fuel, differs_only_at, keeps_bikes, keeps_skills }
+import ./changes { accounts_for_nobody, adds_no_fuel, differs_only_at, keeps_bikes, keeps_skills }
 import ./fuel
 import ./groups { Group, GroupSize }
 import ./refusal { Refusal }
@@ -38,6 +38,14 @@ pub type Tour {
       every name, _ in old @riders { @riders.has(name) }
     }
   }
+
+  // The roster has just the riders that the captain has put on it.
+  claim every method except [add_rider, drop_rider] {
+    every name: Name { @riders.has(name) == (old @riders).has(name) }
+  }
+
+  // **Only the captain's word accounts for a rider,** so a new one has to answer too.
+  claim every method except [mark] { accounts_for_nobody(old @riders, @riders) }
 
   // **The convoy is where the captain said.** Only a roll call, a departure or the finish moves it,
   // and no change to the route takes away or moves a stop that it's using.
@@ -224,6 +232,13 @@ pub fn Tour.open_roll_call(edit self, stop_name: Name) {
     every name, rider in @riders {
       rider.attendance is :missing
         or (old @phase is :riding(_) and (old @riders).get(name)?.attendance is some(:withdrawn(_)))
+    }
+  }
+
+  // A withdrawal lasts for the rest of the tour.
+  claim if old @phase is :riding(_) {
+    every name, rider in old @riders {
+      if rider.attendance is :withdrawn(_) { @riders.get(name)?.attendance == rider.attendance }
     }
   }
 
