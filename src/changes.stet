@@ -9,6 +9,11 @@ pub spec fn accounts_for_nobody(before: Map<Name, Rider>, after: Map<Name, Rider
   }
 }
 
+// Everyone has the last sighting that they had, and a new rider has none.
+pub spec fn keeps_sightings(before: Map<Name, Rider>, after: Map<Name, Rider>) -> Bool {
+  every name, rider in after { rider.last_seen == before.get(name)?.last_seen }
+}
+
 // No bike's recorded fuel has gone up, and no unknown fuel has become known.
 pub spec fn adds_no_fuel(before: Map<Name, Rider>, after: Map<Name, Rider>) -> Bool {
   every name, rider in after {

@@ -1,6 +1,8 @@
 // The tour, and every way that it can change. Other modules can't write its fields.
 import bytes { Bytes }
-import ./changes { accounts_for_nobody, adds_no_fuel, differs_only_at, keeps_bikes, keeps_skills }
+import ./changes {
+  accounts_for_nobody, adds_no_fuel, differs_only_at, keeps_bikes, keeps_sightings, keeps_skills,
+}
 import ./fuel
 import ./groups { Group, GroupSize }
 import ./refusal { Refusal }
@@ -46,6 +48,11 @@ pub type Tour {
 
   // **Only the captain's word accounts for a rider,** so a new one has to answer too.
   claim every method except [mark] { accounts_for_nobody(old @riders, @riders) }
+
+  // **A sighting is never made up or lost.** These three methods each claim which ones they record.
+  claim every method except [mark, record_sighting, depart] {
+    keeps_sightings(old @riders, @riders)
+  }
 
   // **The convoy is where the captain said.** Only a roll call, a departure or the finish moves it,
   // and no change to the route takes away or moves a stop that it's using.
@@ -292,7 +299,8 @@ pub fn Tour.mark(edit self, name: Name, attendance: Attendance, now: Moment) {
     @riders[name].fuel == if attendance is :present { (old @riders)[name].fuel } else { none }
   }
 
-  // Answering the roll call counts as being seen at the halt.
+  // Answering the roll call counts as being seen at the halt, and no other mark does.
+  claim if attendance is not :present { keeps_sightings(old @riders, @riders) }
   claim if succeeds and attendance is :present and @phase is :halted(at) {
     @riders[name].last_seen == Sighting { place: at.name, time: now }
   }
@@ -310,6 +318,8 @@ pub fn Tour.mark(edit self, name: Name, attendance: Attendance, now: Moment) {
 
 // A sighting doesn't account for a rider.
 pub fn Tour.record_sighting(edit self, name: Name, place: Note, now: Moment) {
+  claim succeeds == (old @riders).has(name)
+  claim differs_only_at(old @riders, @riders, name)
   claim if succeeds {
     @riders[name] == Rider { ..(old @riders)[name], last_seen: Sighting { place, time: now } }
   }
@@ -399,6 +409,18 @@ pub fn Tour.depart(edit self, now: Moment) -> Leg {
   // It's the riders' recorded fuel and attendance that the leg is safe for.
   claim every name, rider in old @riders {
     @riders.get(name) is some(after) and after == Rider { ..rider, last_seen: after.last_seen }
+  }
+
+  // Those who ride on are seen leaving. Anyone else is still where they were last seen.
+  claim if succeeds {
+    every name, rider in old @riders {
+      @riders.get(name)?.last_seen
+        == if rider.attendance is :present {
+          some(Sighting { place: result.from.name, time: now })
+        } else {
+          rider.last_seen
+        }
+    }
   }
 
   leg = @plan()
