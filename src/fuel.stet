@@ -18,6 +18,12 @@ spec fn can_end_leg(stops: [Stop], from: Km, stop: Stop) -> Bool {
   stop.km > from and (stop.has_fuel or every other in stops { other.km <= stop.km })
 }
 
+pub spec fn has_stop_in_reach(stops: [Stop], from: Km, convoy: Map<Name, Rider>) -> Bool {
+  any stop in stops {
+    can_end_leg(stops, from, stop) and all_can_ride(convoy, stop.km - from)
+  }
+}
+
 // Returns the stop at which the leg from `from` ends.
 pub fn next_stop(stops: [Stop], from: Km, convoy: Map<Name, Rider>) -> Stop {
   // **Nobody runs dry,** on the way or for want of a pump at the end.
@@ -33,6 +39,8 @@ pub fn next_stop(stops: [Stop], from: Km, convoy: Map<Name, Rider>) -> Stop {
       succeeds and result.km >= stop.km
     }
   }
+
+  claim succeeds == has_stop_in_reach(stops, from, convoy)
 
   ends = leg_ends(stops, from)
   nearest = ends.min_by(stop => stop.km) else fail Refusal.end_of_route

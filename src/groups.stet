@@ -27,6 +27,15 @@ pub spec fn is_small_and_led(group: Group, roster: Map<Name, Rider>, size: Group
     and rear.skill is :rear | :both
 }
 
+// Whether each of the fewest groups that hold these riders can have a front and another at the
+// rear.
+pub spec fn has_enough_qualified(convoy: Map<Name, Rider>, size: GroupSize) -> Bool {
+  fewest = convoy.size.ceil_div(size)
+  convoy.values().count(rider => rider.skill.can_lead) >= fewest
+    and convoy.values().count(rider => rider.skill.can_sweep) >= fewest
+    and convoy.values().count(rider => rider.skill is not :plain) >= 2 * fewest
+}
+
 // Forms as few groups as their size allows, and as evenly as it can. The same riders always get the
 // same groups.
 pub fn form(convoy: Map<Name, Rider>, size: GroupSize) -> List<Group> {
@@ -40,12 +49,10 @@ pub fn form(convoy: Map<Name, Rider>, size: GroupSize) -> List<Group> {
     every group in result { is_small_and_led(group, convoy, size) }
   }
 
+  claim if succeeds { result.size == convoy.size.ceil_div(size) }
+
   // It's refused only if there are too few qualified riders for even the fewest groups.
-  spec fewest = convoy.size.ceil_div(size)
-  claim succeeds
-    == (convoy.values().count(rider => rider.skill.can_lead) >= fewest
-      and convoy.values().count(rider => rider.skill.can_sweep) >= fewest
-      and convoy.values().count(rider => rider.skill is not :plain) >= 2 * fewest)
+  claim succeeds == has_enough_qualified(convoy, size)
 
   count = convoy.size.ceil_div(size)
   pools = sort_by_skill(convoy)
@@ -141,6 +148,7 @@ fn line_up(pools: Pools, count: Size) -> Lineup {
 // Shares the others out among the pairs of front and rear riders, keeping neighbors together.
 fn deal(fronts: [Name], others: [Name], rears: [Name], size: GroupSize) -> List<Group> {
   proved require fronts.size == rears.size and others.size <= fronts.size * (size - 2)
+  claim result.size == fronts.size
   claim every name: Name {
     places_of(result, name) == fronts.count_of(name) + others.count_of(name) + rears.count_of(name)
   }

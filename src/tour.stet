@@ -384,8 +384,19 @@ pub fn Tour.present_riders(self) -> Map<Name, Rider> {
   @riders.filter((_, rider) => rider.attendance is :present)
 }
 
+// Whether nothing stands in the way of a departure.
+pub spec fn Tour.is_ready(self) -> Bool {
+  :halted(at) = @phase else return false
+  convoy = @present_riders()
+  nobody_is_missing(@riders)
+    and not convoy.is_empty()
+    and fuel.has_stop_in_reach(@route.stops, at.km, convoy)
+    and groups.has_enough_qualified(convoy, @group_size)
+}
+
 // Returns the leg that the convoy would ride if it left now.
 pub fn Tour.plan(self) -> Leg {
+  claim succeeds == @is_ready()
   claim if succeeds {
     @phase == :halted(result.from) and is_safe(result, @riders, @group_size)
   }
@@ -404,6 +415,7 @@ pub fn Tour.plan(self) -> Leg {
 
 // Closes the roll call, and returns the leg that the convoy has set out on.
 pub fn Tour.depart(edit self, now: Moment) -> Leg {
+  claim succeeds == (old self).is_ready()
   claim if succeeds { @phase == :riding(result) and result == (old self).plan() }
 
   // It's the riders' recorded fuel and attendance that the leg is safe for.
