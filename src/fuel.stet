@@ -1,7 +1,7 @@
 // Chooses how far the convoy rides before it has to stop for fuel.
 import ./refusal { Refusal }
 import ./riders { Bike, Rider }
-import ./route { Place, Stop }
+import ./route { Place, Route, Stop }
 import ./values { Km, Name }
 
 // Whether a bike is known to have the fuel for this distance, with its reserve left over.
@@ -58,11 +58,43 @@ pub fn next_stop(stops: [Stop], from: Km, convoy: Map<Name, Rider>) -> Stop {
 // A stretch of the route with no pump along it.
 pub data Gap { from: Place, to: Place }
 
-// Returns the first gap after `from` that the bike can't cross even on a full tank. The stops have
-// to be in order.
-pub fn first_gap_beyond_range(stops: [Stop], from: Place, bike: Bike) -> Gap? {
+// Whether a bike that fills up at `from`, and at every pump after it, has the range for the last
+// stretch to this stop.
+spec fn can_hop_to(stops: [Stop], from: Km, bike: Bike, stop: Stop) -> Bool {
+  stop.km - from + bike.reserve <= bike.range or any pump in stops {
+    pump.has_fuel and pump.km < stop.km and stop.km - pump.km + bike.reserve <= bike.range
+  }
+}
+
+// Returns the first gap after `from` that the bike can't cross even on a full tank.
+pub fn first_gap_beyond_range(route: Route, from: Place, bike: Bike) -> Gap? {
+  // **No false alarm.** The gap is too long for the bike, and there's no pump inside it.
+  claim if result is some(gap) {
+    (gap.from == from or route.has_place(gap.from))
+      and route.has_place(gap.to)
+      and from.km <= gap.from.km
+      and gap.to.km - gap.from.km + bike.reserve > bike.range
+      and every stop in route.stops { not (stop.has_fuel and gap.from.km < stop.km < gap.to.km) }
+  }
+
+  // **No gap is missed.** The bike can get from pump to pump until that gap, or else to the finish.
+  claim every stop in route.stops {
+    if can_end_leg(route.stops, from.km, stop)
+        and not (result is some(gap) and gap.from.km < stop.km) {
+      can_hop_to(route.stops, from.km, bike, stop)
+    }
+  }
+
   var previous = copy from
-  for stop in leg_ends(stops, from.km) {
+  ends = leg_ends(route.stops, from.km)
+  prove every at, stop in ends {
+    every earlier in 0..at { ends[earlier].km < stop.km }
+  }
+
+  for at, stop in ends {
+    invariant previous == if at == 0 { from } else { ends[at - 1].place() }
+    invariant every done in ends[..at] { can_hop_to(route.stops, from.km, bike, done) }
+
     if stop.km - previous.km > bike.range - bike.reserve {
       return Gap { from: previous, to: stop.place() }
     }
@@ -75,6 +107,11 @@ pub fn first_gap_beyond_range(stops: [Stop], from: Place, bike: Bike) -> Gap? {
 
 // The pumps that are ahead of `from`, and the finish.
 fn leg_ends(stops: [Stop], from: Km) -> List<Stop> {
+  claim every stop in result { stops.has(stop) and can_end_leg(stops, from, stop) }
+  claim every stop in stops {
+    if can_end_leg(stops, from, stop) { result.has(stop) }
+  }
+
   finish = stops.max_by(stop => stop.km) else return []
   stops.filter(stop => stop.km > from and (stop.has_fuel or stop.km == finish.km))
 }

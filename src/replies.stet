@@ -121,7 +121,7 @@ pub fn dry_stop_warning(current: Tour) -> List<Text> {
 // The captain hears of a gap while there's still time to find a jerrycan or another bike.
 fn gap_warnings(current: Tour, leg: Leg) -> List<Text> {
   current.present_riders().filter_map((name, rider) => {
-    gap = try fuel.first_gap_beyond_range(current.route.stops, leg.to, rider.bike)
+    gap = try fuel.first_gap_beyond_range(current.route, leg.to, rider.bike)
     distance = gap.to.km - gap.from.km
     "warning {name} can't cover the {distance} km from {gap.from.name} to {gap.to.name} on a full tank"
   })
