@@ -27,6 +27,12 @@ pub spec fn is_small_and_led(group: Group, roster: Map<Name, Rider>, size: Group
     and rear.skill is :rear | :both
 }
 
+spec fn are_even(groups: [Group]) -> Bool {
+  every one in groups {
+    every other in groups { one.middle.size <= other.middle.size + 1 }
+  }
+}
+
 // Whether each of the fewest groups that hold these riders can have a front and another at the
 // rear.
 pub spec fn has_enough_qualified(convoy: Map<Name, Rider>, size: GroupSize) -> Bool {
@@ -49,7 +55,10 @@ pub fn form(convoy: Map<Name, Rider>, size: GroupSize) -> List<Group> {
     every group in result { is_small_and_led(group, convoy, size) }
   }
 
-  claim if succeeds { result.size == convoy.size.ceil_div(size) }
+  // As few, and as even, as they can be.
+  claim if succeeds {
+    result.size == convoy.size.ceil_div(size) and are_even(result)
+  }
 
   // It's refused only if there are too few qualified riders for even the fewest groups.
   claim succeeds == has_enough_qualified(convoy, size)
@@ -148,7 +157,7 @@ fn line_up(pools: Pools, count: Size) -> Lineup {
 // Shares the others out among the pairs of front and rear riders, keeping neighbors together.
 fn deal(fronts: [Name], others: [Name], rears: [Name], size: GroupSize) -> List<Group> {
   proved require fronts.size == rears.size and others.size <= fronts.size * (size - 2)
-  claim result.size == fronts.size
+  claim result.size == fronts.size and are_even(result)
   claim every name: Name {
     places_of(result, name) == fronts.count_of(name) + others.count_of(name) + rears.count_of(name)
   }
@@ -157,8 +166,11 @@ fn deal(fronts: [Name], others: [Name], rears: [Name], size: GroupSize) -> List<
     group.middle.size + 2 <= size and fronts.has(group.front) and rears.has(group.rear)
   }
 
+  spec least = others.size / max(fronts.size, 1)
   var groups = List<Group>(), dealt = 0
   for at, front in fronts {
+    invariant least * (fronts.size - at) <= others.size - dealt <= (least + 1) * (fronts.size - at)
+    invariant every group in groups { least <= group.middle.size <= least + 1 }
     invariant 0 <= dealt <= others.size and others.size - dealt <= (fronts.size - at) * (size - 2)
     invariant every name: Name {
       places_of(groups, name)
