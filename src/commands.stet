@@ -1,10 +1,18 @@
 // Carries out each request, and returns its reply. Nothing here waits.
+import ./meaning { phase_follows, riders_follow, setup_follows }
 import ./protocol { Command, Query, Verb }
 import ./replies
+import ./riders { Attendance }
 import ./tour { Tour }
+import ./values { Name }
 
 // If this fails, discard the tour, since part of the command may have been done.
 pub fn run(edit tour: Tour, command: Command, now: Moment) -> Text {
+  claim if succeeds { riders_follow(command, now, old tour, tour) }
+  claim if succeeds { phase_follows(command, old tour, tour) }
+  claim if succeeds { setup_follows(command, old tour, tour) }
+  claim if command is :depart { succeeds == (old tour).is_ready() }
+
   match command {
     :add_stop(stop) => tour.add_stop(stop)
     :remove_stop(name) => tour.remove_stop(name)
@@ -15,9 +23,9 @@ pub fn run(edit tour: Tour, command: Command, now: Moment) -> Text {
     :set_skill(name, skill) => tour.set_skill(name, skill)
     :set_group_size(size) => tour.set_group_size(size)
     :open_roll_call(stop) => tour.open_roll_call(stop)
-    :mark(names, attendance) => for name in names { tour.mark(name, attendance, now) }
+    :mark(names, attendance) => mark_all(edit tour, names, attendance, now)
     :record_sighting(name, place) => tour.record_sighting(name, place, now)
-    :refuel(names) => for name in names { tour.refuel(name) }
+    :refuel(names) => refuel_all(edit tour, names)
     :set_fuel(name, fuel) => tour.set_fuel(name, fuel)
     :depart => {
       leg = tour.depart(now)
@@ -27,6 +35,28 @@ pub fn run(edit tour: Tour, command: Command, now: Moment) -> Text {
   }
 
   replies.ok(replies.dry_stop_warning(tour))
+}
+
+fn mark_all(edit tour: Tour, names: [Name], attendance: Attendance, now: Moment) {
+  claim if succeeds { riders_follow(:mark(names, attendance), now, old tour, tour) }
+
+  for at, name in names {
+    invariant riders_follow(:mark(names[..at], attendance), now, old tour, tour)
+
+    tour.mark(name, attendance, now)
+  }
+}
+
+fn refuel_all(edit tour: Tour, names: [Name]) {
+  claim if succeeds {
+    every now: Moment { riders_follow(:refuel(names), now, old tour, tour) }
+  }
+
+  for at, name in names {
+    invariant every now: Moment { riders_follow(:refuel(names[..at]), now, old tour, tour) }
+
+    tour.refuel(name)
+  }
 }
 
 pub fn answer(tour: Tour, query: Query) -> Text {

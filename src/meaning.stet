@@ -1,0 +1,109 @@
+// What each command means. commands.stet is proved to do just this, so a command can't touch
+// anything that it isn't given here.
+import ./protocol { Command }
+import ./riders { Rider, Sighting }
+import ./route { Route, Stop }
+import ./tour { Phase, Tour }
+import ./values { Name }
+
+pub spec fn riders_follow(command: Command, now: Moment, before: Tour, after: Tour) -> Bool {
+  every name, rider in after.riders {
+    attendance_follows(command, name, before.riders.get(name), rider)
+      and fuel_follows(command, name, before.riders.get(name), rider)
+      and bike_follows(command, name, before.riders.get(name), rider)
+      and skill_follows(command, name, before.riders.get(name), rider)
+      and sighting_follows(command, name, before.riders.get(name), rider, before.phase, now)
+  }
+}
+
+pub spec fn phase_follows(command: Command, before: Tour, after: Tour) -> Bool {
+  match command {
+    :open_roll_call(stop) =>
+      after.phase is :halted(at) and at.name == stop and before.route.has_place(at)
+    :depart => before.plan() returns leg and after.phase == :riding(leg)
+    :finish => after.phase is :idle
+    else => after.phase == before.phase
+  }
+}
+
+pub spec fn setup_follows(command: Command, before: Tour, after: Tour) -> Bool {
+  route_follows(command, before.route, after.route)
+    and after.group_size
+      == (if command is :set_group_size(size) { size } else { before.group_size })
+    and (if command is :add_rider(name, _, _) { after.riders.has(name) })
+    and every name, _ in before.riders { after.riders.has(name) == (command != :drop_rider(name)) }
+}
+
+spec fn route_follows(command: Command, before: Route, after: Route) -> Bool {
+  match command {
+    :add_stop(stop) => is_permutation(after.stops, before.stops + [stop])
+    :remove_stop(name) => if before.has_distinct_names() {
+      every stop: Stop {
+        after.stops.has(stop) == (before.stops.has(stop) and stop.name != name)
+      }
+    }
+    :set_pump(name, has_fuel) => if before.has_distinct_names() {
+      after.stops.size == before.stops.size and every at, stop in before.stops {
+        after.stops[at] == if stop.name == name { Stop { ..stop, has_fuel } } else { stop }
+      }
+    }
+    else => after == before
+  }
+}
+
+// Each of the rest is about one part of a rider's record. `was` is the record before the command,
+// and is none for a new rider.
+
+spec fn attendance_follows(command: Command, name: Name, was: Rider?, rider: Rider) -> Bool {
+  match command {
+    :mark(names, attendance) if names.has(name) => rider.attendance == attendance
+    :add_rider(named, _, _) if named == name => rider.attendance is :missing
+    :open_roll_call(_) => rider.attendance is :missing
+      or (rider.attendance is :withdrawn(_) and was?.attendance == rider.attendance)
+    else => was?.attendance == rider.attendance
+  }
+}
+
+spec fn fuel_follows(command: Command, name: Name, was: Rider?, rider: Rider) -> Bool {
+  match command {
+    :refuel(names) if names.has(name) => rider.fuel == rider.bike.range
+    :set_fuel(named, km) if named == name => rider.fuel == km
+    :set_bike(named, _) if named == name => rider.fuel is none
+    :mark(names, attendance) if names.has(name) and attendance is not :present => rider.fuel is none
+    :open_roll_call(_) =>
+      rider.fuel is none or (rider.fuel is some(left) and was?.fuel is some(km) and left <= km)
+    else => rider.fuel == was?.fuel
+  }
+}
+
+spec fn bike_follows(command: Command, name: Name, was: Rider?, rider: Rider) -> Bool {
+  match command {
+    :add_rider(named, bike, _) | :set_bike(named, bike) if named == name => rider.bike == bike
+    else => was?.bike == rider.bike
+  }
+}
+
+spec fn skill_follows(command: Command, name: Name, was: Rider?, rider: Rider) -> Bool {
+  match command {
+    :add_rider(named, _, skill) | :set_skill(named, skill) if named == name => rider.skill == skill
+    else => was?.skill == rider.skill
+  }
+}
+
+spec fn sighting_follows(
+  command: Command,
+  name: Name,
+  was: Rider?,
+  rider: Rider,
+  phase: Phase,
+  now: Moment,
+) -> Bool {
+  is_seen_here = phase is :halted(at) and rider.last_seen == Sighting { place: at.name, time: now }
+  match command {
+    :record_sighting(named, place) if named == name => rider.last_seen
+      == Sighting { place, time: now }
+    :mark(names, :present) if names.has(name) => is_seen_here
+    :depart if rider.attendance is :present => is_seen_here
+    else => rider.last_seen == was?.last_seen
+  }
+}
