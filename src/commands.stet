@@ -3,7 +3,7 @@ import ./meaning { phase_follows, riders_follow, setup_follows }
 import ./protocol { Command, Query, Verb }
 import ./replies
 import ./riders { Attendance }
-import ./tour { Tour }
+import ./tour { Tour, rides_safely }
 import ./values { Name }
 
 // If this fails, discard the tour, since part of the command may have been done.
@@ -12,6 +12,7 @@ pub fn run(edit tour: Tour, command: Command, now: Moment) -> Text {
   claim if succeeds { phase_follows(command, old tour, tour) }
   claim if succeeds { setup_follows(command, old tour, tour) }
   claim if command is :depart { succeeds == (old tour).is_ready() }
+  claim if rides_safely(old tour) { rides_safely(tour) }
 
   match command {
     :add_stop(stop) => tour.add_stop(stop)
@@ -39,6 +40,7 @@ pub fn run(edit tour: Tour, command: Command, now: Moment) -> Text {
 
 fn mark_all(edit tour: Tour, names: [Name], attendance: Attendance, now: Moment) {
   claim if succeeds { riders_follow(:mark(names, attendance), now, old tour, tour) }
+  claim if rides_safely(old tour) { rides_safely(tour) }
 
   for at, name in names {
     invariant riders_follow(:mark(names[..at], attendance), now, old tour, tour)
@@ -51,6 +53,8 @@ fn refuel_all(edit tour: Tour, names: [Name]) {
   claim if succeeds {
     every now: Moment { riders_follow(:refuel(names), now, old tour, tour) }
   }
+
+  claim if rides_safely(old tour) { rides_safely(tour) }
 
   for at, name in names {
     invariant every now: Moment { riders_follow(:refuel(names[..at]), now, old tour, tour) }

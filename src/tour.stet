@@ -32,14 +32,7 @@ pub type Tour {
 
   // **Nobody is left behind.** A roll call doesn't close while a rider is missing, and nobody can
   // be taken off the roster to get around that.
-  claim every method {
-    if old @phase is :halted(_) and @phase != old @phase { nobody_is_missing(old @riders) }
-  }
-  claim every method {
-    if old @phase is not :idle {
-      every name, _ in old @riders { @riders.has(name) }
-    }
-  }
+  claim every method { leaves_nobody_behind(old self, self) }
 
   // The roster has just the riders that the captain has put on it.
   claim every method except [add_rider, drop_rider] {
@@ -78,6 +71,15 @@ spec fn nobody_is_missing(roster: Map<Name, Rider>) -> Bool {
   every _, rider in roster { rider.attendance is not :missing }
 }
 
+pub spec fn leaves_nobody_behind(before: Tour, after: Tour) -> Bool {
+  (if before.phase is :halted(_) and after.phase != before.phase {
+    nobody_is_missing(before.riders)
+  })
+    and (if before.phase is not :idle {
+      every name, _ in before.riders { after.riders.has(name) }
+    })
+}
+
 // Whether these riders may set out on the leg. NOTES.md gives the rules in words.
 spec fn is_safe(leg: Leg, roster: Map<Name, Rider>, group_size: GroupSize) -> Bool {
   nobody_is_missing(roster)
@@ -91,12 +93,12 @@ spec fn is_safe(leg: Leg, roster: Map<Name, Rider>, group_size: GroupSize) -> Bo
     }
 }
 
-spec fn rides_safely(tour: Tour) -> Bool {
+pub spec fn rides_safely(tour: Tour) -> Bool {
   :riding(leg) = tour.phase else return true
   is_safe(leg, tour.riders, tour.group_size)
 }
 
-spec fn is_on_route(tour: Tour) -> Bool {
+pub spec fn is_on_route(tour: Tour) -> Bool {
   tour.route.has_distinct_names() and match tour.phase {
     :idle => true
     :halted(at) => tour.route.has_place(at)
@@ -416,6 +418,7 @@ pub fn Tour.plan(self) -> Leg {
 // Closes the roll call, and returns the leg that the convoy has set out on.
 pub fn Tour.depart(edit self, now: Moment) -> Leg {
   claim succeeds == (old self).is_ready()
+  claim if succeeds { old @phase == :halted(result.from) }
   claim if succeeds { @phase == :riding(result) and result == (old self).plan() }
 
   // It's the riders' recorded fuel and attendance that the leg is safe for.
