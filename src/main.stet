@@ -17,6 +17,11 @@ data Options is cli.Cli {
 }
 
 fn run_listener(address: net.Address, captains: config.Tokens) {
+  // Riders' whereabouts are private. Only `respond` reaches the saved tour, and only
+  // `handle_connection` calls that, once a captain has signed in.
+  claim never uses saved_state.Store except [talk.respond]
+  claim never uses talk.respond except [talk.handle_connection]
+
   has_listened = listener.serve(
     address.host,
     address.port,

@@ -37,6 +37,23 @@ test "a client without a captain's token is closed, and its later lines aren't r
   })
 }
 
+test "a stranger is told the same, whether or not there's a tour and a captain is signed in" {
+  with_server(() => {
+    lines =
+      "{each("MISSING", "STATUS", "AUTH guess", "AUTH {token}0", "x".repeat(5_000))}\nMISSING\n"
+    without_tour = write_bytes("first stranger", lines, 10s)
+
+    prepare("captain")
+    for request in ["SEEN citra Kebun Kopi", "ABSENT citra"] {
+      expect send("captain", request) == "OK"
+    }
+
+    with_tour = write_bytes("second stranger", lines, 10s)
+    expect with_tour.bytes() == without_tour.bytes()
+    expect with_tour.bytes().starts_with("ERR ") and with_tour.is_closed()
+  })
+}
+
 test "a captain's typo doesn't close the connection" {
   with_server(() => {
     sign_in("captain")

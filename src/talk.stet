@@ -6,11 +6,12 @@ import server/auth_throttle
 import server/config
 import server/listener
 import server/rules
+import server/saved_state
 import ./commands
 import ./protocol
 import ./refusal { Refusal }
 import ./replies
-import ./state { database }
+import ./state { State, database }
 
 const max_line_size = 4_096
 
@@ -56,6 +57,11 @@ pub fn handle_connection(edit connection: listener.Connection, captains: config.
 }
 
 fn respond(line: [u8]) -> Text {
+  // A command's reply is one that the store gave back, which it does once the change is on disk.
+  claim if succeeds and protocol.parse(line) returns :command(_) {
+    any saved_state.Database<State>.change<Text>(_, _) returned saved { result == saved }
+  }
+
   match protocol.parse(line) {
     :query(query) => commands.answer(database.state().tour, query)
     :command(command) => database.change(
