@@ -31,13 +31,33 @@ fn Model.last_safe_stop(self) -> Int? {
   found
 }
 
-// Returns none where it's the riders' skills that decide, which groups.tests checks.
+// Tries every way to give these members the ends that are still to be filled.
+fn can_fill(members: [Member], fronts: Int, rears: Int) -> Bool {
+  if fronts == 0 and rears == 0 { return true }
+  member = members.first() else return false
+  can_fill(members[1..], fronts, rears)
+    or (fronts > 0
+      and member.skill is "front" | "both"
+      and can_fill(members[1..], fronts - 1, rears))
+    or (rears > 0 and member.skill is "rear" | "both" and can_fill(members[1..], fronts, rears - 1))
+}
+
+fn Model.fewest_groups(self) -> Int? {
+  convoy = @continuing()
+  for count in 1..=convoy.size {
+    if count * @group_size >= convoy.size and can_fill(convoy, count, count) { return count }
+  }
+
+  none
+}
+
 fn Model.refusal(self) -> Text? {
   if @members.any(member => member.answer is :unheard) { return "missing" }
   if @continuing().is_empty() { return "nobody-present" }
   if @kms.last() == @km { return "end-of-route" }
   if @continuing().any(member => member.runs_dry_at is none) { return "fuel-unknown" }
   if @last_safe_stop() is none { return "out-of-range" }
+  if @fewest_groups() is none { return "unqualified" }
   none
 }
 
@@ -69,6 +89,7 @@ fn Model.check_departure(self, reply: Str, to: Int) {
     for name in names { placed.push(name) }
   }
 
+  expect reply.lines().count(line => line.starts_with("group ")) == @fewest_groups()
   expect placed.sorted() == @continuing().map(member => member.name).sorted()
 }
 
@@ -143,7 +164,7 @@ fn Model.try_to_ride(edit self, edit rng: random.Rng, edit tour: Tour) -> Text {
     return code
   }
 
-  if code == "unqualified" { return code }
+  expect code == "OK"
   to = @last_safe_stop() else panic("the model would have refused")
   @check_departure(plan, to)
 
