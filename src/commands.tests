@@ -1,6 +1,6 @@
 // Rides random tours, and compares the replies with a model that's written from the spec's words.
 import random
-import ./helpers { outcome, send, send_all }
+import ./helpers { code_of, send, send_all }
 
 type Answer = unheard | here | excused | withdrawn
 
@@ -11,11 +11,25 @@ data Member {
   skill: Text,
   answer: Answer = :unheard,
   runs_dry_at: Int? = none,  // The km at which the tank will be empty, if that's known.
-  last_place: Text? = none,
+  sighting: Text = "never seen",
 }
 
+// The spec allows many groupings, so a leg keeps the lines that the server gave, once they're
+// checked.
+type Stage = idle | halted | riding(to: Int, groups: List<Text>)
+
 // The stop at each km is named after it, as in "km40".
-type Model { kms: List<Int>, pumps: Set<Int>, members: List<Member>, group_size: Int, km: Int = 0 }
+type Model {
+  kms: List<Int>,
+  pumps: Set<Int>,
+  members: List<Member>,
+  group_size: Int,
+  stage: Stage = :idle,
+  km: Int = 0,  // Where the convoy is halted, or last was.
+  now: Moment = Moment.epoch(),
+}
+
+// ## What the server should say
 
 fn Model.continuing(self) -> List<Member> { @members.filter(member => member.answer is :here) }
 
@@ -51,47 +65,218 @@ fn Model.fewest_groups(self) -> Int? {
   none
 }
 
-fn Model.refusal(self) -> Text? {
-  if @members.any(member => member.answer is :unheard) { return "missing" }
-  if @continuing().is_empty() { return "nobody-present" }
-  if @kms.last() == @km { return "end-of-route" }
-  if @continuing().any(member => member.runs_dry_at is none) { return "fuel-unknown" }
-  if @last_safe_stop() is none { return "out-of-range" }
-  if @fewest_groups() is none { return "unqualified" }
-  none
+// Returns the code of the first obstacle that's there, or "OK".
+fn verdict(obstacles: [(Bool, Str)]) -> Text {
+  obstacles.first_where(obstacle => obstacle.0)?.1 else "OK"
 }
 
-fn Model.check_missing(self, reply: Str) {
-  missing = @members.filter(member => member.answer is :unheard)
-  expect reply.lines().size == missing.size + 1
-  for at, member in missing {
-    line = reply.lines()[at]
-    expect line.starts_with("missing {member.name} ")
-    expect line.ends_with(
-      if member.last_place is some(place) { " at {place}" } else { "never seen" }
-    )
+fn Model.departure_code(self) -> Text {
+  if @stage is not :halted { return "no-roll-call" }
+  verdict([
+    (@members.any(member => member.answer is :unheard), "missing"),
+    (@continuing().is_empty(), "nobody-present"),
+    (@kms.last() == @km, "end-of-route"),
+    (@continuing().any(member => member.runs_dry_at is none), "fuel-unknown"),
+    (@last_safe_stop() is none, "out-of-range"),
+    (@fewest_groups() is none, "unqualified"),
+  ])
+}
+
+fn Model.member_line(self, member: Member) -> Text {
+  match (member.answer, member.runs_dry_at) {
+    (:unheard, _) => "missing {member.name} {member.sighting}"
+    (:here, some(dry)) => "present {member.name} fuel {dry - @km}"
+    (:here, none) => "present {member.name} fuel unknown"
+    (:excused, _) => "excused {member.name} late"
+    (:withdrawn, _) => "withdrawn {member.name} ill"
   }
+}
+
+fn Model.leg_lines(self, to: Int, groups: List<Text>) -> List<Text> {
+  reason = if @kms.last() == to { "finish" } else { "fuel" }
+  ["leg km{@km} km{to} {to - @km} {reason}"] + groups
+}
+
+fn Model.status_lines(self) -> List<Text> {
+  riders = @members.map(member => @member_line(member))
+  match @stage {
+    :idle => ["idle"]
+    :halted => ["halted km{@km} {@km}"] + riders
+    :riding(to, groups) => @leg_lines(to, groups) + riders
+  }
+}
+
+// Returns the detail lines of a reply that has to be OK, apart from its warnings.
+fn details(reply: Str) -> List<Text> {
+  expect code_of(reply) == "OK"
+  reply.lines()
+    .filter(line => line != "OK" and not line.starts_with("warning "))
+    .map(line => Text(line))
 }
 
 fn Model.has_skill(self, name: Str, skill: Str) -> Bool {
   @members.any(member => member.name == name and (member.skill == skill or member.skill == "both"))
 }
 
-fn Model.check_departure(self, reply: Str, to: Int) {
-  expect reply.starts_with("leg km{@km} km{to} {to - @km} ")
+fn Model.check_groups(self, groups: [Text]) {
+  expect groups.size == @fewest_groups()
   var placed = List<Text>()
-  for line in reply.lines() {
+  for at, line in groups {
+    expect line.starts_with("group {at + 1} ")
     words = line.words().list()
-    if words[0] != "group" { continue }
     names = words[2..]
     expect 2 <= names.size <= @group_size
     expect @has_skill(names[0], "front") and @has_skill(names[names.size - 1], "rear")
     for name in names { placed.push(name) }
   }
 
-  expect reply.lines().count(line => line.starts_with("group ")) == @fewest_groups()
   expect placed.sorted() == @continuing().map(member => member.name).sorted()
 }
+
+// Returns the stage that departing now would lead to.
+fn Model.check_plan(self, reply: Str) -> Stage? {
+  expect code_of(reply) == @departure_code()
+  if code_of(reply) != "OK" { return none }
+  to = @last_safe_stop() else panic("the model would have refused")
+  groups = details(reply).filter(line => line.starts_with("group "))
+  @check_groups(groups)
+  expect details(reply) == @leg_lines(to, groups)
+  :riding(to, groups)
+}
+
+fn Model.check_queries(self, edit tour: Tour) {
+  expect details(send(edit tour, "STATUS")) == @status_lines()
+  missing = send(edit tour, "MISSING")
+  if @stage is :halted {
+    expect details(missing) == @status_lines().filter(line => line.starts_with("missing "))
+  } else {
+    expect code_of(missing) == "no-roll-call"
+  }
+}
+
+// ## What a captain may send
+// Each of these changes the model if the server should accept the request.
+
+// `case` names something unusual about the step, so that the test can tell that it was tried.
+data Step { line: Text, code: Text, case: Text = "" }
+
+fn Model.has_member(self, name: Str) -> Bool { @members.any(member => member.name == name) }
+
+fn Model.is_here(self, name: Str) -> Bool { @continuing().any(member => member.name == name) }
+
+fn Model.member(self, name: Str) -> edit Member {
+  @members.first_where(member => member.name == name) else panic("no such member")
+}
+
+fn Model.seen_at(self, place: Str) -> Text { "seen {@now} at {place}" }
+
+fn Model.mark(edit self, names: [Text], answer: Answer) -> Step {
+  line = match answer {
+    :unheard => "ABSENT {names.join(" ")}"
+    :here => "HERE {names.join(" ")}"
+    :excused => "EXCUSE {names[0]} late"
+    :withdrawn => "WITHDRAW {names[0]} ill"
+  }
+
+  code = verdict([
+    (@stage is not :halted, "no-roll-call"),
+    (names.any(name => not @has_member(name)), "no-such-rider"),
+  ])
+  if code != "OK" { return Step { line, code } }
+  sighting = @seen_at("km{@km}")
+  for name in names {
+    edit member = @member(name)
+    member.answer = answer
+    if answer is :here { member.sighting = sighting } else { member.runs_dry_at = none }
+  }
+
+  Step { line, code }
+}
+
+fn Model.see(edit self, name: Str, place: Str) -> Step {
+  code = verdict([(not @has_member(name), "no-such-rider")])
+  if code == "OK" { @member(name).sighting = @seen_at(place) }
+  Step {
+    line: "SEEN {name} {place}",
+    code,
+    case: if @stage is :riding(_, _) { "on a leg" } else { "" },
+  }
+}
+
+// Returns the code for recording this rider's fuel, apart from what depends on the amount.
+fn Model.fuel_code(self, name: Str) -> Text {
+  verdict([
+    (@stage is not :halted, "no-roll-call"),
+    (not @has_member(name), "no-such-rider"),
+    (not @is_here(name), "not-present"),
+  ])
+}
+
+fn Model.refuel(edit self, names: [Text]) -> Step {
+  line = "REFUEL {names.join(" ")}"
+  for name in names {
+    if @fuel_code(name) != "OK" { return Step { line, code: @fuel_code(name) } }
+    if not @pumps.has(@km) { return Step { line, code: "no-pump" } }
+  }
+
+  for name in names { @member(name).runs_dry_at = @km + @member(name).range }
+  Step { line, code: "OK" }
+}
+
+fn Model.gauge(edit self, name: Str, reading: Int) -> Step {
+  line = "GAUGE {name} {reading}"
+  if @fuel_code(name) != "OK" { return Step { line, code: @fuel_code(name) } }
+  if reading > @member(name).range { return Step { line, code: "over-range" } }
+  @member(name).runs_dry_at = @km + reading
+  Step { line, code: "OK" }
+}
+
+fn Model.call_the_roll(edit self, km: Int) -> Step {
+  line = "ROLLCALL km{km}"
+  code = verdict([
+    (not @kms.has(km), "no-such-stop"),
+    (@stage is :halted, "roll-call-open"),
+    (@stage is :riding(_, _) and km < @km, "behind"),
+  ])
+  if code != "OK" { return Step { line, code } }
+
+  is_new_tour = @stage is :idle
+  var case: Text = if @stage is :riding(to, _) and km > to { "past the leg's end" } else { "" }
+  for edit member in @members {
+    if is_new_tour and member.answer is :withdrawn { case = "after withdrawing from the last tour" }
+    if is_new_tour or member.answer is not :withdrawn { member.answer = :unheard }
+    if is_new_tour { member.runs_dry_at = none }
+    if member.runs_dry_at is some(dry) and dry < km {
+      member.runs_dry_at = none
+      case = "past an empty tank"
+    }
+  }
+
+  @stage = :halted
+  @km = km
+  Step { line, code, case }
+}
+
+fn Model.depart(edit self, planned: Stage) -> Step {
+  @stage = planned
+  sighting = @seen_at("km{@km}")
+  for edit member in @members {
+    if member.answer is :here { member.sighting = sighting }
+  }
+
+  Step { line: "DEPART", code: "OK" }
+}
+
+fn Model.finish(edit self) -> Step {
+  code = verdict([
+    (@stage is not :halted, "no-roll-call"),
+    (@members.any(member => member.answer is :unheard), "missing"),
+  ])
+  if code == "OK" { @stage = :idle }
+  Step { line: "FINISH", code }
+}
+
+// ## Random tours
 
 fn random_start(edit rng: random.Rng, edit tour: Tour) -> Model {
   var model = Model { kms: [], pumps: Set(), members: [], group_size: 2 + rng.below(4) }, km = 0
@@ -110,88 +295,95 @@ fn random_start(edit rng: random.Rng, edit tour: Tour) -> Model {
     model.members.push(Member { name: "r{number}", range, reserve, skill })
   }
 
-  send_all(edit tour, ["GROUPSIZE {model.group_size}", "ROLLCALL km0"])
+  send_all(edit tour, ["GROUPSIZE {model.group_size}"])
   model
 }
 
-// Records one piece of news about one rider, in both the tour and the model.
-fn Model.report(edit self, edit rng: random.Rng, edit tour: Tour) {
-  (km, has_pump) = (@km, @pumps.has(@km))
-  edit member = @members[rng.below(@members.size)]
-  match rng.below(20) {
-    0..=2 => {
-      (line, answer): (Text, Answer) = match rng.below(3) {
-        0 => ("ABSENT {member.name}", :unheard)
-        1 => ("EXCUSE {member.name} late", :excused)
-        else => ("WITHDRAW {member.name} ill", :withdrawn)
-      }
-
-      send_all(edit tour, [line])
-      member.answer = answer
-      member.runs_dry_at = none
-    }
-    3 => {
-      place = "warung {rng.below(100)}"
-      send_all(edit tour, ["SEEN {member.name} {place}"])
-      member.last_place = place
-    }
-    4..=11 => {
-      send_all(edit tour, ["HERE {member.name}"])
-      member.answer = :here
-      member.last_place = "km{km}"
-    }
-    12..=17 => {
-      is_filled = outcome(edit tour, "REFUEL {member.name}") == "OK"
-      expect is_filled == (member.answer is :here and has_pump)
-      if is_filled { member.runs_dry_at = km + member.range }
-    }
-    else => {
-      reading = rng.below(25)
-      is_taken = outcome(edit tour, "GAUGE {member.name} {reading}") == "OK"
-      expect is_taken == (member.answer is :here and reading <= member.range)
-      if is_taken { member.runs_dry_at = km + reading }
-    }
-  }
+// This is nearly always someone on the roster.
+fn Model.random_name(self, edit rng: random.Rng) -> Text {
+  if rng.below(15) > 0 and rng.choice(@members) is some(member) { return member.name }
+  "r{rng.below(8)}"
 }
 
-// Tries to depart, and if that works, halts somewhere on the leg. Returns the outcome.
-fn Model.try_to_ride(edit self, edit rng: random.Rng, edit tour: Tour) -> Text {
-  code = outcome(edit tour, "PLAN")
-  plan = send(edit tour, "PLAN")
-  expect send(edit tour, "DEPART") == plan
-  if @refusal() is some(refusal) {
-    expect code == refusal
-    return code
+// This is usually a stop on the leg or just past it, and otherwise nearly always on the route.
+fn Model.random_km(self, edit rng: random.Rng) -> Int {
+  near = @kms.filter(km => @stage is :riding(to, _) and @km <= km <= to + 6)
+  if rng.below(3) > 0 and rng.choice(near) is some(km) { return km }
+  if rng.below(10) > 0 and rng.choice(@kms) is some(km) { return km }
+  rng.below(50)
+}
+
+fn Model.random_step(edit self, edit rng: random.Rng, planned: Stage?) -> Step {
+  // Left to chance alone, the convoy would seldom move.
+  if planned is some(stage) and rng.below(3) > 0 { return @depart(stage) }
+  if @stage is not :halted and rng.below(4) == 0 { return @call_the_roll(@random_km(edit rng)) }
+  if rng.below(3) == 0 and @members.first_where(member => member.answer is :unheard) is some(late) {
+    return @mark([late.name], :here)
   }
 
-  expect code == "OK"
-  to = @last_safe_stop() else panic("the model would have refused")
-  @check_departure(plan, to)
-
-  for edit member in @members {
-    if member.answer is :here { member.last_place = "km{@km}" }
-    if member.answer is not :withdrawn { member.answer = :unheard }
+  if rng.below(3) == 0
+      and @continuing().first_where(member => member.runs_dry_at is none) is some(unread) {
+    return @gauge(unread.name, unread.range - rng.below(4))
   }
 
-  halts = @kms.filter(km => @km <= km <= to)
-  @km = halts[rng.below(halts.size)]
-  send_all(edit tour, ["ROLLCALL km{@km}"])
-  code
+  name = @random_name(edit rng)
+  var names: List<Text> = [name]
+  while rng.below(2) == 0 { names.push(@random_name(edit rng)) }
+  match rng.below(29) {
+    0 => @mark(names, :unheard)
+    1 => @mark([name], :excused)
+    2 => @mark([name], :withdrawn)
+    3..=12 => @mark(names, :here)
+    13..=14 => @see(name, "warung {rng.below(100)}")
+    15..=22 => @refuel(names)
+    23..=26 => @gauge(name, rng.below(25))
+    27 => @call_the_roll(@random_km(edit rng))
+    else => @finish()
+  }
 }
 
 test "random tours agree with the model" {
   set_time_limit(120s)
-  var outcomes = Map<Text, Int>()
-  for seed in 0..150 {
+  var tried = Map<Text, Int>()
+  for seed in 0..300 {
     var rng = random.new(u64(seed)), tour = Tour()
     var model = random_start(edit rng, edit tour)
-    for _ in 0..200 {
-      model.report(edit rng, edit tour)
-      model.check_missing(send(edit tour, "MISSING"))
-      outcomes.increment(model.try_to_ride(edit rng, edit tour))
+    for _ in 0..300 {
+      model.now += 1s
+      plan = send(edit tour, "PLAN")
+      planned = model.check_plan(plan)
+      if planned is none {
+        expect send(edit tour, "DEPART", model.now) == plan
+        tried.increment("DEPART {code_of(plan)}")
+      }
+
+      step = model.random_step(edit rng, planned)
+      reply = send(edit tour, step.line, model.now)
+      expect code_of(reply) == step.code
+      if step.line == "DEPART" { expect reply == plan }
+      model.check_queries(edit tour)
+
+      verb = step.line.cut(' ').0
+      tried.increment("{verb} {step.code} {step.case}".trim_end())
     }
   }
 
-  // The tours are varied enough to meet every outcome many times.
-  expect outcomes.size == 7 and outcomes.all((_, count) => count >= 20)
+  // The tours are varied enough to meet each of these many times.
+  expect steps_to_try.filter(step => (tried.get(step) else 0) < 20) == []
 }
+
+const steps_to_try: List<Text> = [
+  "DEPART OK",
+  "DEPART missing",
+  "DEPART nobody-present",
+  "DEPART end-of-route",
+  "DEPART fuel-unknown",
+  "DEPART out-of-range",
+  "DEPART unqualified",
+  "SEEN OK on a leg",
+  "ROLLCALL OK past the leg's end",
+  "ROLLCALL OK past an empty tank",
+  "ROLLCALL OK after withdrawing from the last tour",
+  "ROLLCALL behind",
+  "FINISH missing",
+]

@@ -5,23 +5,27 @@ import ./replies
 import ./tour { Tour }
 
 // Returns the reply without its last newline. A refused request's draft is discarded.
-pub fn send(edit tour: Tour, line: Str) -> Text {
+pub fn send(edit tour: Tour, line: Str, now: Moment = Moment.epoch()) -> Text {
   var draft = copy tour
-  reply = respond(edit draft, line) catch refusal { return replies.refused(refusal).trim_end() }
+  reply = respond(edit draft, line, now) catch refusal {
+    return replies.refused(refusal).trim_end()
+  }
+
   tour = draft
   reply.trim_end()
 }
 
-fn respond(edit tour: Tour, line: Str) -> Text {
+fn respond(edit tour: Tour, line: Str, now: Moment) -> Text {
   match protocol.parse(line) {
     :query(query) => commands.answer(tour, query)
-    :command(command) => commands.run(edit tour, command, Moment.epoch())
+    :command(command) => commands.run(edit tour, command, now)
   }
 }
 
+pub fn outcome(edit tour: Tour, line: Str) -> Text { code_of(send(edit tour, line)) }
+
 // Returns "OK", or the code that follows ERR.
-pub fn outcome(edit tour: Tour, line: Str) -> Text {
-  reply = send(edit tour, line)
+pub fn code_of(reply: Str) -> Text {
   match reply.lines().last()?.words().list() {
     some(["OK"]) => "OK"
     some(["ERR", code, ..]) => code
