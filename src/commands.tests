@@ -20,10 +20,10 @@ type Stage = idle | halted | riding(to: Int, groups: List<Text>)
 
 // The stop at each km is named after it, as in "km40".
 type Model {
-  kms: List<Int>,
-  pumps: Set<Int>,
-  members: List<Member>,
-  group_size: Int,
+  kms: List<Int> = [],
+  pumps: Set<Int> = Set(),
+  members: List<Member> = [],
+  group_size: Int = 6,
   stage: Stage = :idle,
   km: Int = 0,  // Where the convoy is halted, or last was.
   now: Moment = Moment.epoch(),
@@ -35,11 +35,11 @@ fn Model.continuing(self) -> List<Member> { @members.filter(member => member.ans
 
 // Rides on a kilometre at a time, until some bike would have to use its reserve.
 fn Model.last_safe_stop(self) -> Int? {
-  finish = @kms[@kms.size - 1]
+  finish = try @kms.last()
   var found: Int? = none
   for km in @km + 1..=finish {
     if @continuing().any(one => one.runs_dry_at is some(dry) and km + one.reserve > dry) { break }
-    if @pumps.has(km) or km == finish { found = km }
+    if @can_end_at(km) { found = km }
   }
 
   found
@@ -82,6 +82,10 @@ fn Model.departure_code(self) -> Text {
   ])
 }
 
+fn pump_word(has_fuel: Bool) -> Str {
+  if has_fuel { "fuel" } else { "dry" }
+}
+
 fn Model.member_line(self, member: Member) -> Text {
   match (member.answer, member.runs_dry_at) {
     (:unheard, _) => "missing {member.name} {member.sighting}"
@@ -92,9 +96,33 @@ fn Model.member_line(self, member: Member) -> Text {
   }
 }
 
+fn Model.can_end_at(self, km: Int) -> Bool { @pumps.has(km) or @kms.last() == km }
+
+fn Model.dry_warning(self) -> List<Text> {
+  :riding(to, _) = @stage else return []
+  if @can_end_at(to) { return [] }
+  ["warning km{to} has no fuel, so halt sooner if you can and plan again"]
+}
+
+// Rides on from `start` a kilometre at a time, filling up at every pump.
+fn Model.gap_warning(self, member: Member, start: Int) -> Text? {
+  var filled_at = start
+  for km in start + 1..=try @kms.last() {
+    if not @can_end_at(km) { continue }
+    if km + member.reserve > filled_at + member.range {
+      return "warning {member.name} can't cover the {km - filled_at} km from km{filled_at} to km{km} on a full tank"
+    }
+
+    filled_at = km
+  }
+
+  none
+}
+
 fn Model.leg_lines(self, to: Int, groups: List<Text>) -> List<Text> {
-  reason = if @kms.last() == to { "finish" } else { "fuel" }
-  ["leg km{@km} km{to} {to - @km} {reason}"] + groups
+  reason = if @kms.last() == to { "finish" } else if @pumps.has(to) { "fuel" } else { "dry" }
+  gaps = @continuing().filter_map(member => @gap_warning(member, to))
+  ["leg km{@km} km{to} {to - @km} {reason}"] + groups + @dry_warning() + gaps
 }
 
 fn Model.status_lines(self) -> List<Text> {
@@ -106,12 +134,11 @@ fn Model.status_lines(self) -> List<Text> {
   }
 }
 
-// Returns the detail lines of a reply that has to be OK, apart from its warnings.
+// Returns the detail lines of a reply that has to be OK.
 fn details(reply: Str) -> List<Text> {
-  expect code_of(reply) == "OK"
-  reply.lines()
-    .filter(line => line != "OK" and not line.starts_with("warning "))
-    .map(line => Text(line))
+  lines = reply.lines().map(line => Text(line))
+  expect lines.last() == "OK"
+  lines[..lines.size - 1]
 }
 
 fn Model.has_skill(self, name: Str, skill: Str) -> Bool {
@@ -145,6 +172,10 @@ fn Model.check_plan(self, reply: Str) -> Stage? {
 }
 
 fn Model.check_queries(self, edit tour: Tour) {
+  expect details(send(edit tour, "ROUTE"))
+    == @kms.map(km => "stop km{km} {km} {pump_word(@pumps.has(km))}")
+  expect details(send(edit tour, "ROSTER"))
+    == @members.map(one => "rider {one.name} {one.range} {one.reserve} {one.skill}")
   expect details(send(edit tour, "STATUS")) == @status_lines()
   missing = send(edit tour, "MISSING")
   if @stage is :halted {
@@ -169,6 +200,86 @@ fn Model.member(self, name: Str) -> edit Member {
 }
 
 fn Model.seen_at(self, place: Str) -> Text { "seen {@now} at {place}" }
+
+// A step that may come at any stage, which is then its case.
+fn Model.step(self, line: Str, code: Str) -> Step {
+  case = match @stage {
+    :idle => "between tours"
+    :halted => "at a halt"
+    :riding(_, _) => "on a leg"
+  }
+
+  Step { line, code, case }
+}
+
+fn Model.is_riding(self) -> Bool { @stage is :riding(_, _) }
+
+fn Model.add_stop(edit self, km: Int, has_fuel: Bool) -> Step {
+  code = verdict([(@kms.has(km), "stop-exists")])
+  if code == "OK" {
+    @kms.insert(@kms.count(other => other < km), km)
+    if has_fuel { @pumps.add(km) }
+  }
+
+  @step("STOP km{km} {km} {pump_word(has_fuel)}", code)
+}
+
+fn Model.remove_stop(edit self, km: Int) -> Step {
+  code = verdict([
+    (not @kms.has(km), "no-such-stop"),
+    (@stage is not :idle and km == @km, "stop-in-use"),
+    (@stage is :riding(to, _) and km == to, "stop-in-use"),
+  ])
+  if code == "OK" {
+    @kms.retain(other => other != km)
+    @pumps.swap_remove(km)
+  }
+
+  @step("UNSTOP km{km}", code)
+}
+
+fn Model.set_pump(edit self, km: Int, has_fuel: Bool) -> Step {
+  code = verdict([(not @kms.has(km), "no-such-stop")])
+  if code == "OK" {
+    if has_fuel { @pumps.add(km) } else { @pumps.swap_remove(km) }
+  }
+
+  @step("PUMP km{km} {pump_word(has_fuel)}", code)
+}
+
+fn Model.enroll(edit self, member: Member) -> Step {
+  code = verdict([(@is_riding(), "riding"), (@has_member(member.name), "rider-exists")])
+  if code == "OK" { @members.push(member) }
+  @step("RIDER {member.name} {member.range} {member.reserve} {member.skill}", code)
+}
+
+fn Model.drop(edit self, name: Str) -> Step {
+  code =
+    verdict([(not @has_member(name), "no-such-rider"), (@stage is not :idle, "tour-under-way")])
+  if code == "OK" { @members.retain(member => member.name != name) }
+  @step("DROP {name}", code)
+}
+
+fn Model.change_bike(edit self, name: Str, range: Int, reserve: Int) -> Step {
+  code = verdict([(@is_riding(), "riding"), (not @has_member(name), "no-such-rider")])
+  if code == "OK" {
+    @member(name) = Member { ..@member(name), range, reserve, runs_dry_at: none }
+  }
+
+  @step("BIKE {name} {range} {reserve}", code)
+}
+
+fn Model.change_skill(edit self, name: Str, skill: Str) -> Step {
+  code = verdict([(@is_riding(), "riding"), (not @has_member(name), "no-such-rider")])
+  if code == "OK" { @member(name).skill = skill }
+  @step("SKILL {name} {skill}", code)
+}
+
+fn Model.change_group_size(edit self, size: Int) -> Step {
+  code = verdict([(@is_riding(), "riding")])
+  if code == "OK" { @group_size = size }
+  @step("GROUPSIZE {size}", code)
+}
 
 fn Model.mark(edit self, names: [Text], answer: Answer) -> Step {
   line = match answer {
@@ -196,11 +307,7 @@ fn Model.mark(edit self, names: [Text], answer: Answer) -> Step {
 fn Model.see(edit self, name: Str, place: Str) -> Step {
   code = verdict([(not @has_member(name), "no-such-rider")])
   if code == "OK" { @member(name).sighting = @seen_at(place) }
-  Step {
-    line: "SEEN {name} {place}",
-    code,
-    case: if @stage is :riding(_, _) { "on a leg" } else { "" },
-  }
+  @step("SEEN {name} {place}", code)
 }
 
 // Returns the code for recording this rider's fuel, apart from what depends on the amount.
@@ -236,7 +343,7 @@ fn Model.call_the_roll(edit self, km: Int) -> Step {
   code = verdict([
     (not @kms.has(km), "no-such-stop"),
     (@stage is :halted, "roll-call-open"),
-    (@stage is :riding(_, _) and km < @km, "behind"),
+    (@is_riding() and km < @km, "behind"),
   ])
   if code != "OK" { return Step { line, code } }
 
@@ -278,24 +385,24 @@ fn Model.finish(edit self) -> Step {
 
 // ## Random tours
 
+fn random_member(edit rng: random.Rng, name: Str) -> Member {
+  skill = ["plain", "front", "rear", "both", "both"][rng.below(5)]
+  Member { name, range: 10 + rng.below(15), reserve: rng.below(4), skill }
+}
+
 fn random_start(edit rng: random.Rng, edit tour: Tour) -> Model {
-  var model = Model { kms: [], pumps: Set(), members: [], group_size: 2 + rng.below(4) }, km = 0
+  var model = Model {}, steps = List<Step>(), km = 0
   for _ in 0..8 {
-    has_fuel = rng.below(4) > 0
-    send_all(edit tour, ["STOP km{km} {km} {if has_fuel { "fuel" } else { "dry" }}"])
-    model.kms.push(km)
-    if has_fuel { model.pumps.add(km) }
+    steps.push(model.add_stop(km, rng.below(4) > 0))
     km += 1 + rng.below(8)
   }
 
   for number in 0..2 + rng.below(5) {
-    (range, reserve) = (10 + rng.below(15), rng.below(4))
-    skill = ["plain", "front", "rear", "both", "both"][rng.below(5)]
-    send_all(edit tour, ["RIDER r{number} {range} {reserve} {skill}"])
-    model.members.push(Member { name: "r{number}", range, reserve, skill })
+    steps.push(model.enroll(random_member(edit rng, "r{number}")))
   }
 
-  send_all(edit tour, ["GROUPSIZE {model.group_size}"])
+  if rng.below(5) > 0 { steps.push(model.change_group_size(2 + rng.below(4))) }
+  for step in steps { send_all(edit tour, [step.line]) }
   model
 }
 
@@ -313,7 +420,25 @@ fn Model.random_km(self, edit rng: random.Rng) -> Int {
   rng.below(50)
 }
 
+// Changes the route, the roster or the group size.
+fn Model.random_edit(edit self, edit rng: random.Rng) -> Step {
+  (name, km, other) =
+    (@random_name(edit rng), @random_km(edit rng), random_member(edit rng, "r{rng.below(8)}"))
+  match rng.below(10) {
+    0..=1 => @add_stop(rng.below(50), rng.below(4) > 0)
+    2 => @remove_stop(km)
+    3..=4 => @set_pump(km, rng.below(3) > 0)
+    5 => @enroll(other)
+    6 => @drop(name)
+    7 => @change_bike(name, other.range, other.reserve)
+    8 => @change_skill(name, other.skill)
+    else => @change_group_size(2 + rng.below(4))
+  }
+}
+
 fn Model.random_step(edit self, edit rng: random.Rng, planned: Stage?) -> Step {
+  if rng.below(if @stage is :halted { 10 } else { 3 }) == 0 { return @random_edit(edit rng) }
+
   // Left to chance alone, the convoy would seldom move.
   if planned is some(stage) and rng.below(3) > 0 { return @depart(stage) }
   if @stage is not :halted and rng.below(4) == 0 { return @call_the_roll(@random_km(edit rng)) }
@@ -360,11 +485,18 @@ test "random tours agree with the model" {
       step = model.random_step(edit rng, planned)
       reply = send(edit tour, step.line, model.now)
       expect code_of(reply) == step.code
-      if step.line == "DEPART" { expect reply == plan }
+      if step.line == "DEPART" {
+        expect reply == plan
+      } else if step.code == "OK" {
+        expect details(reply) == model.dry_warning()
+      }
+
       model.check_queries(edit tour)
 
       verb = step.line.cut(' ').0
       tried.increment("{verb} {step.code} {step.case}".trim_end())
+      if reply.contains(" has no fuel, so halt") { tried.increment("{verb} warns of a dry stop") }
+      if reply.contains(" on a full tank") { tried.increment("{verb} warns of a gap") }
     }
   }
 
@@ -386,4 +518,21 @@ const steps_to_try: List<Text> = [
   "ROLLCALL OK after withdrawing from the last tour",
   "ROLLCALL behind",
   "FINISH missing",
+  "DEPART warns of a gap",
+  "PUMP warns of a dry stop",
+  "STOP warns of a dry stop",
+  "STOP OK at a halt",
+  "STOP OK on a leg",
+  "UNSTOP OK at a halt",
+  "UNSTOP OK on a leg",
+  "UNSTOP stop-in-use on a leg",
+  "RIDER OK at a halt",
+  "RIDER riding on a leg",
+  "BIKE OK at a halt",
+  "BIKE riding on a leg",
+  "SKILL OK at a halt",
+  "SKILL riding on a leg",
+  "GROUPSIZE OK at a halt",
+  "DROP OK between tours",
+  "DROP tour-under-way at a halt",
 ]
