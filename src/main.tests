@@ -111,6 +111,16 @@ test "a line that's too long closes the connection" {
   })
 }
 
+test "a silent captain is kept for 30 minutes, and then closed" {
+  with_server(() => {
+    sign_in("captain")
+    wait(29m)
+    expect send("captain", "ROUTE") == "OK"
+    wait(31m)
+    expect write_bytes("captain", "", 1s).is_closed()
+  })
+}
+
 test "a shutdown doesn't wait for an idle client" {
   with_server(() => {
     sign_in("captain")
@@ -202,6 +212,19 @@ test "a departure that can't be saved doesn't happen" {
 
     set_disk_fault(:ok)
     expect send("captain", "DEPART") == departure
+  })
+}
+
+test "nobody is told of a departure until it's on disk" {
+  with_server(() => {
+    prepare("writer")
+    sign_in("reader")
+    set_disk_fault(:slow(3s))
+    expect write_bytes("writer", "DEPART\n", 1s).bytes().is_empty()
+    expect send("reader", "STATUS").starts_with("halted palu 0\n")
+
+    expect write_bytes("writer", "", 10s).bytes() == "{departure}\n"
+    expect send("reader", "STATUS").starts_with("leg palu poso ")
   })
 }
 

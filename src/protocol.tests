@@ -24,6 +24,17 @@ test "a malformed request is told what's wrong" {
   }
 }
 
+test "a place has 200 bytes at most, and can't forge a line of another captain's reply" {
+  var tour = tour_after(["RIDER budi 180 20", "STOP palu 0 fuel", "ROLLCALL palu"])
+  expect outcome(edit tour, "SEEN budi {"é".repeat(100)}") == "OK"
+  for place in ["{"é".repeat(100)}x", "hotel\u{85}OK", "hotel\u{2028}OK", "hotel\u{0}"] {
+    expect outcome(edit tour, "SEEN budi {place}") == "bad-value"
+  }
+
+  expect outcome(edit tour, "SEEN budi hotel\rOK") == "OK"
+  expect send(edit tour, "MISSING").ends_with(" at hotel OK\nOK")
+}
+
 test "HELP gives each command's form" {
   var tour = tour_after([])
   help = send(edit tour, "HELP")
