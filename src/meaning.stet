@@ -8,8 +8,8 @@ import ./values { Name }
 
 pub spec fn riders_follow(command: Command, now: Moment, before: Tour, after: Tour) -> Bool {
   every name, rider in after.riders {
-    attendance_follows(command, name, before.riders.get(name), rider)
-      and fuel_follows(command, name, before.riders.get(name), rider)
+    attendance_follows(command, name, before.riders.get(name), rider, before.phase)
+      and fuel_follows(command, name, before.riders.get(name), rider, before)
       and bike_follows(command, name, before.riders.get(name), rider)
       and skill_follows(command, name, before.riders.get(name), rider)
       and sighting_follows(command, name, before.riders.get(name), rider, before.phase, now)
@@ -54,24 +54,46 @@ spec fn route_follows(command: Command, before: Route, after: Route) -> Bool {
 // Each of the rest is about one part of a rider's record. `was` is the record before the command,
 // and is none for a new rider.
 
-spec fn attendance_follows(command: Command, name: Name, was: Rider?, rider: Rider) -> Bool {
+spec fn attendance_follows(
+  command: Command,
+  name: Name,
+  was: Rider?,
+  rider: Rider,
+  phase: Phase,
+) -> Bool {
   match command {
     :mark(names, attendance) if names.has(name) => rider.attendance == attendance
     :add_rider(named, _, _) if named == name => rider.attendance is :missing
-    :open_roll_call(_) => rider.attendance is :missing
-      or (rider.attendance is :withdrawn(_) and was?.attendance == rider.attendance)
+    :open_roll_call(_) if phase is :idle or was?.attendance is not some(:withdrawn(_)) =>
+      rider.attendance is :missing
     else => was?.attendance == rider.attendance
   }
 }
 
-spec fn fuel_follows(command: Command, name: Name, was: Rider?, rider: Rider) -> Bool {
+spec fn is_at_pump(tour: Tour) -> Bool {
+  tour.phase is :halted(at)
+    and any stop in tour.route.stops { stop.name == at.name and stop.has_fuel }
+}
+
+spec fn fuel_follows(
+  command: Command,
+  name: Name,
+  was: Rider?,
+  rider: Rider,
+  before: Tour,
+) -> Bool {
   match command {
-    :refuel(names) if names.has(name) => rider.fuel == rider.bike.range
-    :set_fuel(named, km) if named == name => rider.fuel == km
+    :refuel(names) if names.has(name) =>
+      rider.attendance is :present and is_at_pump(before) and rider.fuel == rider.bike.range
+    :set_fuel(named, km) if named == name => rider.attendance is :present and rider.fuel == km
     :set_bike(named, _) if named == name => rider.fuel is none
     :mark(names, attendance) if names.has(name) and attendance is not :present => rider.fuel is none
-    :open_roll_call(_) =>
-      rider.fuel is none or (rider.fuel is some(left) and was?.fuel is some(km) and left <= km)
+    :open_roll_call(stop) => before.route.stop(stop) returns at
+      and if before.phase is :riding(leg) and was?.fuel is some(km) and km >= at.km - leg.from.km {
+        rider.fuel is some(left) and left == km - (at.km - leg.from.km)
+      } else {
+        rider.fuel is none
+      }
     else => rider.fuel == was?.fuel
   }
 }

@@ -30,8 +30,8 @@ pub type Tour {
     if rides_safely(old self) { rides_safely(self) }
   }
 
-  // **Nobody is left behind.** A roll call doesn't close while a rider is missing, and nobody can
-  // be taken off the roster to get around that.
+  // **Nobody is left behind.** A roll call doesn't close while a rider is missing. It can't be
+  // skipped, and nobody can be taken off the roster, to get around that.
   claim every method { leaves_nobody_behind(old self, self) }
 
   // The roster has just the riders that the captain has put on it.
@@ -72,12 +72,12 @@ spec fn nobody_is_missing(roster: Map<Name, Rider>) -> Bool {
 }
 
 pub spec fn leaves_nobody_behind(before: Tour, after: Tour) -> Bool {
-  (if before.phase is :halted(_) and after.phase != before.phase {
-    nobody_is_missing(before.riders)
-  })
-    and (if before.phase is not :idle {
-      every name, _ in before.riders { after.riders.has(name) }
-    })
+  keeps_roster = every name, _ in before.riders { after.riders.has(name) }
+  match before.phase {
+    :idle => after.phase is not :riding(_)
+    :halted(_) => keeps_roster and (after.phase == before.phase or nobody_is_missing(before.riders))
+    :riding(_) => keeps_roster and (after.phase == before.phase or after.phase is :halted(_))
+  }
 }
 
 // Whether these riders may set out on the leg. NOTES.md gives the rules in words.
