@@ -8,13 +8,14 @@
 - **Who may use the server?** The spec names only the captain, and riders' whereabouts are private, so every client signs in as a captain.
 
 ## Rules that must always hold
-1. **Nobody is left behind.** The convoy doesn't depart, and the tour doesn't end, until every rider is present or explicitly accounted for.
+1. **Nobody is left behind.** The convoy doesn't depart, and the tour doesn't end, until every rider is present or explicitly accounted for. Only the captain's word does that.
 2. **Everyone who rides on is in exactly one group,** and nobody else is in any.
 3. **Every group is small, and has a qualified rider at the front and another at the rear.**
-4. **Nobody is sent further than their fuel goes.** No leg is longer than any continuing bike's remaining range, less its reserve.
+4. **Nobody is sent further than their fuel goes.** No leg is longer than any continuing bike's remaining range, less its reserve. Only a refill or a reading adds to that range.
 5. **We stop for fuel only when we have to.** A leg ends at the finish if every bike can get there, and otherwise at the furthest pump that they all can reach.
-6. **A missing rider is listed with the last place they were seen.**
+6. **A missing rider is listed with the last place they were seen.** A sighting is never made up or erased.
 7. **What the server has confirmed isn't lost,** even if the power fails.
+8. **Only a captain can see or change the tour.**
 
 ## Other rules
 - A server holds one route, one roster and one tour at a time, and keeps no history.
@@ -27,6 +28,6 @@
 - While the convoy is riding, the roster, the group size, attendance and fuel can't change. The route can, and if the leg's end is left without fuel, `STATUS` and the reply to each change warn of it.
 - The stop where the convoy is halted, and the two ends of its leg, can't be removed.
 - No two stops share a name or a km, and no two riders share a name. A reserve is less than its bike's range.
-- Groups are formed afresh at each departure, and the same riders get the same groups. Their sizes differ by one at most.
+- Groups are formed afresh at each departure, and depend only on who is present, their skills, their order on the roster and the group size. Their sizes differ by one at most.
 - The limits are 500 riders, 500 stops, 100,000 km, 32 bytes for a name, 200 for a place or a reason, and 4,096 for a line.
 - A connection is closed after a failed sign-in, a line that's too long, or 30 minutes of silence. Once a captain has signed in, a typo doesn't close it.

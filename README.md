@@ -75,17 +75,41 @@ Distances and fuel are in whole kilometres. A name is letters, digits and hyphen
 NOTES.md has the finer rules and the limits.
 
 ## What's proved
-These are about what the captain has recorded. The server can't know of a wrong reading or an unreported detour.
-- The convoy doesn't depart, and the tour doesn't finish, while a rider is marked as missing. Nobody can be taken off the roster during a tour, and each roll call marks everyone as missing who hasn't withdrawn.
+These are about what the captain has recorded. The server can't know of a wrong reading or an unreported detour. They hold for a server that began with no data, from a request that has been parsed to the tour that's handed to the store.
+
+**Who is there**
+- The convoy doesn't depart, and the tour doesn't finish, while a rider is marked as missing. Nobody can be taken off the roster during a tour.
+- Only `HERE`, `EXCUSE` and `WITHDRAW` account for a rider, and only for those they name. A new rider is missing, and each roll call marks everyone as missing who hasn't withdrawn from this tour.
+- The list of missing riders has exactly those who are marked as missing, each with their last sighting. That changes only by `SEEN` or `HERE` for that rider, or by a departure that they ride in, and then to that place and time.
+
+**Groups**
 - From departure until the next roll call, every rider who was present is in exactly one group, and nobody else is in any. No group is over the size limit, and each has a qualified front rider and a different, qualified rear rider.
-- No leg is longer than any of those bikes' remaining range less its reserve. At the next roll call, a bike's fuel is what it left with less the distance ridden, or else is unknown, and no bike departs with unknown fuel.
+- The groups are as few as the limit allows, and their sizes differ by one at most.
+
+**Fuel**
+- No leg is longer than any continuing bike's remaining range less its reserve, and no bike departs with unknown fuel.
+- Only `REFUEL` and `GAUGE` add fuel, and only to the present riders that they name. `REFUEL` needs a pump. `BIKE`, `ABSENT`, `EXCUSE` and `WITHDRAW` forget that rider's fuel. Once a rider is added, only `BIKE` changes their range or reserve, and only `SKILL` their skill.
+- A roll call opens at the stop that was named. There a bike has the fuel that it left with, less the distance ridden. That's unknown if it would be below zero, and at the start of a tour.
 - At departure, a leg ends at a pump or the finish, and at the furthest one that every bike can reach.
-- The search for a stop fails only if none is in reach, and the grouping only if there are too few qualified riders.
-- The list of missing riders has exactly those who are marked as missing, and opening a roll call keeps each one's last sighting.
-- No command or query runs until the library has accepted a captain's token.
+- The search for a later gap finds the first one that a bike can't cross on a full tank, and finds none if there's none. Turning that into warnings is only tested.
+
+**Leaving, and the route**
+- `DEPART` is refused only if no roll call is open, someone is missing, nobody is present, no pump or finish ahead is known to be in every bike's reach, or too few riders are qualified. It can still fail to be saved.
+- The stops are in order, and no two share a name or a km. Only `STOP`, `UNSTOP` and `PUMP` change the route, each just at the stop that it names, and the stops that the convoy is using stay on it.
+
+**The server**
+- A connection can't read or change the saved tour until the library has accepted a captain's token on it.
+- A command succeeds only with a reply that the store has handed back.
+- That nobody is left behind, that each continuing rider has one small, well-led group, and that no leg outruns a bike's fuel are proved of every change that's saved, whichever code makes it.
+
+The proofs take the libraries' word that the store syncs a change before it hands back the reply, that it discards one that fails, and that tokens are checked properly. They don't rule out a panic.
+
+## What's checked as it runs
+- The form of names and notes, the range of each distance, that a reserve is less than its range, and that no bike has more fuel than its tank holds. These are checked when the saved tour is read too, as is the order of the stops.
 
 ## What's only tested
-- Reading requests, calling the right rule for each, and wording the replies, including the place that `MISSING` shows. Random tours are compared with a separate model.
-- That `DEPART` goes through when nothing is in its way, that groups are as few and as even as they can be, and the warnings.
-- That confirmed changes survive a crash or a power failure, and that captains who act at once don't lose each other's changes.
+- Reading a line as the right request, passing that and the time on, and wording the replies. That includes which refusal is given, the place that `MISSING` shows, the groups' lines and the warnings. Random tours send every command, between tours, at halts and on legs, and compare the replies with a separate model.
+- That a list of riders with one wrong name changes nothing, and that the other commands are accepted when they should be.
+- That confirmed changes survive a crash or a power failure, that nobody sees a change before it's saved, and that captains who act at once don't lose each other's changes.
+- That a stranger's reply doesn't depend on the tour, and the limits on a line's length and on silence.
 - A tour of 500 riders and 500 stops, on the built server.
