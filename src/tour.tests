@@ -262,3 +262,14 @@ test "the captain is warned if the pump ahead runs dry during the ride" {
     == ["leg palu parigi 85 dry", "group 1 ayu citra budi", warning]
   expect send(edit tour, "PUMP parigi fuel") == "OK"
 }
+
+test "a pump that runs dry during the ride doesn't hide the gap that it leaves" {
+  var tour = ready_at_palu()
+  send_all(edit tour, ["PUMP toboli fuel", "BIKE budi 160 20", "REFUEL budi"])
+  expect send(edit tour, "DEPART") == "leg palu parigi 85 fuel\ngroup 1 ayu citra budi\nOK"
+  send_all(edit tour, ["PUMP parigi dry"])
+  expect send(edit tour, "STATUS").lines().filter(line => line.starts_with("warning ")) == [
+    "warning parigi has no fuel, so halt sooner if you can and plan again",
+    "warning budi can't cover the 155 km from toboli to poso on a full tank",
+  ]
+}
