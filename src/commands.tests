@@ -104,10 +104,10 @@ fn Model.dry_warning(self) -> List<Text> {
   ["warning km{to} has no fuel, so halt sooner if you can and plan again"]
 }
 
-// Rides on from `start` a kilometre at a time, filling up at every pump.
-fn Model.gap_warning(self, member: Member, start: Int) -> Text? {
-  var filled_at = start
-  for km in start + 1..=try @kms.last() {
+// Sets out with a full tank and rides a kilometre at a time, filling up only where there's a pump.
+fn Model.gap_warning(self, member: Member) -> Text? {
+  var filled_at = @km
+  for km in @km + 1..=try @kms.last() {
     if not @can_end_at(km) { continue }
     if km + member.reserve > filled_at + member.range {
       return "warning {member.name} can't cover the {km - filled_at} km from km{filled_at} to km{km} on a full tank"
@@ -121,7 +121,7 @@ fn Model.gap_warning(self, member: Member, start: Int) -> Text? {
 
 fn Model.leg_lines(self, to: Int, groups: List<Text>) -> List<Text> {
   reason = if @kms.last() == to { "finish" } else if @pumps.has(to) { "fuel" } else { "dry" }
-  gaps = @continuing().filter_map(member => @gap_warning(member, to))
+  gaps = @continuing().filter_map(member => @gap_warning(member))
   ["leg km{@km} km{to} {to - @km} {reason}"] + groups + @dry_warning() + gaps
 }
 

@@ -66,6 +66,13 @@ spec fn can_hop_to(stops: [Stop], from: Km, bike: Bike, stop: Stop) -> Bool {
   }
 }
 
+// Whether a bike that leaves `from` with a full tank can get from pump to pump until the finish.
+pub spec fn can_finish(stops: [Stop], from: Km, bike: Bike) -> Bool {
+  every stop in stops {
+    if can_end_leg(stops, from, stop) { can_hop_to(stops, from, bike, stop) }
+  }
+}
+
 // Returns the first gap after `from` that the bike can't cross even on a full tank.
 pub fn first_gap_beyond_range(route: Route, from: Place, bike: Bike) -> Gap? {
   // **No false alarm.** The gap is too long for the bike, and there's no pump inside it.

@@ -120,6 +120,13 @@ pub fn dry_stop_warning(current: Tour) -> List<Text> {
 
 // The captain hears of a gap while there's still time to find a jerrycan or another bike.
 fn gap_warnings(current: Tour, leg: Leg) -> List<Text> {
+  // Silence means that every bike can finish on the pumps that really have fuel.
+  claim if result.is_empty() {
+    every _, rider in current.present_riders() {
+      fuel.can_finish(current.route.stops, leg.from.km, rider.bike)
+    }
+  }
+
   current.present_riders().filter_map((name, rider) => {
     gap = try fuel.first_gap_beyond_range(current.route, leg.to, rider.bike)
     distance = gap.to.km - gap.from.km
