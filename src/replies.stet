@@ -118,7 +118,8 @@ pub fn dry_stop_warning(current: Tour) -> List<Text> {
   ["warning {leg.to.name} has no fuel, so halt sooner if you can and plan again"]
 }
 
-// The captain hears of a gap while there's still time to find a jerrycan or another bike.
+// The captain hears of a gap while there's still time to find a jerrycan or another bike. The
+// search begins where the leg does, since its end may no longer have fuel.
 fn gap_warnings(current: Tour, leg: Leg) -> List<Text> {
   // Silence means that every bike can finish on the pumps that really have fuel.
   claim if result.is_empty() {
@@ -128,7 +129,7 @@ fn gap_warnings(current: Tour, leg: Leg) -> List<Text> {
   }
 
   current.present_riders().filter_map((name, rider) => {
-    gap = try fuel.first_gap_beyond_range(current.route, leg.to, rider.bike)
+    gap = try fuel.first_gap_beyond_range(current.route, leg.from, rider.bike)
     distance = gap.to.km - gap.from.km
     "warning {name} can't cover the {distance} km from {gap.from.name} to {gap.to.name} on a full tank"
   })
