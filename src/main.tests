@@ -228,6 +228,21 @@ test "nobody is told of a departure until it's on disk" {
   })
 }
 
+test "a reply isn't kept waiting while the next request is saved" {
+  with_server(() => {
+    prepare("captain")
+    set_disk_fault(:slow(3s))
+    (connection, request, reply) = each(
+      ("captain", "DEPART", departure),
+      ("captain", "PLAN", departure),
+      ("captain", "RUOTE", "ERR unknown-command try HELP"),
+      ("newcomer", "AUTH {token}", "OK"),
+    )
+    expect write_bytes(connection, "{request}\nSEEN citra hotel\n", 10s).bytes() == "{reply}\n"
+    expect write_bytes(connection, "", 10s).bytes() == "OK\n"
+  })
+}
+
 // This runs many times, with a crash, a power loss or a bad disk at each write in turn.
 test "whatever fails, a departure happens whole or not at all, as its reply says" {
   with_server(() => {
