@@ -243,6 +243,17 @@ test "a reply isn't kept waiting while the next request is saved" {
   })
 }
 
+test "a shutdown partway through several requests answers each one that it began" {
+  with_server(() => {
+    prepare("captain")
+    set_disk_fault(:slow(3s))
+    expect write_bytes("captain", "DEPART\nSEEN citra hotel\n", 1s).bytes().is_empty()
+    send_sigterm()
+    expect write_bytes("captain", "", 10s).bytes()
+      == "{departure}\nERR maybe-saved check before you send that again\n"
+  })
+}
+
 // This runs many times, with a crash, a power loss or a bad disk at each write in turn.
 test "whatever fails, a departure happens whole or not at all, as its reply says" {
   with_server(() => {

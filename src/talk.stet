@@ -42,6 +42,7 @@ pub fn handle_connection(edit connection: listener.Connection, captains: config.
   loop {
     connection.mark_idle()  // A shutdown doesn't wait for a connection that is between requests.
     line = connection.read_line(max_line_size)
+    connection.flush()  // Earlier replies mustn't wait while this request is saved.
     reply = respond(line) catch e {
       match e {
         Refusal(refusal) => replies.refused(refusal)
