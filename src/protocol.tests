@@ -35,6 +35,13 @@ test "a place has 200 bytes at most, and can't forge a line of another captain's
   expect send(edit tour, "MISSING").ends_with(" at hotel OK\nOK")
 }
 
+test "a no-break space doesn't erase a sighting, or account for a rider" {
+  var tour =
+    tour_after(["RIDER budi 180 20", "SEEN budi hotel", "STOP palu 0 fuel", "ROLLCALL palu"])
+  expect outcome(edit tour, "{each("SEEN", "EXCUSE", "WITHDRAW")} budi \u{a0}") == "bad-value"
+  expect send(edit tour, "MISSING").ends_with(" at hotel\nOK")
+}
+
 test "HELP gives each command's form" {
   var tour = tour_after([])
   help = send(edit tour, "HELP")
