@@ -1,3 +1,4 @@
+import unicode
 import ./helpers { outcome, send, tour_after }
 
 test "a malformed request is told what's wrong" {
@@ -40,6 +41,29 @@ test "a no-break space doesn't erase a sighting, or account for a rider" {
     tour_after(["RIDER budi 180 20", "SEEN budi hotel", "STOP palu 0 fuel", "ROLLCALL palu"])
   expect outcome(edit tour, "{each("SEEN", "EXCUSE", "WITHDRAW")} budi \u{a0}") == "bad-value"
   expect send(edit tour, "MISSING").ends_with(" at hotel\nOK")
+}
+
+fn chars_with(property: Str) -> List<Char> {
+  ranges = unicode.property_ranges(property) else panic("Unicode has no such property")
+  var chars = List<Char>()
+  for range in ranges.chunks(2) {
+    for code in range[0]..=range[1] { chars.push(Char(u32(code))) }
+  }
+
+  chars
+}
+
+test "a place or a reason is accepted only if there's something in it to see" {
+  start = "{each("SEEN", "EXCUSE", "WITHDRAW")} budi"
+  for blank in chars_with("White_Space") + chars_with("Default_Ignorable_Code_Point") {
+    expect parse("{start} {blank}") fails _
+    expect parse("{start} {blank} \u{a0}{blank}\u{200b}") fails _
+    if not blank.is_unsafe_to_print() {
+      for mark in ["x", "7", "?", "山", "🏠"] {
+        expect parse("{start} {blank}{mark}{blank}") is :command(_)
+      }
+    }
+  }
 }
 
 test "HELP gives each command's form" {
