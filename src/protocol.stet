@@ -1,4 +1,5 @@
 // Parses a line into a request. README.md describes the commands.
+import unicode
 import ./groups { GroupSize }
 import ./refusal { Refusal }
 import ./riders { Attendance, Bike, Skill }
@@ -111,8 +112,12 @@ fn parse_name(word: Str) -> Name {
 }
 
 fn parse_note(words: [Str]) -> Note {
-  Note.of(words.join(" "))
-    else fail Refusal.bad_value("up to {values.max_note_size} bytes of printable text")
+  text = words.join(" ")
+  if text.char_list().all(c => c.is_space() or unicode.is_default_ignorable(c)) {
+    fail Refusal.bad_value("a place or a reason that isn't blank")
+  }
+
+  Note.of(text) else fail Refusal.bad_value("up to {values.max_note_size} bytes of printable text")
 }
 
 fn parse_km(word: Str) -> Km {
