@@ -73,10 +73,22 @@ spec fn nobody_is_missing(roster: Map<Name, Rider>) -> Bool {
 
 pub spec fn leaves_nobody_behind(before: Tour, after: Tour) -> Bool {
   keeps_roster = every name, _ in before.riders { after.riders.has(name) }
-  match before.phase {
+  calls_everyone(before, after) and match before.phase {
     :idle => after.phase is not :riding(_)
     :halted(_) => keeps_roster and (after.phase == before.phase or nobody_is_missing(before.riders))
     :riding(_) => keeps_roster and (after.phase == before.phase or after.phase is :halted(_))
+  }
+}
+
+// At a new halt, nobody's earlier answer counts, except for a withdrawal from this tour.
+spec fn calls_everyone(before: Tour, after: Tour) -> Bool {
+  if after.phase is :halted(_) and after.phase != before.phase {
+    every name, rider in after.riders {
+      rider.attendance is :missing
+        or (before.phase is not :idle
+          and rider.attendance is :withdrawn(_)
+          and before.riders.get(name)?.attendance == rider.attendance)
+    }
   }
 }
 
