@@ -159,6 +159,37 @@ fn send_together(requests: [Str]) -> List<Text> {
   simulate(only: [], () => tasks.map_index(requests.size, at => send("captain-{at}", requests[at])))
 }
 
+test "a list that's refused partway leaves no trace, even after a restart" {
+  with_server(() => {
+    prepare("before")
+    for request in ["GAUGE ayu 100", "EXCUSE citra late"] { expect send("before", request) == "OK" }
+    status = send("before", "STATUS")
+    (request, refusal) = each(
+      ("HERE citra bdui", "ERR no-such-rider bdui isn't on the roster"),
+      ("ABSENT ayu bdui", "ERR no-such-rider bdui isn't on the roster"),
+      ("REFUEL ayu citra", "ERR not-present mark citra with HERE first"),
+    )
+    expect send("before", request) == refusal
+    expect send("before", "STATUS") == status
+
+    power_loss()
+    start([])
+    sign_in("after")
+    expect send("after", "STATUS") == status
+  })
+}
+
+test "a refusal doesn't tell of another captain's change before it's on disk" {
+  with_server(() => {
+    prepare("writer")
+    sign_in("reader")
+    set_disk_fault(:slow(3s))
+    expect write_bytes("writer", "ABSENT citra\n", 1s).bytes().is_empty()
+    expect write_bytes("reader", "DEPART\n", 1s).bytes().is_empty()
+    expect write_bytes("reader", "", 10s).bytes().starts_with("missing citra ")
+  })
+}
+
 test "when two captains depart at once, the convoy leaves once" {
   with_server(() => {
     prepare("setup")

@@ -63,6 +63,12 @@ fn respond(line: [u8]) -> Text {
     any saved_state.Database<State>.change<Text>(_, _) returned saved { result == saved }
   }
 
+  // It's the reply to that very command, run to its end. So a refusal has to fail the change, and
+  // the store discards whatever had been done by then.
+  claim if succeeds and protocol.parse(line) returns :command(command) {
+    any commands.run(_, given, _) returned reply { given == command and result == reply }
+  }
+
   match protocol.parse(line) {
     :query(query) => commands.answer(database.state().tour, query)
     :command(command) => database.change(
