@@ -84,6 +84,14 @@ pub fn first_gap_beyond_range(route: Route, from: Place, bike: Bike) -> Gap? {
       and every stop in route.stops { not (stop.has_fuel and gap.from.km < stop.km < gap.to.km) }
   }
 
+  // It's the whole gap, from `from` or a pump to the next pump or the finish.
+  claim if result is some(gap) {
+    (gap.from == from or any stop in route.stops { stop.km == gap.from.km and stop.has_fuel })
+      and any stop in route.stops {
+        stop.km == gap.to.km and can_end_leg(route.stops, from.km, stop)
+      }
+  }
+
   // **No gap is missed.** The bike can get from pump to pump until that gap, or else to the finish.
   claim every stop in route.stops {
     if can_end_leg(route.stops, from.km, stop)
