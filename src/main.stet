@@ -1,6 +1,8 @@
 // CAPTAINS=name:token,… convoy --listen HOST:PORT [--data DIR]
 //
 // Takes a motorbike club through roll calls and departures. README.md describes the protocol.
+must only panic explicitly
+
 import cli
 import net
 import system
