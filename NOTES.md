@@ -5,6 +5,10 @@
 - **May one rider be both the front and the rear of a group?** We say no, so a lone rider can't depart.
 - **What counts as accounted for?** The captain either excuses a rider or withdraws them, with a reason. An excuse lasts for one halt, and a withdrawal for the rest of the tour. A sighting isn't enough.
 - **Should a gap later in the route stop today's departure?** If a bike couldn't cross it even on a full tank, we warn and let the convoy go, since the rider may mean to leave before it. The leg across the gap is refused when its turn comes.
+- **What if the convoy turns back?** A roll call at the stop that it left is taken to mean that it never left, so no fuel is deducted. After 40 km out and 40 back, the next leg counts on 80 km that the bikes don't have, unless the captain sends `REFUEL` or `GAUGE`. We could forget everyone's fuel there instead, which would cost new readings after a mistaken `DEPART`.
+- **What if a late rider took a wrong road?** We deduct only the route's distance, even after a `SEEN` somewhere else, so the captain has to send `GAUGE`. We could forget the fuel of anyone who was sighted between two halts.
+- **Should `ABSENT` undo a mistaken `HERE`?** We take it to mean that the rider was here and has gone, so they're listed as last seen at this halt. If they never came, the captain has to send the earlier place again with `SEEN`. We could bring back the earlier sighting, or show both.
+- **Should a sighting elsewhere make a present rider missing?** We say no, so without `ABSENT` they're put in a group, and the departure replaces that sighting. We could have them answer again.
 - **Who may use the server?** The spec names only the captain, and riders' whereabouts are private, so every client signs in as a captain.
 
 ## Rules that must always hold
@@ -25,9 +29,10 @@
 - The convoy never goes back. To undo a roll call at the wrong stop, account for everyone, `FINISH`, and start again at the right one.
 - A new tour calls everyone on the roster, including those who withdrew from the last. Sightings are kept from tour to tour.
 - The sighting that was reported last is the one shown. Answering a roll call and departing both count as being seen at that stop.
-- While the convoy is riding, the roster, the group size, attendance and fuel can't change. The route can, and if the leg's end is left without fuel, `STATUS` and the reply to each change warn of it.
+- While the convoy is riding, the roster, the group size, attendance and fuel can't change. The route can, and if the leg's end is left without fuel, `STATUS` and the reply to each change warn of it. `STATUS` then measures the gap from the last pump before it, or from the leg's start.
 - The stop where the convoy is halted, and the two ends of its leg, can't be removed.
 - No two stops share a name or a km, and no two riders share a name. A reserve is less than its bike's range.
 - Groups are formed afresh at each departure, and depend only on who is present, their skills, their order on the roster and the group size. Their sizes differ by one at most.
+- A place or a reason has to have something visible in it. `EXCUSE` and `WITHDRAW` take one rider, so a second name is read as the reason.
 - The limits are 500 riders, 500 stops, 100,000 km, 32 bytes for a name, 200 for a place or a reason, and 4,096 for a line.
-- A connection is closed after a failed sign-in, a line that's too long, or 30 minutes of silence. Once a captain has signed in, a typo doesn't close it.
+- A connection is closed after a failed sign-in, a line that's too long or takes over a minute to arrive, or 30 minutes of silence. Once a captain has signed in, a typo doesn't close it.

@@ -8,7 +8,7 @@ A TCP server that takes a motorbike club through roll calls and departures. The 
     export TOKEN=$(openssl rand -hex 16); echo $TOKEN
     CAPTAINS=ayu:$TOKEN tmp/main --listen 127.0.0.1:7000 --data data
 
-`CAPTAINS` is a list of `name:token` pairs, with commas between them. The tour is saved in the `--data` folder. Connections aren't encrypted, so reach the server through a VPN or an SSH tunnel.
+`CAPTAINS` is a list of `name:token` pairs, with commas between them. A token can't contain a space. The tour is saved in the `--data` folder. Connections aren't encrypted, so reach the server through a VPN or an SSH tunnel.
 
 Connect with `nc 127.0.0.1 7000`, and send `AUTH` and your token. Below, `>` marks what you send, and a plain `OK` in reply is left out.
 
@@ -48,7 +48,7 @@ Connect with `nc 127.0.0.1 7000`, and send `AUTH` and your token. Below, `>` mar
 ## The protocol
 A request is one line of UTF-8. Its reply is any number of lines that begin in lower case, and then `OK` or `ERR code message`. A refused request changes nothing. But after `ERR maybe-saved`, or no reply, look before you send it again.
 
-Distances and fuel are in whole kilometres. A name is letters, digits and hyphens, in either case. Times are in UTC.
+Distances and fuel are in whole kilometres. A name is the letters a to z, in either case, digits and hyphens. Times are in UTC.
 
 | Request | What it does |
 |-|-|
@@ -80,7 +80,7 @@ These are about what the captain has recorded. The server can't know of a wrong 
 **Who is there**
 - The convoy doesn't depart, and the tour doesn't finish, while a rider is marked as missing. Nobody can be taken off the roster during a tour.
 - Only `HERE`, `EXCUSE` and `WITHDRAW` account for a rider, and only for those they name. A new rider is missing, and each roll call marks everyone as missing who hasn't withdrawn from this tour.
-- The list of missing riders has exactly those who are marked as missing, each with their last sighting. That changes only by `SEEN` or `HERE` for that rider, or by a departure that they ride in, and then to that place and time.
+- The list of missing riders has exactly those who are marked as missing, each with their last sighting. Showing that list in a reply is only tested. While a rider is on the roster, their sighting changes only by `SEEN` or `HERE` for that rider, or by a departure that they ride in, and then to that place and time.
 
 **Groups**
 - From departure until the next roll call, every rider who was present is in exactly one group, and nobody else is in any. No group is over the size limit, and each has a qualified front rider and a different, qualified rear rider.
@@ -91,7 +91,7 @@ These are about what the captain has recorded. The server can't know of a wrong 
 - Only `REFUEL` and `GAUGE` add fuel, and only to the present riders that they name. `REFUEL` needs a pump. `BIKE`, `ABSENT`, `EXCUSE` and `WITHDRAW` forget that rider's fuel. Once a rider is added, only `BIKE` changes their range or reserve, and only `SKILL` their skill.
 - A roll call opens at the stop that was named. There a bike has the fuel that it left with, less the distance ridden. That's unknown if it would be below zero, and at the start of a tour.
 - At departure, a leg ends at a pump or the finish, and at the furthest one that every bike can reach.
-- The search for a later gap finds the first one that a bike can't cross on a full tank, and finds none if there's none. Turning that into warnings is only tested.
+- The search for a later gap finds the first one that a bike can't cross on a full tank, and finds none if there's none. If a leg has no such warning, every bike on it can get from pump to pump until the finish, starting with a full tank. The warnings' words, and which replies have them, are only tested.
 
 **Leaving, and the route**
 - `DEPART` is refused only if no roll call is open, someone is missing, nobody is present, no pump or finish ahead is known to be in every bike's reach, or too few riders are qualified. It can still fail to be saved.
@@ -99,17 +99,18 @@ These are about what the captain has recorded. The server can't know of a wrong 
 
 **The server**
 - A connection can't read or change the saved tour until the library has accepted a captain's token on it.
-- A command succeeds only with a reply that the store has handed back.
-- That nobody is left behind, that each continuing rider has one small, well-led group, and that no leg outruns a bike's fuel are proved of every change that's saved, whichever code makes it.
+- A command succeeds only if it ran to its end, and with the reply that the store has handed back.
+- Some rules are proved of every change that's saved, whichever code makes it: a new halt calls everyone who hasn't withdrawn, no roll call closes with a rider missing, each continuing rider has one small, well-led group, and no leg outruns a bike's recorded fuel. How marks and fuel come to be recorded is proved only of the commands above.
+- No index, sum or conversion in the server's own code can fail.
 
-The proofs take the libraries' word that the store syncs a change before it hands back the reply, that it discards one that fails, and that tokens are checked properly. They don't rule out a panic.
+The proofs take the libraries' word that the store syncs a change before it hands back the reply, that it discards one that fails, and that tokens are checked properly. They don't rule out a panic inside a library, or running out of memory.
 
 ## What's checked as it runs
-- The form of names and notes, the range of each distance, that a reserve is less than its range, and that no bike has more fuel than its tank holds. These are checked when the saved tour is read too, as is the order of the stops.
+- The form of names and notes, the range of each distance, that a reserve is less than its range, and that no bike has more fuel than its tank holds. These are checked when the saved tour is read too, as is the order of the stops, but not the place in a sighting.
 
 ## What's only tested
-- Reading a line as the right request, passing that and the time on, and wording the replies. That includes which refusal is given, the place that `MISSING` shows, the groups' lines and the warnings. Random tours send every command, between tours, at halts and on legs, and compare the replies with a separate model.
+- Reading a line as the right request, passing the time on, and wording the replies. That includes which refusal is given, the place that `MISSING` shows, the groups' lines and the warnings. Random tours send every command, between tours, at halts and on legs, and compare the replies with a separate model.
 - That a list of riders with one wrong name changes nothing, and that the other commands are accepted when they should be.
 - That confirmed changes survive a crash or a power failure, that nobody sees a change before it's saved, and that captains who act at once don't lose each other's changes.
-- That a stranger's reply doesn't depend on the tour, and the limits on a line's length and on silence.
+- That a stranger's reply doesn't depend on the tour, that a blank note is refused, that a reply doesn't wait for later requests, and the limits on a line's length and on silence.
 - A tour of 500 riders and 500 stops, on the built server.
