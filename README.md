@@ -101,7 +101,7 @@ These are about what the captain has recorded. The server can't know of a wrong 
 - A connection can't read or change the saved tour until the library has accepted a captain's token on it.
 - A command succeeds only if it ran to its end, and with the reply that the store has handed back.
 - Some rules are proved of every change that's saved, whichever code makes it: a new halt calls everyone who hasn't withdrawn, no roll call closes with a rider missing, each continuing rider has one small, well-led group, and no leg outruns a bike's recorded fuel. How marks and fuel come to be recorded is proved only of the commands above.
-- No index, sum or conversion in the server's own code can fail.
+- No index or conversion in the server's own code can be out of range.
 
 The proofs take the libraries' word that the store syncs a change before it hands back the reply, that it discards one that fails, and that tokens are checked properly. They don't rule out a panic inside a library, or running out of memory.
 
