@@ -273,3 +273,44 @@ test "a pump that runs dry during the ride doesn't hide the gap that it leaves" 
     "warning budi can't cover the 155 km from toboli to poso on a full tank",
   ]
 }
+
+// ## Sightings and turning back
+
+// Three riders who have left palu for parigi with full tanks.
+fn on_first_leg() -> Tour {
+  var tour = tour_after([
+    "STOP palu 0 fuel",
+    "STOP toboli 65 dry",
+    "STOP parigi 85 fuel",
+    "STOP poso 220 fuel",
+    "RIDER ayu 300 30 front",
+    "RIDER budi 180 20 rear",
+    "RIDER citra 260 30",
+    "ROLLCALL palu",
+    "HERE ayu budi citra",
+    "REFUEL ayu budi citra",
+  ])
+  expect send(edit tour, "DEPART") == "leg palu parigi 85 fuel\ngroup 1 ayu citra budi\nOK"
+  tour
+}
+
+test "a present rider who is seen at any place has to answer again" {
+  var tour = on_first_leg()
+  send_all(edit tour, ["ROLLCALL parigi", "HERE ayu budi citra", "REFUEL budi"])
+  place = each("tyre shop", "parigi")
+  missing = "missing budi seen 1970-01-01T00:00:00.000Z at {place}"
+  expect send(edit tour, "SEEN budi {place}") == "{missing}\nOK"
+  expect send(edit tour, each("DEPART", "FINISH"))
+    == "{missing}\nERR missing 1 rider not accounted for"
+
+  send_all(edit tour, ["HERE budi", "REFUEL budi"])
+  expect send(edit tour, "DEPART") == "leg parigi poso 135 finish\ngroup 1 ayu citra budi\nOK"
+}
+
+test "a sighting leaves an excused or withdrawn rider accounted for" {
+  var tour = on_first_leg()
+  mark = each("EXCUSE citra flat tyre", "WITHDRAW citra flat tyre")
+  send_all(edit tour, ["ROLLCALL parigi", "HERE ayu budi", "REFUEL budi", mark])
+  expect send(edit tour, "SEEN citra toboli") == "OK"
+  expect send(edit tour, "DEPART") == "leg parigi poso 135 finish\ngroup 1 ayu budi\nOK"
+}
