@@ -189,7 +189,8 @@ fn Model.check_queries(self, edit tour: Tour) {
 // Each of these changes the model if the server should accept the request.
 
 // `case` names something unusual about the step, so that the test can tell that it was tried.
-data Step { line: Text, code: Text, case: Text = "" }
+// `details` are the lines that its reply has, apart from a warning.
+data Step { line: Text, code: Text, case: Text = "", details: List<Text> = [] }
 
 fn Model.has_member(self, name: Str) -> Bool { @members.any(member => member.name == name) }
 
@@ -306,8 +307,12 @@ fn Model.mark(edit self, names: [Text], answer: Answer) -> Step {
 
 fn Model.see(edit self, name: Str, place: Str) -> Step {
   code = verdict([(not @has_member(name), "no-such-rider")])
-  if code == "OK" { @member(name).sighting = @seen_at(place) }
-  @step("SEEN {name} {place}", code)
+  step = @step("SEEN {name} {place}", code)
+  if code != "OK" { return step }
+  @member(name).sighting = @seen_at(place)
+  if @stage is not :halted or not @is_here(name) { return step }
+  @member(name).answer = :unheard
+  Step { ..step, case: "for a present rider", details: [@member_line(@member(name))] }
 }
 
 // Returns the code for recording this rider's fuel, apart from what depends on the amount.
@@ -488,7 +493,7 @@ test "random tours agree with the model" {
       if step.line == "DEPART" {
         expect reply == plan
       } else if step.code == "OK" {
-        expect details(reply) == model.dry_warning()
+        expect details(reply) == step.details + model.dry_warning()
       }
 
       model.check_queries(edit tour)
@@ -513,6 +518,8 @@ const steps_to_try: List<Text> = [
   "DEPART out-of-range",
   "DEPART unqualified",
   "SEEN OK on a leg",
+  "SEEN OK at a halt",
+  "SEEN OK for a present rider",
   "ROLLCALL OK past the leg's end",
   "ROLLCALL OK past an empty tank",
   "ROLLCALL OK after withdrawing from the last tour",

@@ -1,0 +1,49 @@
+// Rules about a whole series of commands. meaning.stet says what each command does to the record,
+// and these prove that the record never drifts from what the captain has said.
+import ./groups
+import ./meaning { phase_follows, riders_follow }
+import ./protocol { Command }
+import ./tour { Tour }
+import ./values { Name }
+
+// A command that succeeded, and the tour that it was run on.
+pub spec data Event { command: Command, time: Moment, before: Tour }
+
+// Whether these events lead from a new tour to this one, as `commands.run` is proved to run them.
+pub spec fn leads_to(past: [Event], tour: Tour) -> Bool {
+  last = past.last() else return tour == Tour()
+  leads_to(past[..past.size - 1], last.before)
+    and riders_follow(last.command, last.time, last.before, tour)
+    and phase_follows(last.command, last.before, tour)
+}
+
+pub spec fn would_depart(tour: Tour, name: Name) -> Bool {
+  tour.plan() returns leg and groups.places_of(leg.groups, name) > 0
+}
+
+// ## Answering the roll call
+
+// Whether the rider has answered the latest roll call, and hasn't been reported by SEEN since.
+pub spec fn has_answered(past: [Event], name: Name) -> Bool {
+  last = past.last() else return false
+  match last.command {
+    :mark(names, :present) if names.has(name) => true
+    :record_sighting(named, _) if named == name => false
+    :open_roll_call(_) => false
+    else => has_answered(past[..past.size - 1], name)
+  }
+}
+
+pub proof fn answers_are_current(past: [Event], tour: Tour, name: Name) {
+  require leads_to(past, tour)
+
+  // **Nobody departs in a group unless they've answered since they were last reported by SEEN.**
+  claim if would_depart(tour, name) { has_answered(past, name) }
+  claim if tour.phase is :halted(_) and tour.riders.get(name)?.attendance == :present {
+    has_answered(past, name)
+  }
+
+  if past.last() is some(last) {
+    answers_are_current(past[..past.size - 1], last.before, name)
+  }
+}
