@@ -8,7 +8,6 @@
 - **What if the convoy turns back?** A roll call at the stop that it left is taken to mean that it never left, so no fuel is deducted. After 40 km out and 40 back, the next leg counts on 80 km that the bikes don't have, unless the captain sends `REFUEL` or `GAUGE`. We could forget everyone's fuel there instead, which would cost new readings after a mistaken `DEPART`.
 - **What if a late rider took a wrong road?** We deduct only the route's distance, even after a `SEEN` somewhere else, so the captain has to send `GAUGE`. We could forget the fuel of anyone who was sighted between two halts.
 - **Should `ABSENT` undo a mistaken `HERE`?** We take it to mean that the rider was here and has gone, so they're listed as last seen at this halt. If they never came, the captain has to send the earlier place again with `SEEN`. We could bring back the earlier sighting, or show both.
-- **Should a sighting elsewhere make a present rider missing?** We say no, so without `ABSENT` they're put in a group, and the departure replaces that sighting. We could have them answer again.
 - **Who may use the server?** The spec names only the captain, and riders' whereabouts are private, so every client signs in as a captain.
 
 ## Rules that must always hold
@@ -20,6 +19,7 @@
 6. **A missing rider is listed with the last place they were seen.** A sighting is never made up or erased.
 7. **What the server has confirmed isn't lost,** even if the power fails.
 8. **Only a captain can see or change the tour.**
+9. **Nobody departs in a group unless they've answered the roll call** since they were last reported by `SEEN`.
 
 ## Other rules
 - A server holds one route, one roster and one tour at a time, and keeps no history.
@@ -29,6 +29,7 @@
 - The convoy never goes back. To undo a roll call at the wrong stop, account for everyone, `FINISH`, and start again at the right one.
 - A new tour calls everyone on the roster, including those who withdrew from the last. Sightings are kept from tour to tour.
 - The sighting that was reported last is the one shown. Answering a roll call and departing both count as being seen at that stop.
+- A sighting leaves an excused or withdrawn rider as they are.
 - While the convoy is riding, the roster, the group size, attendance and fuel can't change. The route can, and if the leg's end is left without fuel, `STATUS` and the reply to each change warn of it. `STATUS` then measures the gap from the last pump before it, or from the leg's start.
 - The stop where the convoy is halted, and the two ends of its leg, can't be removed.
 - No two stops share a name or a km, and no two riders share a name. A reserve is less than its bike's range.

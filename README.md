@@ -63,7 +63,7 @@ Distances and fuel are in whole kilometres. A name is the letters a to z, in eit
 | `HERE rider...`, `ABSENT rider...` | Marks riders as present, or as missing again |
 | `EXCUSE rider reason` | Accounts for a rider who won't ride this leg. They're called again at the next halt |
 | `WITHDRAW rider reason` | Accounts for a rider for the rest of the tour. `HERE` brings them back |
-| `SEEN rider place` | Records where a rider was last seen, at any time |
+| `SEEN rider place` | Records where a rider was last seen, at any time. At a halt, a present rider becomes missing again, whatever the place, and the reply has their `missing` line |
 | `REFUEL rider...` | Records full tanks from this stop's pump |
 | `GAUGE rider km` | Records how far a bike can go now, reserve included. Use it after a part fill, a jerrycan or a detour |
 | `PLAN` | Shows what `DEPART` would do |
@@ -80,6 +80,7 @@ These are about what the captain has recorded. The server can't know of a wrong 
 **Who is there**
 - The convoy doesn't depart, and the tour doesn't finish, while a rider is marked as missing. Nobody can be taken off the roster during a tour.
 - Only `HERE`, `EXCUSE` and `WITHDRAW` account for a rider, and only for those they name. A new rider is missing, and each roll call marks everyone as missing who hasn't withdrawn from this tour.
+- Nobody departs in a group unless they've answered that halt's roll call, and have done so since they were last reported by `SEEN`. A sighting changes no other mark than that of a rider who is present at a halt.
 - The list of missing riders has exactly those who are marked as missing, each with their last sighting. Showing that list in a reply is only tested. While a rider is on the roster, their sighting changes only by `SEEN` or `HERE` for that rider, or by a departure that they ride in, and then to that place and time.
 
 **Groups**

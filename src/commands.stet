@@ -25,7 +25,12 @@ pub fn run(edit tour: Tour, command: Command, now: Moment) -> Text {
     :set_group_size(size) => tour.set_group_size(size)
     :open_roll_call(stop) => tour.open_roll_call(stop)
     :mark(names, attendance) => mark_all(edit tour, names, attendance, now)
-    :record_sighting(name, place) => tour.record_sighting(name, place, now)
+    :record_sighting(name, place) => {
+      has_left = tour.record_sighting(name, place, now)
+      if has_left {
+        return replies.ok([replies.attendance_line(name, tour.riders[name])])
+      }
+    }
     :refuel(names) => refuel_all(edit tour, names)
     :set_fuel(name, fuel) => tour.set_fuel(name, fuel)
     :depart => {

@@ -44,7 +44,7 @@ test "a stranger is told the same, whether or not there's a tour and a captain i
     without_tour = write_bytes("first stranger", lines, 10s)
 
     prepare("captain")
-    for request in ["SEEN citra Kebun Kopi", "ABSENT citra"] {
+    for request in ["ABSENT citra", "SEEN citra Kebun Kopi"] {
       expect send("captain", request) == "OK"
     }
 
@@ -207,6 +207,22 @@ test "bad news that races with a departure either stops it or is refused" {
   })
 }
 
+test "a sighting that races with a departure either stops it or is made on the leg" {
+  with_server(() => {
+    prepare("setup")
+    requests: List<Str> = ["DEPART", "SEEN citra hotel"]
+    first = each(0, 1)
+    replies = send_together([requests[first], requests[1 - first]])
+    (to_departure, to_sighting) = (replies[first], replies[1 - first])
+    if to_sighting == "OK" {
+      expect to_departure == departure
+    } else {
+      expect to_sighting.starts_with("missing citra ") and to_sighting.ends_with(" at hotel\nOK")
+      expect to_departure == "{to_sighting.trim_suffix("OK")}ERR missing 1 rider not accounted for"
+    }
+  })
+}
+
 test "when captains record riders at once, none of the marks is lost" {
   with_server(() => {
     prepare("setup")
@@ -269,7 +285,7 @@ test "a reply isn't kept waiting while the next request is saved" {
       ("captain", "RUOTE", "ERR unknown-command try HELP"),
       ("newcomer", "AUTH {token}", "OK"),
     )
-    expect write_bytes(connection, "{request}\nSEEN citra hotel\n", 10s).bytes() == "{reply}\n"
+    expect write_bytes(connection, "{request}\nSTOP toboli 65 dry\n", 10s).bytes() == "{reply}\n"
     expect write_bytes(connection, "", 10s).bytes() == "OK\n"
   })
 }

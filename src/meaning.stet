@@ -64,6 +64,9 @@ spec fn attendance_follows(
   match command {
     :mark(names, attendance) if names.has(name) => rider.attendance == attendance
     :add_rider(named, _, _) if named == name => rider.attendance is :missing
+    :record_sighting(named, _)
+      if named == name and phase is :halted(_) and was?.attendance == :present =>
+        rider.attendance is :missing
     :open_roll_call(_) if phase is :idle or was?.attendance is not some(:withdrawn(_)) =>
       rider.attendance is :missing
     else => was?.attendance == rider.attendance

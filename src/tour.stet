@@ -330,16 +330,29 @@ pub fn Tour.mark(edit self, name: Name, attendance: Attendance, now: Moment) {
   }
 }
 
-// A sighting doesn't account for a rider.
-pub fn Tour.record_sighting(edit self, name: Name, place: Note, now: Moment) {
+// A sighting doesn't account for a rider. Nothing here can judge a place's words, so one who was
+// present at a halt has to answer again. Returns whether it made them missing.
+pub fn Tour.record_sighting(edit self, name: Name, place: Note, now: Moment) -> Bool {
   claim succeeds == (old @riders).has(name)
   claim differs_only_at(old @riders, @riders, name)
   claim if succeeds {
-    @riders[name] == Rider { ..(old @riders)[name], last_seen: Sighting { place, time: now } }
+    result == (@phase is :halted(_) and (old @riders)[name].attendance is :present)
+  }
+
+  claim if succeeds {
+    @riders[name] == Rider {
+      ..(old @riders)[name],
+      attendance: if result { :missing } else { (old @riders)[name].attendance },
+      last_seen: Sighting { place, time: now },
+    }
   }
 
   @check_on_roster(name)
-  @riders[name].last_seen = Sighting { place, time: now }
+  edit rider = @riders[name]
+  rider.last_seen = Sighting { place, time: now }
+  has_left = @phase is :halted(_) and rider.attendance is :present
+  if has_left { rider.attendance = :missing }
+  has_left
 }
 
 // ## Fuel
