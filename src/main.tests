@@ -250,6 +250,51 @@ test "a tour carries on after a power failure in the middle of a leg" {
   })
 }
 
+// Leaves three riders on their way from palu to parigi, with full tanks.
+fn set_out(connection: Str) {
+  sign_in(connection)
+  for request in [
+    "STOP palu 0 fuel",
+    "STOP toboli 65 dry",
+    "STOP parigi 85 fuel",
+    "STOP poso 220 fuel",
+    "RIDER ayu 300 30 front",
+    "RIDER budi 180 20 rear",
+    "RIDER citra 260 30",
+    "ROLLCALL palu",
+    "HERE ayu budi citra",
+    "REFUEL ayu budi citra",
+  ] {
+    expect send(connection, request) == "OK"
+  }
+
+  expect send(connection, "DEPART") == "leg palu parigi 85 fuel\ngroup 1 ayu citra budi\nOK"
+}
+
+test "a rider who is seen on a leg has unknown fuel at the next halt, even after a restart" {
+  with_server(() => {
+    set_out("before")
+    status = send("before", "STATUS")
+    expect send("before", "SEEN citra wrong road") == "OK"
+    expect send("before", "STATUS") == status and status.contains("present citra fuel 260\n")
+
+    power_loss()
+    start([])
+    sign_in("after")
+    for request in ["ROLLCALL parigi", "HERE ayu budi citra"] {
+      expect send("after", request) == "OK"
+    }
+
+    expect send("after", "STATUS") == """
+      halted parigi 85
+      present ayu fuel 215
+      present budi fuel 95
+      present citra fuel unknown
+      OK
+      """
+  })
+}
+
 test "a departure that can't be saved doesn't happen" {
   with_server(() => {
     prepare("captain")

@@ -303,7 +303,9 @@ test "a present rider who is seen at any place has to answer again" {
   expect send(edit tour, each("DEPART", "FINISH"))
     == "{missing}\nERR missing 1 rider not accounted for"
 
-  send_all(edit tour, ["HERE budi", "REFUEL budi"])
+  send_all(edit tour, ["HERE budi"])
+  expect send(edit tour, "DEPART") == "unknown budi\nERR fuel-unknown use REFUEL or GAUGE"
+  send_all(edit tour, ["REFUEL budi"])
   expect send(edit tour, "DEPART") == "leg parigi poso 135 finish\ngroup 1 ayu citra budi\nOK"
 }
 
@@ -313,4 +315,21 @@ test "a sighting leaves an excused or withdrawn rider accounted for" {
   send_all(edit tour, ["ROLLCALL parigi", "HERE ayu budi", "REFUEL budi", mark])
   expect send(edit tour, "SEEN citra toboli") == "OK"
   expect send(edit tour, "DEPART") == "leg parigi poso 135 finish\ngroup 1 ayu budi\nOK"
+}
+
+test "a late rider who is seen during the roll call needs a new reading" {
+  var tour = on_first_leg()
+  send_all(edit tour, ["ROLLCALL parigi", "HERE ayu budi", "REFUEL budi"])
+  expect send(edit tour, "SEEN citra Kebun Kopi") == "OK"
+  send_all(edit tour, ["HERE citra"])
+  expect send(edit tour, "DEPART") == "unknown citra\nERR fuel-unknown use REFUEL or GAUGE"
+  send_all(edit tour, ["GAUGE citra 165"])
+  expect send(edit tour, "DEPART") == "leg parigi poso 135 finish\ngroup 1 ayu citra budi\nOK"
+}
+
+test "a sighting on one leg doesn't cost the reading for the next" {
+  var tour = on_first_leg()
+  send_all(edit tour, ["SEEN citra wrong road", "ROLLCALL toboli", "HERE ayu budi citra"])
+  send_all(edit tour, ["GAUGE citra 150", "DEPART", "ROLLCALL parigi", "HERE citra"])
+  expect send(edit tour, "STATUS").contains("present citra fuel 130\n")
 }
