@@ -26,6 +26,7 @@ type Model {
   group_size: Int = 6,
   stage: Stage = :idle,
   km: Int = 0,  // Where the convoy is halted, or last was.
+  seen_on_leg: Set<Text> = Set(),
   now: Moment = Moment.epoch(),
 }
 
@@ -310,6 +311,7 @@ fn Model.see(edit self, name: Str, place: Str) -> Step {
   step = @step("SEEN {name} {place}", code)
   if code != "OK" { return step }
   @member(name).sighting = @seen_at(place)
+  if @is_riding() { @seen_on_leg.add(name) } else { @member(name).runs_dry_at = none }
   if @stage is not :halted or not @is_here(name) { return step }
   @member(name).answer = :unheard
   Step { ..step, case: "for a present rider", details: [@member_line(@member(name))] }
@@ -362,8 +364,14 @@ fn Model.call_the_roll(edit self, km: Int) -> Step {
       member.runs_dry_at = none
       case = "past an empty tank"
     }
+
+    if @seen_on_leg.has(member.name) and member.runs_dry_at is not none {
+      member.runs_dry_at = none
+      case = "after a sighting on the leg"
+    }
   }
 
+  @seen_on_leg = Set()
   @stage = :halted
   @km = km
   Step { line, code, case }
@@ -522,6 +530,7 @@ const steps_to_try: List<Text> = [
   "SEEN OK for a present rider",
   "ROLLCALL OK past the leg's end",
   "ROLLCALL OK past an empty tank",
+  "ROLLCALL OK after a sighting on the leg",
   "ROLLCALL OK after withdrawing from the last tour",
   "ROLLCALL behind",
   "FINISH missing",

@@ -47,3 +47,28 @@ pub proof fn answers_are_current(past: [Event], tour: Tour, name: Name) {
     answers_are_current(past[..past.size - 1], last.before, name)
   }
 }
+
+// ## Fuel
+
+// Whether the bike was filled or read after the last news that it had been off the planned way.
+pub spec fn has_fresh_reading(past: [Event], name: Name) -> Bool {
+  last = past.last() else return false
+  match last.command {
+    :refuel(names) if names.has(name) => true
+    :set_fuel(named, _) if named == name => true
+    :record_sighting(named, _) if named == name => false
+    else => has_fresh_reading(past[..past.size - 1], name)
+  }
+}
+
+pub proof fn fuel_is_current(past: [Event], tour: Tour, name: Name) {
+  require leads_to(past, tour)
+
+  // **No bike departs on fuel that was recorded before its rider's last SEEN.**
+  claim if would_depart(tour, name) { has_fresh_reading(past, name) }
+  claim if tour.phase is :halted(_) and tour.riders.get(name)?.fuel is not none {
+    has_fresh_reading(past, name)
+  }
+
+  if past.last() is some(last) { fuel_is_current(past[..past.size - 1], last.before, name) }
+}
