@@ -63,7 +63,7 @@ Distances and fuel are in whole kilometres. A name is the letters a to z, in eit
 | `HERE rider...`, `ABSENT rider...` | Marks riders as present, or as missing again |
 | `EXCUSE rider reason` | Accounts for a rider who won't ride this leg. They're called again at the next halt |
 | `WITHDRAW rider reason` | Accounts for a rider for the rest of the tour. `HERE` brings them back |
-| `SEEN rider place` | Records where a rider was last seen, at any time. At a halt, a present rider becomes missing again, whatever the place, and the reply has their `missing` line |
+| `SEEN rider place` | Records where a rider was last seen, at any time. Their fuel becomes unknown: at once at a halt, and from the next roll call on a leg. At a halt, a present rider becomes missing again, whatever the place, and the reply has their `missing` line |
 | `REFUEL rider...` | Records full tanks from this stop's pump |
 | `GAUGE rider km` | Records how far a bike can go now, reserve included. Use it after a part fill, a jerrycan or a detour |
 | `PLAN` | Shows what `DEPART` would do |
@@ -89,8 +89,9 @@ These are about what the captain has recorded. The server can't know of a wrong 
 
 **Fuel**
 - No leg is longer than any continuing bike's remaining range less its reserve, and no bike departs with unknown fuel.
-- Only `REFUEL` and `GAUGE` add fuel, and only to the present riders that they name. `REFUEL` needs a pump. `BIKE`, `ABSENT`, `EXCUSE` and `WITHDRAW` forget that rider's fuel. Once a rider is added, only `BIKE` changes their range or reserve, and only `SKILL` their skill.
-- A roll call opens at the stop that was named. There a bike has the fuel that it left with, less the distance ridden. That's unknown if it would be below zero, and at the start of a tour.
+- Only `REFUEL` and `GAUGE` add fuel, and only to the present riders that they name. `REFUEL` needs a pump. `BIKE`, `ABSENT`, `EXCUSE` and `WITHDRAW` forget that rider's fuel. So does `SEEN`, but on a leg it waits for the next roll call. Once a rider is added, only `BIKE` changes their range or reserve, and only `SKILL` their skill.
+- A roll call opens at the stop that was named. There a bike has the fuel that it left with, less the distance ridden. That's unknown if it would be below zero, if its rider was reported by `SEEN` on the leg, and at the start of a tour.
+- No bike departs on fuel that was recorded before its rider's last `SEEN`.
 - At departure, a leg ends at a pump or the finish, and at the furthest one that every bike can reach.
 - The search for a later gap finds the first one that a bike can't cross on a full tank, and finds none if there's none. If a leg has no such warning, every bike on it can get from pump to pump until the finish, starting with a full tank. The warnings' words, and which replies have them, are only tested.
 

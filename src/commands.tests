@@ -483,7 +483,7 @@ fn Model.random_step(edit self, edit rng: random.Rng, planned: Stage?) -> Step {
 test "random tours agree with the model" {
   set_time_limit(120s)
   var tried = Map<Text, Int>()
-  for seed in 0..300 {
+  for seed in 0..500 {
     var rng = random.new(u64(seed)), tour = Tour()
     var model = random_start(edit rng, edit tour)
     for _ in 0..300 {

@@ -66,8 +66,8 @@ pub proof fn fuel_is_current(past: [Event], tour: Tour, name: Name) {
 
   // **No bike departs on fuel that was recorded before its rider's last SEEN.**
   claim if would_depart(tour, name) { has_fresh_reading(past, name) }
-  claim if tour.phase is :halted(_) and tour.riders.get(name)?.fuel is not none {
-    has_fresh_reading(past, name)
+  claim if tour.riders.get(name) is some(rider) and rider.fuel is not none {
+    has_fresh_reading(past, name) or (tour.phase is not :halted(_) and rider.may_have_detoured)
   }
 
   if past.last() is some(last) { fuel_is_current(past[..past.size - 1], last.before, name) }

@@ -10,6 +10,7 @@ pub spec fn riders_follow(command: Command, now: Moment, before: Tour, after: To
   every name, rider in after.riders {
     attendance_follows(command, name, before.riders.get(name), rider, before.phase)
       and fuel_follows(command, name, before.riders.get(name), rider, before)
+      and detour_follows(command, name, before.riders.get(name), rider, before.phase)
       and bike_follows(command, name, before.riders.get(name), rider)
       and skill_follows(command, name, before.riders.get(name), rider)
       and sighting_follows(command, name, before.riders.get(name), rider, before.phase, now)
@@ -91,6 +92,9 @@ spec fn fuel_follows(
     :set_fuel(named, km) if named == name => rider.attendance is :present and rider.fuel == km
     :set_bike(named, _) if named == name => rider.fuel is none
     :mark(names, attendance) if names.has(name) and attendance is not :present => rider.fuel is none
+    :record_sighting(named, _) if named == name and before.phase is not :riding(_) =>
+      rider.fuel is none
+    :open_roll_call(_) if was?.may_have_detoured == true => rider.fuel is none
     :open_roll_call(stop) => before.route.stop(stop) returns at
       and if before.phase is :riding(leg) and was?.fuel is some(km) and km >= at.km - leg.from.km {
         rider.fuel is some(left) and left == km - (at.km - leg.from.km)
@@ -98,6 +102,20 @@ spec fn fuel_follows(
         rider.fuel is none
       }
     else => rider.fuel == was?.fuel
+  }
+}
+
+spec fn detour_follows(
+  command: Command,
+  name: Name,
+  was: Rider?,
+  rider: Rider,
+  phase: Phase,
+) -> Bool {
+  rider.may_have_detoured == match command {
+    :record_sighting(named, _) if named == name and phase is :riding(_) => true
+    :open_roll_call(_) => false
+    else => was?.may_have_detoured == true
   }
 }
 

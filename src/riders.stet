@@ -24,16 +24,22 @@ pub data Rider {
   last_seen: Sighting? = none,
   // How far the bike can go from the convoy's latest halt. It's none if nobody has vouched for it.
   fuel: Km? = none,
+  // Whether a sighting was reported on this leg. The leg was planned on `fuel`, so that stands
+  // until the next roll call.
+  may_have_detoured: Bool = false,
 } where (fuel else 0) <= bike.range
 
 pub fn Rider.call_to_start(edit self) {
   @attendance = :missing
   @fuel = none
+  @may_have_detoured = false
 }
 
 // Calls the rider at the end of a ride. If the convoy rode past its planned stop, and further than
 // the recorded fuel goes, the record was wrong and the fuel is unknown.
 pub fn Rider.call_after(edit self, distance: Km) {
   if @attendance is not :withdrawn(_) { @attendance = :missing }
+  if @may_have_detoured { @fuel = none }
   if @fuel is some(before) { @fuel = Km.of(before - distance) }
+  @may_have_detoured = false
 }

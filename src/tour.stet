@@ -274,10 +274,13 @@ pub fn Tour.open_roll_call(edit self, stop_name: Name) {
     }
   }
 
-  // A bike's fuel is only forgotten if the record says that it couldn't have come this far.
+  // A bike's fuel is only forgotten if it may have gone another way, or if the record says that it
+  // couldn't have come this far.
   claim if old @phase is :riding(leg) and @phase is :halted(at) {
     every name, rider in old @riders {
-      if rider.fuel is some(before) and before >= at.km - leg.from.km {
+      if rider.fuel is some(before)
+          and before >= at.km - leg.from.km
+          and not rider.may_have_detoured {
         @riders.get(name)?.fuel is not none
       }
     }
@@ -330,8 +333,9 @@ pub fn Tour.mark(edit self, name: Name, attendance: Attendance, now: Moment) {
   }
 }
 
-// A sighting doesn't account for a rider. Nothing here can judge a place's words, so one who was
-// present at a halt has to answer again. Returns whether it made them missing.
+// A sighting doesn't account for a rider. Nothing here can judge a place's words, so their fuel is
+// in doubt, and one who was present at a halt has to answer again. Returns whether it made them
+// missing.
 pub fn Tour.record_sighting(edit self, name: Name, place: Note, now: Moment) -> Bool {
   claim succeeds == (old @riders).has(name)
   claim differs_only_at(old @riders, @riders, name)
@@ -344,12 +348,15 @@ pub fn Tour.record_sighting(edit self, name: Name, place: Note, now: Moment) -> 
       ..(old @riders)[name],
       attendance: if result { :missing } else { (old @riders)[name].attendance },
       last_seen: Sighting { place, time: now },
+      fuel: if @phase is :riding(_) { (old @riders)[name].fuel } else { none },
+      may_have_detoured: @phase is :riding(_) or (old @riders)[name].may_have_detoured,
     }
   }
 
   @check_on_roster(name)
   edit rider = @riders[name]
   rider.last_seen = Sighting { place, time: now }
+  if @phase is :riding(_) { rider.may_have_detoured = true } else { rider.fuel = none }
   has_left = @phase is :halted(_) and rider.attendance is :present
   if has_left { rider.attendance = :missing }
   has_left

@@ -1,3 +1,5 @@
+import bytes
+import codec
 import ./helpers { outcome, send, send_all, tour_after }
 
 // Three riders, with a roll call open at the first stop.
@@ -332,4 +334,30 @@ test "a sighting on one leg doesn't cost the reading for the next" {
   send_all(edit tour, ["SEEN citra wrong road", "ROLLCALL toboli", "HERE ayu budi citra"])
   send_all(edit tour, ["GAUGE citra 150", "DEPART", "ROLLCALL parigi", "HERE citra"])
   expect send(edit tour, "STATUS").contains("present citra fuel 130\n")
+}
+
+// ## Saved tours
+
+// A tour in the layout of saved/0002. It's on the leg from palu to parigi, after
+// `SEEN citra Kebun Kopi`.
+const older_tour: List<Text> = [
+  "847c23048d2bb678e80681cea3a203df30918cb9b84470616c75010046706172696769011855664361797585231a",
+  "1035e5760cb808e2c0a13ac06c02192c0182d8c62afa004470616c7582623c0ef6181e192c01446275646985231a",
+  "1035e5760cb808e2c05c6bc06c0218b482d8c62afa004470616c7582623c0ef61418b445636974726185231a1035",
+  "e5760cb808e2c0d9ecc06c0219040182d8c62afa004a4b6562756e204b6f706982623c0ef6181e190401c13b7883",
+  "610ab815066482df30b9b846706172696769185582df30b9b84470616c7500a103a13a5c6b9a6e43617975446275",
+  "646961456369747261",
+]
+
+test "a tour that was saved in an older layout carries on from what it recorded" {
+  saved = codec.from_hex(older_tour.join("")) else panic("that isn't hex")
+  var tour = bytes.try_decode<Tour>(saved) else panic("the tour can't be read")
+  send_all(edit tour, ["SEEN budi wrong road", "ROLLCALL parigi", "HERE ayu budi citra"])
+  expect send(edit tour, "STATUS") == """
+    halted parigi 85
+    present ayu fuel 215
+    present budi fuel unknown
+    present citra fuel 175
+    OK
+    """
 }
