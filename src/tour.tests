@@ -208,7 +208,7 @@ test "an excused rider is called again at the next halt, with unknown fuel" {
 }
 
 test "fuel is counted to wherever the convoy really halts" {
-  (stop, left) = each(("palu", "180"), ("toboli", "115"), ("parigi", "95"), ("poso", "unknown"))
+  (stop, left) = each(("palu", "unknown"), ("toboli", "115"), ("parigi", "95"), ("poso", "unknown"))
   var tour = ready_at_palu()
   send_all(edit tour, ["DEPART", "ROLLCALL {stop}", "HERE budi"])
   expect send(edit tour, "STATUS").contains("present budi fuel {left}\n")
@@ -334,6 +334,28 @@ test "a sighting on one leg doesn't cost the reading for the next" {
   send_all(edit tour, ["SEEN citra wrong road", "ROLLCALL toboli", "HERE ayu budi citra"])
   send_all(edit tour, ["GAUGE citra 150", "DEPART", "ROLLCALL parigi", "HERE citra"])
   expect send(edit tour, "STATUS").contains("present citra fuel 130\n")
+}
+
+test "a convoy that turns back needs new readings, and then counts from those" {
+  var tour = on_first_leg()
+  send_all(edit tour, ["ROLLCALL palu", "HERE ayu budi citra"])
+  expect send(edit tour, "DEPART") == """
+    unknown ayu
+    unknown budi
+    unknown citra
+    ERR fuel-unknown use REFUEL or GAUGE
+    """
+
+  send_all(edit tour, ["REFUEL ayu budi citra"])
+  expect send(edit tour, "DEPART") == "leg palu parigi 85 fuel\ngroup 1 ayu citra budi\nOK"
+  send_all(edit tour, ["ROLLCALL toboli", "HERE ayu budi citra"])
+  expect send(edit tour, "STATUS") == """
+    halted toboli 65
+    present ayu fuel 235
+    present budi fuel 115
+    present citra fuel 195
+    OK
+    """
 }
 
 // ## Saved tours
