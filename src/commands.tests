@@ -355,6 +355,7 @@ fn Model.call_the_roll(edit self, km: Int) -> Step {
   if code != "OK" { return Step { line, code } }
 
   is_new_tour = @stage is :idle
+  has_turned_back = @is_riding() and km == @km
   var case: Text = if @stage is :riding(to, _) and km > to { "past the leg's end" } else { "" }
   for edit member in @members {
     if is_new_tour and member.answer is :withdrawn { case = "after withdrawing from the last tour" }
@@ -363,6 +364,11 @@ fn Model.call_the_roll(edit self, km: Int) -> Step {
     if member.runs_dry_at is some(dry) and dry < km {
       member.runs_dry_at = none
       case = "past an empty tank"
+    }
+
+    if has_turned_back and member.runs_dry_at is not none {
+      member.runs_dry_at = none
+      case = "after turning back"
     }
 
     if @seen_on_leg.has(member.name) and member.runs_dry_at is not none {
@@ -530,6 +536,7 @@ const steps_to_try: List<Text> = [
   "SEEN OK for a present rider",
   "ROLLCALL OK past the leg's end",
   "ROLLCALL OK past an empty tank",
+  "ROLLCALL OK after turning back",
   "ROLLCALL OK after a sighting on the leg",
   "ROLLCALL OK after withdrawing from the last tour",
   "ROLLCALL behind",
