@@ -5,7 +5,6 @@
 - **May one rider be both the front and the rear of a group?** We say no, so a lone rider can't depart.
 - **What counts as accounted for?** The captain either excuses a rider or withdraws them, with a reason. An excuse lasts for one halt, and a withdrawal for the rest of the tour. A sighting isn't enough.
 - **Should a gap later in the route stop today's departure?** If a bike couldn't cross it even on a full tank, we warn and let the convoy go, since the rider may mean to leave before it. The leg across the gap is refused when its turn comes.
-- **What if the convoy turns back?** A roll call at the stop that it left is taken to mean that it never left, so no fuel is deducted. After 40 km out and 40 back, the next leg counts on 80 km that the bikes don't have, unless the captain sends `REFUEL` or `GAUGE`. We could forget everyone's fuel there instead, which would cost new readings after a mistaken `DEPART`.
 - **Should `ABSENT` undo a mistaken `HERE`?** We take it to mean that the rider was here and has gone, so they're listed as last seen at this halt. If they never came, the captain has to send the earlier place again with `SEEN`. We could bring back the earlier sighting, or show both.
 - **Who may use the server?** The spec names only the captain, and riders' whereabouts are private, so every client signs in as a captain.
 
@@ -19,14 +18,14 @@
 7. **What the server has confirmed isn't lost,** even if the power fails.
 8. **Only a captain can see or change the tour.**
 9. **Nobody departs in a group unless they've answered the roll call** since they were last reported by `SEEN`.
-10. **No bike departs on fuel that was recorded before its rider's last `SEEN`.**
+10. **No bike departs on fuel that was recorded before its rider's last `SEEN`,** or before the convoy returned to the stop that it left.
 
 ## Other rules
 - A server holds one route, one roster and one tour at a time, and keeps no history.
 - A bike's fuel is unknown when a tour starts, after `BIKE`, and once its rider is marked absent, excused or withdrawn. It's never assumed to be full.
 - A rider who is late to a roll call is assumed to have kept to the route, unless they're reported by `SEEN`.
 - A roll call may be at any stop from the one that the convoy left onward, even past the leg's end. For a halt that isn't on the route, add a stop first.
-- The convoy never goes back. To undo a roll call at the wrong stop, account for everyone, `FINISH`, and start again at the right one.
+- The convoy never goes back beyond the stop that it left. To undo a roll call at the wrong stop, account for everyone, `FINISH`, and start again at the right one.
 - A new tour calls everyone on the roster, including those who withdrew from the last. Sightings are kept from tour to tour.
 - The sighting that was reported last is the one shown. Answering a roll call and departing both count as being seen at that stop.
 - A sighting leaves an excused or withdrawn rider as they are.

@@ -59,7 +59,7 @@ Distances and fuel are in whole kilometres. A name is the letters a to z, in eit
 | `BIKE rider range reserve`, `SKILL rider skill` | Changes a rider's bike or skill |
 | `DROP rider` | Takes a rider off the roster, between tours |
 | `GROUPSIZE riders` | Sets the most riders in a group, from 2 to 20. It starts at 6 |
-| `ROLLCALL stop` | Opens the roll call where the convoy has halted. The first one starts the tour |
+| `ROLLCALL stop` | Opens the roll call where the convoy has halted. The first one starts the tour. One at the stop that the convoy left makes everyone's fuel unknown |
 | `HERE rider...`, `ABSENT rider...` | Marks riders as present, or as missing again |
 | `EXCUSE rider reason` | Accounts for a rider who won't ride this leg. They're called again at the next halt |
 | `WITHDRAW rider reason` | Accounts for a rider for the rest of the tour. `HERE` brings them back |
@@ -71,6 +71,8 @@ Distances and fuel are in whole kilometres. A name is the letters a to z, in eit
 | `FINISH` | Closes the roll call and ends the tour, at any stop. The route and the roster are kept |
 | `MISSING` | Lists the riders who haven't answered this roll call, and where each was last seen |
 | `STATUS`, `ROUTE`, `ROSTER`, `HELP` | Show the halt or leg with everyone's attendance and fuel, the stops, the riders, and these forms |
+
+The server only knows what it's told. A detour that nobody reports, or turning back to a stop partway along the leg, still needs `GAUGE`.
 
 NOTES.md has the finer rules and the limits.
 
@@ -90,8 +92,8 @@ These are about what the captain has recorded. The server can't know of a wrong 
 **Fuel**
 - No leg is longer than any continuing bike's remaining range less its reserve, and no bike departs with unknown fuel.
 - Only `REFUEL` and `GAUGE` add fuel, and only to the present riders that they name. `REFUEL` needs a pump. `BIKE`, `ABSENT`, `EXCUSE` and `WITHDRAW` forget that rider's fuel. So does `SEEN`, but on a leg it waits for the next roll call. Once a rider is added, only `BIKE` changes their range or reserve, and only `SKILL` their skill.
-- A roll call opens at the stop that was named. There a bike has the fuel that it left with, less the distance ridden. That's unknown if it would be below zero, if its rider was reported by `SEEN` on the leg, and at the start of a tour.
-- No bike departs on fuel that was recorded before its rider's last `SEEN`.
+- A roll call opens at the stop that was named. There a bike has the fuel that it left with, less the distance ridden. That's unknown if it would be below zero, if its rider was reported by `SEEN` on the leg, if the convoy is back at the stop that it left, and at the start of a tour.
+- No bike departs on fuel that was recorded before its rider's last `SEEN`, or before the convoy returned to the stop that it left.
 - At departure, a leg ends at a pump or the finish, and at the furthest one that every bike can reach.
 - The search for a later gap finds the first one that a bike can't cross on a full tank, and finds none if there's none. If a leg has no such warning, every bike on it can get from pump to pump until the finish, starting with a full tank. The warnings' words, and which replies have them, are only tested.
 

@@ -96,11 +96,14 @@ spec fn fuel_follows(
       rider.fuel is none
     :open_roll_call(_) if was?.may_have_detoured == true => rider.fuel is none
     :open_roll_call(stop) => before.route.stop(stop) returns at
-      and if before.phase is :riding(leg) and was?.fuel is some(km) and km >= at.km - leg.from.km {
-        rider.fuel is some(left) and left == km - (at.km - leg.from.km)
-      } else {
-        rider.fuel is none
-      }
+      and if before.phase is :riding(leg)
+          and at.km > leg.from.km
+          and was?.fuel is some(km)
+          and km >= at.km - leg.from.km {
+            rider.fuel is some(left) and left == km - (at.km - leg.from.km)
+          } else {
+            rider.fuel is none
+          }
     else => rider.fuel == was?.fuel
   }
 }

@@ -35,11 +35,12 @@ pub fn Rider.call_to_start(edit self) {
   @may_have_detoured = false
 }
 
-// Calls the rider at the end of a ride. If the convoy rode past its planned stop, and further than
-// the recorded fuel goes, the record was wrong and the fuel is unknown.
+// Calls the rider at the end of a ride. A distance of 0 means that the convoy turned back, and
+// nobody knows how far out. If it rode past its planned stop, and further than the recorded fuel
+// goes, the record was wrong. Either way, the fuel is unknown.
 pub fn Rider.call_after(edit self, distance: Km) {
   if @attendance is not :withdrawn(_) { @attendance = :missing }
-  if @may_have_detoured { @fuel = none }
+  if @may_have_detoured or distance == 0 { @fuel = none }
   if @fuel is some(before) { @fuel = Km.of(before - distance) }
   @may_have_detoured = false
 }

@@ -234,7 +234,7 @@ fn Tour.check_nobody_is_missing(self) {
 }
 
 // The first roll call starts the tour, at any stop. A later one needn't be where the leg ends,
-// since a convoy may halt early, ride past, or not have left after all.
+// since a convoy may halt early, ride past, or turn back.
 pub fn Tour.open_roll_call(edit self, stop_name: Name) {
   // It opens at the stop that was named, unless one is open already or that would be going back.
   claim if succeeds {
@@ -274,9 +274,9 @@ pub fn Tour.open_roll_call(edit self, stop_name: Name) {
     }
   }
 
-  // A bike's fuel is only forgotten if it may have gone another way, or if the record says that it
-  // couldn't have come this far.
-  claim if old @phase is :riding(leg) and @phase is :halted(at) {
+  // Further along the route, a bike's fuel is only forgotten if it may have gone another way, or if
+  // the record says that it couldn't have come this far.
+  claim if old @phase is :riding(leg) and @phase is :halted(at) and at.km > leg.from.km {
     every name, rider in old @riders {
       if rider.fuel is some(before)
           and before >= at.km - leg.from.km
