@@ -295,6 +295,35 @@ test "a rider who is seen on a leg has unknown fuel at the next halt, even after
   })
 }
 
+test "the place before a mistaken HERE survives a restart, until the next sighting" {
+  with_server(() => {
+    set_out("before")
+    for request in ["SEEN citra Kebun Kopi", "ROLLCALL parigi"] {
+      expect send("before", request) == "OK"
+    }
+
+    sighting = send("before", "MISSING").lines()[2].trim_prefix("missing citra ")
+    expect sighting.ends_with(" at Kebun Kopi")
+    wait(1m)
+    for request in ["HERE ayu budi citra", "HERE citra", "ABSENT citra"] {
+      expect send("before", request) == "OK"
+    }
+
+    power_loss()
+    start([])
+    sign_in("after")
+    listed = send("after", "MISSING")
+    expect listed.lines()[0].words().list() is ["missing", "citra", "seen", _, "at", "parigi"]
+    expect listed.lines()[1..] == ["earlier citra {sighting}", "OK"]
+    expect send("after", "DEPART")
+      == "{listed.trim_suffix("OK")}ERR missing 1 rider not accounted for"
+
+    expect send("after", "SEEN citra Toboli market") == "OK"
+    expect send("after", "MISSING").words().list()
+      is ["missing", "citra", "seen", _, "at", "Toboli", "market", "OK"]
+  })
+}
+
 test "a departure that can't be saved doesn't happen" {
   with_server(() => {
     prepare("captain")

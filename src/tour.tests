@@ -358,6 +358,74 @@ test "a convoy that turns back needs new readings, and then counts from those" {
     """
 }
 
+// Sends requests that all have to succeed, that many minutes after 1970 began.
+fn send_at(edit tour: Tour, minute: Int, lines: [Str]) {
+  for line in lines {
+    expect send(edit tour, line, Moment.epoch() + 1m * minute).ends_with("OK")
+  }
+}
+
+test "a mistaken HERE doesn't lose the place before it, in any reply that lists the rider" {
+  var tour = on_first_leg()
+  send_at(edit tour, 1, ["SEEN citra Kebun Kopi"])
+  send_at(edit tour, 2, ["ROLLCALL parigi", "HERE ayu budi citra", "ABSENT citra"])
+  send_at(edit tour, 3, ["HERE citra citra", "ABSENT citra"])
+  expect send(edit tour, each("MISSING", "STATUS", "PLAN", "DEPART", "FINISH")).contains("""
+    missing citra seen 1970-01-01T00:03:00.000Z at parigi
+    earlier citra seen 1970-01-01T00:01:00.000Z at Kebun Kopi
+    """)
+}
+
+test "the place before a HERE is still listed at the next halt, unless the rider departed" {
+  var tour = on_first_leg()
+  send_at(edit tour, 1, ["SEEN citra Kebun Kopi"])
+  send_at(edit tour, 2, ["ROLLCALL parigi", "HERE ayu budi citra"])
+  send_at(edit tour, 3, [
+    "EXCUSE citra not here after all",
+    "REFUEL budi",
+    "DEPART",
+    "ROLLCALL poso",
+  ])
+  expect send(edit tour, "MISSING") == """
+    missing ayu seen 1970-01-01T00:03:00.000Z at parigi
+    missing budi seen 1970-01-01T00:03:00.000Z at parigi
+    missing citra seen 1970-01-01T00:02:00.000Z at parigi
+    earlier citra seen 1970-01-01T00:01:00.000Z at Kebun Kopi
+    OK
+    """
+}
+
+test "a HERE from the last tour has no earlier line, but can be one" {
+  var tour = on_first_leg()
+  send_at(edit tour, 1, ["ROLLCALL parigi", "HERE ayu budi citra", "FINISH", "ROLLCALL palu"])
+  others = """
+    missing budi seen 1970-01-01T00:01:00.000Z at parigi
+    missing citra seen 1970-01-01T00:01:00.000Z at parigi
+    OK
+    """
+  expect send(edit tour, "MISSING")
+    == "missing ayu seen 1970-01-01T00:01:00.000Z at parigi\n{others}"
+
+  send_at(edit tour, 2, ["HERE ayu", "ABSENT ayu"])
+  expect send(edit tour, "MISSING") == """
+    missing ayu seen 1970-01-01T00:02:00.000Z at palu
+    earlier ayu seen 1970-01-01T00:01:00.000Z at parigi
+    {others}
+    """
+}
+
+test "a second roll call at one stop isn't taken for the first" {
+  var tour = on_first_leg()
+  send_at(edit tour, 1, ["ROLLCALL parigi", "HERE ayu budi citra", "EXCUSE citra late"])
+  send_at(edit tour, 2, ["REFUEL budi", "DEPART", "ROLLCALL parigi", "HERE ayu budi citra"])
+  send_all(edit tour, ["ABSENT citra"])
+  expect send(edit tour, "MISSING") == """
+    missing citra seen 1970-01-01T00:02:00.000Z at parigi
+    earlier citra seen 1970-01-01T00:01:00.000Z at parigi
+    OK
+    """
+}
+
 // ## Saved tours
 
 // A tour in the layout of saved/0002. It's on the leg from palu to parigi, after
