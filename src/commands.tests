@@ -4,14 +4,17 @@ import ./helpers { code_of, send, send_all }
 
 type Answer = unheard | here | excused | withdrawn
 
+// `roll_call` is the number of the roll call that was answered, if the report was a HERE.
+data Report { words: Text, roll_call: Int? = none }
+
 data Member {
   name: Text,
   range: Int,
   reserve: Int,
   skill: Text,
   answer: Answer = :unheard,
-  runs_dry_at: Int? = none,  // The km at which the tank will be empty, if that's known.
-  sighting: Text = "never seen",
+  runs_dry_at: Int? = none,    // The km at which the tank will be empty, if that's known.
+  reports: List<Report> = [],  // Every sighting that there has been.
 }
 
 // The spec allows many groupings, so a leg keeps the lines that the server gave, once they're
@@ -27,6 +30,8 @@ type Model {
   stage: Stage = :idle,
   km: Int = 0,  // Where the convoy is halted, or last was.
   seen_on_leg: Set<Text> = Set(),
+  roll_calls: Int = 0,          // How many there have been in all.
+  earlier_roll_calls: Int = 0,  // How many of those were in earlier tours.
   now: Moment = Moment.epoch(),
 }
 
@@ -87,14 +92,37 @@ fn pump_word(has_fuel: Bool) -> Str {
   if has_fuel { "fuel" } else { "dry" }
 }
 
-fn Model.member_line(self, member: Member) -> Text {
-  match (member.answer, member.runs_dry_at) {
-    (:unheard, _) => "missing {member.name} {member.sighting}"
-    (:here, some(dry)) => "present {member.name} fuel {dry - @km}"
-    (:here, none) => "present {member.name} fuel unknown"
-    (:excused, _) => "excused {member.name} late"
-    (:withdrawn, _) => "withdrawn {member.name} ill"
+fn Model.missing_lines(self, member: Member) -> List<Text> {
+  latest = member.reports.last() else return ["missing {member.name} never seen"]
+  var lines: List<Text> = ["missing {member.name} {latest.words}"]
+  if latest.roll_call is some(number)
+      and number > @earlier_roll_calls
+      and member.reports.last_where(report => report.roll_call != number) is some(earlier) {
+    lines.push("earlier {member.name} {earlier.words}")
   }
+
+  lines
+}
+
+fn Model.member_lines(self, member: Member) -> List<Text> {
+  match (member.answer, member.runs_dry_at) {
+    (:unheard, _) => @missing_lines(member)
+    (:here, some(dry)) => ["present {member.name} fuel {dry - @km}"]
+    (:here, none) => ["present {member.name} fuel unknown"]
+    (:excused, _) => ["excused {member.name} late"]
+    (:withdrawn, _) => ["withdrawn {member.name} ill"]
+  }
+}
+
+fn Model.everyone_missing(self) -> List<Text> {
+  @members.filter(member => member.answer is :unheard).flat_map(member => @missing_lines(member))
+}
+
+// A refusal for missing riders lists them as MISSING does, and counts riders and not lines.
+fn Model.check_refusal(self, reply: Str) {
+  if code_of(reply) != "missing" { return }
+  count = @members.count(member => member.answer is :unheard).with_noun("rider", "riders")
+  expect reply == "{@everyone_missing().join("\n")}\nERR missing {count} not accounted for"
 }
 
 fn Model.can_end_at(self, km: Int) -> Bool { @pumps.has(km) or @kms.last() == km }
@@ -127,7 +155,7 @@ fn Model.leg_lines(self, to: Int, groups: List<Text>) -> List<Text> {
 }
 
 fn Model.status_lines(self) -> List<Text> {
-  riders = @members.map(member => @member_line(member))
+  riders = @members.flat_map(member => @member_lines(member))
   match @stage {
     :idle => ["idle"]
     :halted => ["halted km{@km} {@km}"] + riders
@@ -164,6 +192,7 @@ fn Model.check_groups(self, groups: [Text]) {
 // Returns the stage that departing now would lead to.
 fn Model.check_plan(self, reply: Str) -> Stage? {
   expect code_of(reply) == @departure_code()
+  @check_refusal(reply)
   if code_of(reply) != "OK" { return none }
   to = @last_safe_stop() else panic("the model would have refused")
   groups = details(reply).filter(line => line.starts_with("group "))
@@ -180,7 +209,7 @@ fn Model.check_queries(self, edit tour: Tour) {
   expect details(send(edit tour, "STATUS")) == @status_lines()
   missing = send(edit tour, "MISSING")
   if @stage is :halted {
-    expect details(missing) == @status_lines().filter(line => line.starts_with("missing "))
+    expect details(missing) == @everyone_missing()
   } else {
     expect code_of(missing) == "no-roll-call"
   }
@@ -201,7 +230,7 @@ fn Model.member(self, name: Str) -> edit Member {
   @members.first_where(member => member.name == name) else panic("no such member")
 }
 
-fn Model.seen_at(self, place: Str) -> Text { "seen {@now} at {place}" }
+fn Model.seen_at(self, place: Str) -> Report { Report { words: "seen {@now} at {place}" } }
 
 // A step that may come at any stage, which is then its case.
 fn Model.step(self, line: Str, code: Str) -> Step {
@@ -296,11 +325,11 @@ fn Model.mark(edit self, names: [Text], answer: Answer) -> Step {
     (names.any(name => not @has_member(name)), "no-such-rider"),
   ])
   if code != "OK" { return Step { line, code } }
-  sighting = @seen_at("km{@km}")
+  report = Report { ..@seen_at("km{@km}"), roll_call: @roll_calls }
   for name in names {
     edit member = @member(name)
     member.answer = answer
-    if answer is :here { member.sighting = sighting } else { member.runs_dry_at = none }
+    if answer is :here { member.reports.push(report) } else { member.runs_dry_at = none }
   }
 
   Step { line, code }
@@ -310,11 +339,12 @@ fn Model.see(edit self, name: Str, place: Str) -> Step {
   code = verdict([(not @has_member(name), "no-such-rider")])
   step = @step("SEEN {name} {place}", code)
   if code != "OK" { return step }
-  @member(name).sighting = @seen_at(place)
+  report = @seen_at(place)
+  @member(name).reports.push(report)
   if @is_riding() { @seen_on_leg.add(name) } else { @member(name).runs_dry_at = none }
   if @stage is not :halted or not @is_here(name) { return step }
   @member(name).answer = :unheard
-  Step { ..step, case: "for a present rider", details: [@member_line(@member(name))] }
+  Step { ..step, case: "for a present rider", details: @missing_lines(@member(name)) }
 }
 
 // Returns the code for recording this rider's fuel, apart from what depends on the amount.
@@ -377,6 +407,8 @@ fn Model.call_the_roll(edit self, km: Int) -> Step {
     }
   }
 
+  if is_new_tour { @earlier_roll_calls = @roll_calls }
+  @roll_calls += 1
   @seen_on_leg = Set()
   @stage = :halted
   @km = km
@@ -385,9 +417,9 @@ fn Model.call_the_roll(edit self, km: Int) -> Step {
 
 fn Model.depart(edit self, planned: Stage) -> Step {
   @stage = planned
-  sighting = @seen_at("km{@km}")
+  report = @seen_at("km{@km}")
   for edit member in @members {
-    if member.answer is :here { member.sighting = sighting }
+    if member.answer is :here { member.reports.push(report) }
   }
 
   Step { line: "DEPART", code: "OK" }
@@ -504,6 +536,7 @@ test "random tours agree with the model" {
       step = model.random_step(edit rng, planned)
       reply = send(edit tour, step.line, model.now)
       expect code_of(reply) == step.code
+      model.check_refusal(reply)
       if step.line == "DEPART" {
         expect reply == plan
       } else if step.code == "OK" {
@@ -515,6 +548,13 @@ test "random tours agree with the model" {
       verb = step.line.cut(' ').0
       tried.increment("{verb} {step.code} {step.case}".trim_end())
       if reply.contains(" has no fuel, so halt") { tried.increment("{verb} warns of a dry stop") }
+      if step.line.starts_with("ROLLCALL")
+          and step.code == "OK"
+          and model.everyone_missing().any(line => line.starts_with("earlier ")) {
+        tried.increment("ROLLCALL keeps an earlier place")
+      }
+
+      if reply.contains("\nearlier ") { tried.increment("{verb} gives an earlier place") }
       if reply.contains(" on a full tank") { tried.increment("{verb} warns of a gap") }
     }
   }
@@ -540,7 +580,9 @@ const steps_to_try: List<Text> = [
   "ROLLCALL OK after a sighting on the leg",
   "ROLLCALL OK after withdrawing from the last tour",
   "ROLLCALL behind",
+  "ROLLCALL keeps an earlier place",
   "FINISH missing",
+  "FINISH gives an earlier place",
   "DEPART warns of a gap",
   "PUMP warns of a dry stop",
   "STOP warns of a dry stop",
