@@ -5,7 +5,6 @@
 - **May one rider be both the front and the rear of a group?** We say no, so a lone rider can't depart.
 - **What counts as accounted for?** The captain either excuses a rider or withdraws them, with a reason. An excuse lasts for one halt, and a withdrawal for the rest of the tour. A sighting isn't enough.
 - **Should a gap later in the route stop today's departure?** If a bike couldn't cross it even on a full tank, we warn and let the convoy go, since the rider may mean to leave before it. The leg across the gap is refused when its turn comes.
-- **Should `ABSENT` undo a mistaken `HERE`?** We take it to mean that the rider was here and has gone, so they're listed as last seen at this halt. If they never came, the captain has to send the earlier place again with `SEEN`. We could bring back the earlier sighting, or show both.
 - **Who may use the server?** The spec names only the captain, and riders' whereabouts are private, so every client signs in as a captain.
 
 ## Rules that must always hold
@@ -19,6 +18,7 @@
 8. **Only a captain can see or change the tour.**
 9. **Nobody departs in a group unless they've answered the roll call** since they were last reported by `SEEN`.
 10. **No bike departs on fuel that was recorded before its rider's last `SEEN`,** or before the convoy returned to the stop that it left.
+11. **A missing rider whose latest sighting is a `HERE` of this tour is listed with where they were seen before it, too.**
 
 ## Other rules
 - A server holds one route, one roster and one tour at a time, and keeps no history.
@@ -35,5 +35,5 @@
 - Groups are formed afresh at each departure, and depend only on who is present, their skills, their order on the roster and the group size. Their sizes differ by one at most.
 - A place or a reason has to have something visible in it. `EXCUSE` and `WITHDRAW` take one rider, so a second name is read as the reason.
 - The limits are 500 riders, 500 stops, 100,000 km, 32 bytes for a name, 200 for a place or a reason, and 4,096 for a line.
-- In a tour that was saved before rules 9 and 10, the marks and fuel stand as they were recorded. The rules apply to what's sent from then on.
+- In a tour that was saved before rules 9 to 11, the marks and fuel stand as they were recorded, and the rules apply to what's sent from then on. A sighting from before then doesn't count as a `HERE`, so it has no `earlier` line, and the next `HERE` makes it one, even at the same roll call.
 - A connection is closed after a failed sign-in, a line that's too long or takes over a minute to arrive, or 30 minutes of silence. Once a captain has signed in, a typo doesn't close it.

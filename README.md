@@ -72,6 +72,11 @@ Distances and fuel are in whole kilometres. A name is the letters a to z, in eit
 | `MISSING` | Lists the riders who haven't answered this roll call, and where each was last seen |
 | `STATUS`, `ROUTE`, `ROSTER`, `HELP` | Show the halt or leg with everyone's attendance and fuel, the stops, the riders, and these forms |
 
+A `HERE` may be a mistake. So if a missing rider's latest sighting is a `HERE` of this tour, every reply that lists them also gives their last sighting that wasn't a `HERE` at that same roll call, if they have one:
+
+    missing citra seen 2027-01-07T03:10:44.087Z at parigi
+    earlier citra seen 2027-01-07T02:41:09.512Z at Kebun Kopi
+
 The server only knows what it's told. A detour that nobody reports, or turning back to a stop partway along the leg, still needs `GAUGE`.
 
 NOTES.md has the finer rules and the limits.

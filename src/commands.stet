@@ -23,12 +23,15 @@ pub fn run(edit tour: Tour, command: Command, now: Moment) -> Text {
     :set_bike(name, bike) => tour.set_bike(name, bike)
     :set_skill(name, skill) => tour.set_skill(name, skill)
     :set_group_size(size) => tour.set_group_size(size)
-    :open_roll_call(stop) => tour.open_roll_call(stop)
+    :open_roll_call(stop) => {
+      tour.open_roll_call(stop)
+      prove riders_follow(:open_roll_call(stop), now, old tour, tour)
+    }
     :mark(names, attendance) => mark_all(edit tour, names, attendance, now)
     :record_sighting(name, place) => {
       has_left = tour.record_sighting(name, place, now)
       if has_left {
-        return replies.ok([replies.attendance_line(name, tour.riders[name])])
+        return replies.ok(replies.missing_lines(name, tour.riders[name]))
       }
     }
     :refuel(names) => refuel_all(edit tour, names)
@@ -75,7 +78,7 @@ pub fn answer(tour: Tour, query: Query) -> Text {
     :roster => tour.riders.map(replies.rider_line)
     :missing => {
       _ = tour.halt()  // With no roll call, an empty list would wrongly say that all is well.
-      tour.missing_riders().map(replies.attendance_line)
+      replies.attendance_lines(tour.missing_riders())
     }
     :status => replies.status_lines(tour)
     :plan => replies.leg_lines(tour, tour.plan())

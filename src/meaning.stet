@@ -14,6 +14,7 @@ pub spec fn riders_follow(command: Command, now: Moment, before: Tour, after: To
       and bike_follows(command, name, before.riders.get(name), rider)
       and skill_follows(command, name, before.riders.get(name), rider)
       and sighting_follows(command, name, before.riders.get(name), rider, before.phase, now)
+      and earlier_follows(command, name, before.riders.get(name), rider, before.phase)
   }
 }
 
@@ -151,5 +152,25 @@ spec fn sighting_follows(
     :mark(names, :present) if names.has(name) => is_seen_here
     :depart if rider.attendance is :present => is_seen_here
     else => rider.last_seen == was?.last_seen
+  }
+}
+
+spec fn earlier_follows(
+  command: Command,
+  name: Name,
+  was: Rider?,
+  rider: Rider,
+  phase: Phase,
+) -> Bool {
+  is_answer = rider.is_seen_at_roll_call
+  was_answer = was?.is_seen_at_roll_call == true
+  match command {
+    :mark(names, :present) if names.has(name) => is_answer
+      and rider.seen_earlier == if was_answer { was?.seen_earlier } else { was?.last_seen }
+    :record_sighting(named, _) if named == name => not is_answer and rider.seen_earlier is none
+    :depart if rider.attendance is :present => not is_answer and rider.seen_earlier is none
+    :open_roll_call(_) if phase is :idle => not is_answer and rider.seen_earlier is none
+    :open_roll_call(_) => not is_answer and rider.seen_earlier == was?.seen_earlier
+    else => is_answer == was_answer and rider.seen_earlier == was?.seen_earlier
   }
 }

@@ -2,7 +2,7 @@
 // then one line that begins with OK or ERR.
 import ./fuel
 import ./refusal { Refusal }
-import ./riders { Rider }
+import ./riders { Rider, Sighting }
 import ./route { Stop }
 import ./tour { Leg, Tour }
 import ./values { Name }
@@ -35,7 +35,7 @@ pub fn refused(refusal: Refusal) -> Text {
     :riders_missing(missing) => error(
       "missing",
       "{missing.size.with_noun("rider", "riders")} not accounted for",
-      missing.map(attendance_line),
+      attendance_lines(missing),
     )
     :not_present(name) => error("not-present", "mark {name} with HERE first")
     :no_pump(name) => error("no-pump", "{name} has no fuel, so use GAUGE for a jerrycan")
@@ -78,22 +78,30 @@ pub fn rider_line(name: Name, rider: Rider) -> Text {
   "rider {name} {rider.bike.range} {rider.bike.reserve} {rider.skill.name}"
 }
 
-pub fn attendance_line(name: Name, rider: Rider) -> Text {
-  match rider.attendance {
-    :missing => "missing {name} {last_seen(rider)}"
-    :present => "present {name} {fuel_words(rider)}"
-    :excused(reason) => "excused {name} {reason}"
-    :withdrawn(reason) => "withdrawn {name} {reason}"
-  }
+pub fn attendance_lines(roster: Map<Name, Rider>) -> List<Text> {
+  roster
+    .map((name, rider) => match rider.attendance {
+      :missing => missing_lines(name, rider)
+      :present => ["present {name} {fuel_words(rider)}"]
+      :excused(reason) => ["excused {name} {reason}"]
+      :withdrawn(reason) => ["withdrawn {name} {reason}"]
+    })
+    .join([])
+}
+
+pub fn missing_lines(name: Name, rider: Rider) -> List<Text> {
+  latest = "missing {name} {sighting_words(rider.last_seen)}"
+  if rider.seen_earlier is none { return [latest] }
+  [latest, "earlier {name} {sighting_words(rider.seen_earlier)}"]
 }
 
 fn fuel_words(rider: Rider) -> Text {
   if rider.fuel is some(km) { "fuel {km}" } else { "fuel unknown" }
 }
 
-fn last_seen(rider: Rider) -> Text {
-  sighting = rider.last_seen else return "never seen"
-  "seen {sighting.time} at {sighting.place}"
+fn sighting_words(sighting: Sighting?) -> Text {
+  seen = sighting else return "never seen"
+  "seen {seen.time} at {seen.place}"
 }
 
 // Each group's riders are in the order that they ride, from front to rear.
@@ -138,7 +146,7 @@ fn gap_warnings(current: Tour, leg: Leg) -> List<Text> {
 pub fn status_lines(current: Tour) -> List<Text> {
   match current.phase {
     :idle => ["idle"]
-    :halted(at) => ["halted {at.name} {at.km}"] + current.riders.map(attendance_line)
-    :riding(leg) => leg_lines(current, leg) + current.riders.map(attendance_line)
+    :halted(at) => ["halted {at.name} {at.km}"] + attendance_lines(current.riders)
+    :riding(leg) => leg_lines(current, leg) + attendance_lines(current.riders)
   }
 }

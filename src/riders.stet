@@ -22,6 +22,12 @@ pub data Rider {
   skill: Skill,
   attendance: Attendance = :missing,
   last_seen: Sighting? = none,
+  // A HERE may be a mistake. If `last_seen` is one from this tour, this is the last sighting that
+  // wasn't a HERE at the same roll call.
+  seen_earlier: Sighting? = none,
+  // Whether `last_seen` is a HERE at the latest roll call. Its place can't tell us, since there may
+  // be two roll calls at one stop, and SEEN may name it too.
+  is_seen_at_roll_call: Bool = false,
   // How far the bike can go from the convoy's latest halt. It's none if nobody has vouched for it.
   fuel: Km? = none,
   // Whether a sighting was reported on this leg. The leg was planned on `fuel`, so that stands
@@ -29,18 +35,41 @@ pub data Rider {
   may_have_detoured: Bool = false,
 } where (fuel else 0) <= bike.range
 
-pub fn Rider.call_to_start(edit self) {
-  @attendance = :missing
-  @fuel = none
-  @may_have_detoured = false
+// Records a sighting other than a HERE.
+pub fn Rider.see(edit self, take sighting: Sighting) {
+  @last_seen = sighting
+  @seen_earlier = none
+  @is_seen_at_roll_call = false
+}
+
+pub fn Rider.see_at_roll_call(edit self, take sighting: Sighting) {
+  if not @is_seen_at_roll_call { @seen_earlier = @last_seen }
+  @last_seen = sighting
+  @is_seen_at_roll_call = true
+}
+
+// Only the bike, the skill and the last sighting are kept from one tour to the next.
+pub fn Rider.called_to_start(self) -> Rider {
+  Rider {
+    ..self,
+    attendance: :missing,
+    seen_earlier: none,
+    is_seen_at_roll_call: false,
+    fuel: none,
+    may_have_detoured: false,
+  }
 }
 
 // Calls the rider at the end of a ride. A distance of 0 means that the convoy turned back, and
 // nobody knows how far out. If it rode past its planned stop, and further than the recorded fuel
 // goes, the record was wrong. Either way, the fuel is unknown.
-pub fn Rider.call_after(edit self, distance: Km) {
-  if @attendance is not :withdrawn(_) { @attendance = :missing }
-  if @may_have_detoured or distance == 0 { @fuel = none }
-  if @fuel is some(before) { @fuel = Km.of(before - distance) }
-  @may_have_detoured = false
+pub fn Rider.called_after(self, distance: Km) -> Rider {
+  is_distance_known = distance > 0 and not @may_have_detoured
+  Rider {
+    ..self,
+    attendance: if @attendance is :withdrawn(_) { @attendance } else { :missing },
+    is_seen_at_roll_call: false,
+    fuel: if is_distance_known and @fuel is some(before) { Km.of(before - distance) } else { none },
+    may_have_detoured: false,
+  }
 }

@@ -21,7 +21,7 @@ pub const options: listener.Options = listener.Options {
   request_read_timeout: 1m,
   shutdown_timeout: 4s,
   files_per_connection: 0,
-  memory_per_connection: 512 << 10,  // The largest reply is about 140 KB.
+  memory_per_connection: 512 << 10,  // The largest reply is about 190 KB.
 }
 
 pub fn handle_connection(edit connection: listener.Connection, captains: config.Tokens) {

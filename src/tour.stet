@@ -263,12 +263,14 @@ pub fn Tour.open_roll_call(edit self, stop_name: Name) {
     }
   }
 
-  // A bike has no more fuel than it left with, less the distance that it has come.
+  // A bike has no more fuel than it left with, less the distance that it has come. That's only
+  // known further along the route.
   claim if succeeds {
     every name, rider in @riders {
       if rider.fuel is some(left) {
         old @phase is :riding(leg)
           and @phase is :halted(at)
+          and at.km > leg.from.km
           and (old @riders).get(name)?.fuel == left + (at.km - leg.from.km)
       }
     }
@@ -291,6 +293,23 @@ pub fn Tour.open_roll_call(edit self, stop_name: Name) {
     @riders.get(name)?.last_seen == (old @riders).get(name)?.last_seen
   }
 
+  // The place before a HERE is kept for the rest of the tour, and nobody has answered here yet.
+  claim if succeeds {
+    every name, rider in @riders {
+      not rider.is_seen_at_roll_call
+        and rider.seen_earlier
+          == if old @phase is :idle { none } else { (old @riders).get(name)?.seen_earlier }
+    }
+  }
+
+  // A rider who was seen on the leg has unknown fuel, and is no longer in doubt once it's read.
+  claim if succeeds {
+    every name, rider in @riders {
+      not rider.may_have_detoured
+        and if (old @riders).get(name)?.may_have_detoured == true { rider.fuel is none }
+    }
+  }
+
   at = @route.stop(stop_name).place()
   ridden: Km? = match @phase {
     :idle => none
@@ -300,7 +319,22 @@ pub fn Tour.open_roll_call(edit self, stop_name: Name) {
 
   @phase = :halted(at)
   for _, edit rider in @riders {
-    if ridden is some(distance) { rider.call_after(distance) } else { rider.call_to_start() }
+    invariant every name, was in old @riders {
+      @riders.get(name)
+        == if _rest.has(name) {
+          was
+        } else if ridden is some(distance) {
+          was.called_after(distance)
+        } else {
+          was.called_to_start()
+        }
+    }
+
+    rider = if ridden is some(distance) {
+      rider.called_after(distance)
+    } else {
+      rider.called_to_start()
+    }
   }
 }
 
@@ -327,7 +361,7 @@ pub fn Tour.mark(edit self, name: Name, attendance: Attendance, now: Moment) {
   edit rider = @riders[name]
   rider.attendance = attendance
   if attendance is :present {
-    rider.last_seen = Sighting { place: at.name, time: now }
+    rider.see_at_roll_call(Sighting { place: at.name, time: now })
   } else {
     rider.fuel = none  // Nobody knows how far a bike goes while it's away from the convoy.
   }
@@ -348,6 +382,8 @@ pub fn Tour.record_sighting(edit self, name: Name, place: Note, now: Moment) -> 
       ..(old @riders)[name],
       attendance: if result { :missing } else { (old @riders)[name].attendance },
       last_seen: Sighting { place, time: now },
+      seen_earlier: none,
+      is_seen_at_roll_call: false,
       fuel: if @phase is :riding(_) { (old @riders)[name].fuel } else { none },
       may_have_detoured: @phase is :riding(_) or (old @riders)[name].may_have_detoured,
     }
@@ -355,7 +391,7 @@ pub fn Tour.record_sighting(edit self, name: Name, place: Note, now: Moment) -> 
 
   @check_on_roster(name)
   edit rider = @riders[name]
-  rider.last_seen = Sighting { place, time: now }
+  rider.see(Sighting { place, time: now })
   if @phase is :riding(_) { rider.may_have_detoured = true } else { rider.fuel = none }
   has_left = @phase is :halted(_) and rider.attendance is :present
   if has_left { rider.attendance = :missing }
@@ -453,28 +489,28 @@ pub fn Tour.depart(edit self, now: Moment) -> Leg {
   claim if succeeds { old @phase == :halted(result.from) }
   claim if succeeds { @phase == :riding(result) and result == (old self).plan() }
 
-  // It's the riders' recorded fuel and attendance that the leg is safe for.
-  claim every name, rider in old @riders {
-    @riders.get(name) is some(after) and after == Rider { ..rider, last_seen: after.last_seen }
-  }
-
-  // Those who ride on are seen leaving. Anyone else is still where they were last seen.
+  // Those who ride on are seen leaving, and anyone else is still where they were last seen. Nothing
+  // else changes, so it's the riders' recorded fuel and attendance that the leg is safe for.
   claim if succeeds {
     every name, rider in old @riders {
-      @riders.get(name)?.last_seen
-        == if rider.attendance is :present {
-          some(Sighting { place: result.from.name, time: now })
-        } else {
-          rider.last_seen
-        }
+      @riders.get(name) is some(after)
+        and after
+          == if rider.attendance is :present {
+            Rider {
+              ..rider,
+              last_seen: Sighting { place: result.from.name, time: now },
+              seen_earlier: none,
+              is_seen_at_roll_call: false,
+            }
+          } else {
+            rider
+          }
     }
   }
 
   leg = @plan()
   for _, edit rider in @riders {
-    if rider.attendance is :present {
-      rider.last_seen = Sighting { place: leg.from.name, time: now }
-    }
+    if rider.attendance is :present { rider.see(Sighting { place: leg.from.name, time: now }) }
   }
 
   @phase = :riding(leg)

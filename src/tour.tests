@@ -450,4 +450,11 @@ test "a tour that was saved in an older layout carries on from what it recorded"
     present citra fuel 175
     OK
     """
+
+  send_all(edit tour, ["ABSENT citra"])
+  expect send(edit tour, "MISSING") == """
+    missing citra seen 1970-01-01T00:00:00.000Z at parigi
+    earlier citra seen 1970-01-01T00:00:00.000Z at Kebun Kopi
+    OK
+    """
 }

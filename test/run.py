@@ -98,7 +98,19 @@ with Server() as server:
     assert captain.send("DEPART") == missing + ["ERR missing 500 riders not accounted for"]
 
     for_everyone(captain, "HERE")
-    assert len(captain.send("PLAN")) == 501  # Every bike is short of fuel.
+    for_everyone(captain, "ABSENT")
+    listed = captain.ok("MISSING")  # This is the largest reply.
+    assert len(listed) == 1000 and all(line.endswith(f" at {STOPS[2]}") for line in listed[::2])
+    assert listed[1::2] == [line.replace("missing", "earlier", 1) for line in missing]
+    assert captain.ok("STATUS")[1:] == listed
+    assert captain.send("DEPART") == listed + ["ERR missing 500 riders not accounted for"]
+
+    for_everyone(captain, "HERE")
+    assert captain.send("PLAN")[:-1] == [f"unknown {rider}" for rider in RIDERS]
+    for rider in RIDERS:
+        captain.ok(f"GAUGE {rider} 50")
+    *short, refusal = captain.send("PLAN")
+    assert len(short) == 500 and refusal.startswith("ERR out-of-range")
     for rider in RIDERS:
         captain.ok(f"WITHDRAW {rider} {NOTE}")
     assert len(captain.ok("STATUS")) == 501
