@@ -87,8 +87,9 @@ These are about what the captain has recorded. The server can't know of a wrong 
 **Who is there**
 - The convoy doesn't depart, and the tour doesn't finish, while a rider is marked as missing. Nobody can be taken off the roster during a tour.
 - Only `HERE`, `EXCUSE` and `WITHDRAW` account for a rider, and only for those they name. A new rider is missing, and each roll call marks everyone as missing who hasn't withdrawn from this tour.
-- Nobody departs in a group unless they've answered that halt's roll call, and have done so since they were last reported by `SEEN`. A sighting changes no other mark than that of a rider who is present at a halt.
+- Nobody departs in a group unless they've answered that halt's roll call, and have done so since they were last reported by `SEEN`. At a halt, `SEEN` makes a present rider missing, and it changes no other mark.
 - The list of missing riders has exactly those who are marked as missing, each with their last sighting. Showing that list in a reply is only tested. While a rider is on the roster, their sighting changes only by `SEEN` or `HERE` for that rider, or by a departure that they ride in, and then to that place and time.
+- If a rider's latest sighting is a `HERE` of this tour, their record also has their last sighting that wasn't a `HERE` at that roll call. Otherwise it has no second sighting. Showing it as an `earlier` line is only tested.
 
 **Groups**
 - From departure until the next roll call, every rider who was present is in exactly one group, and nobody else is in any. No group is over the size limit, and each has a qualified front rider and a different, qualified rear rider.
@@ -118,8 +119,9 @@ The proofs take the libraries' word that the store syncs a change before it hand
 - The form of names and notes, the range of each distance, that a reserve is less than its range, and that no bike has more fuel than its tank holds. These are checked when the saved tour is read too, as is the order of the stops, but not the place in a sighting.
 
 ## What's only tested
-- Reading a line as the right request, passing the time on, and wording the replies. That includes which refusal is given, the place that `MISSING` shows, the groups' lines and the warnings. Random tours send every command, between tours, at halts and on legs, and compare the replies with a separate model.
+- Reading a line as the right request, passing the time on, and wording the replies. That includes which refusal is given, the places in the `missing` and `earlier` lines, which replies have those lines, the groups' lines and the warnings. Random tours send every command, between tours, at halts and on legs, and compare the replies with a separate model.
 - That a list of riders with one wrong name changes nothing, and that the other commands are accepted when they should be.
 - That confirmed changes survive a crash or a power failure, that nobody sees a change before it's saved, and that captains who act at once don't lose each other's changes.
 - That a stranger's reply doesn't depend on the tour, that a blank note is refused, that a reply doesn't wait for later requests, and the limits on a line's length and on silence.
+- That a tour in an older layout opens and carries on.
 - A tour of 500 riders and 500 stops, on the built server.

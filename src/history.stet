@@ -3,20 +3,22 @@
 import ./groups
 import ./meaning { phase_follows, riders_follow }
 import ./protocol { Command }
-import ./tour { Tour, is_on_route }
+import ./riders { Sighting }
+import ./tour { Tour, is_on_route, leaves_nobody_behind }
 import ./values { Name }
 
 // A command that succeeded, and the tour that it was run on.
 pub spec data Event { command: Command, time: Moment, before: Tour }
 
 // Whether these events lead from a new tour to this one, as `commands.run` is proved to run them.
-// state.stet proves that every saved tour is on its route.
+// state.stet proves the last two conditions of every change that's saved.
 pub spec fn leads_to(past: [Event], tour: Tour) -> Bool {
   last = past.last() else return tour == Tour()
   leads_to(past[..past.size - 1], last.before)
     and riders_follow(last.command, last.time, last.before, tour)
     and phase_follows(last.command, last.before, tour)
     and is_on_route(last.before)
+    and leaves_nobody_behind(last.before, tour)
 }
 
 pub spec fn would_depart(tour: Tour, name: Name) -> Bool {
@@ -75,4 +77,48 @@ pub proof fn fuel_is_current(past: [Event], tour: Tour, name: Name) {
   }
 
   if past.last() is some(last) { fuel_is_current(past[..past.size - 1], last.before, name) }
+}
+
+// ## The place before a HERE
+
+// Where the rider was last seen, leaving out every HERE at the latest roll call.
+pub spec fn seen_apart_from_answers(past: [Event], name: Name) -> Sighting? {
+  last = try past.last()
+  rider = try last.before.riders.get(name)
+  match last.command {
+    :open_roll_call(_) => rider.last_seen
+    :record_sighting(named, place) if named == name => Sighting { place, time: last.time }
+    else => seen_apart_from_answers(past[..past.size - 1], name)
+  }
+}
+
+// If the rider's latest sighting is a HERE of this tour, this is where they were seen before it.
+pub spec fn seen_before_here(past: [Event], name: Name) -> Sighting? {
+  last = try past.last()
+  rider = try last.before.riders.get(name)
+  match last.command {
+    :mark(names, :present) if names.has(name) => seen_apart_from_answers(past, name)
+    :record_sighting(named, _) if named == name => none
+    :depart if rider.attendance is :present => none
+    :open_roll_call(_) if last.before.phase is :idle => none
+    else => seen_before_here(past[..past.size - 1], name)
+  }
+}
+
+pub proof fn earlier_places_are_kept(past: [Event], tour: Tour, name: Name) {
+  require leads_to(past, tour)
+
+  // **No HERE loses the place before it,** however often it's repeated or taken back.
+  claim if tour.riders.get(name) is some(rider) {
+    rider.seen_earlier == seen_before_here(past, name)
+  }
+
+  claim if tour.phase is :halted(_) and tour.riders.get(name) is some(rider) {
+    seen_apart_from_answers(past, name)
+      == if rider.is_seen_at_roll_call { rider.seen_earlier } else { rider.last_seen }
+  }
+
+  if past.last() is some(last) {
+    earlier_places_are_kept(past[..past.size - 1], last.before, name)
+  }
 }
