@@ -1,11 +1,7 @@
 # Notes
 
 ## Open questions about the spec
-- **How small is a small group?** We take six riders at most, and the captain can set 2 to 20.
-- **May one rider be both the front and the rear of a group?** We say no, so a lone rider can't depart.
-- **What counts as accounted for?** The captain either excuses a rider or withdraws them, with a reason. An excuse lasts for one halt, and a withdrawal for the rest of the tour. A sighting isn't enough.
-- **Should a gap later in the route stop today's departure?** If a bike couldn't cross it even on a full tank, we warn and let the convoy go, since the rider may mean to leave before it. The leg across the gap is refused when its turn comes.
-- **Who may use the server?** The spec names only the captain, and riders' whereabouts are private, so every client signs in as a captain.
+None.
 
 ## Rules that must always hold
 1. **Nobody is left behind.** The convoy doesn't depart, and the tour doesn't end, until every rider is present or explicitly accounted for. Only the captain's word does that.
@@ -15,21 +11,23 @@
 5. **We stop for fuel only when we have to.** A leg ends at the finish if every bike can get there, and otherwise at the furthest pump that they all can reach.
 6. **A missing rider is listed with the last place they were seen.** A sighting is never made up or erased.
 7. **What the server has confirmed isn't lost,** even if the power fails.
-8. **Only a captain can see or change the tour.**
+8. **Only a captain can see or change the tour.** Riders' whereabouts are private, so every client signs in as one.
 9. **Nobody departs in a group unless they've answered the roll call** since they were last reported by `SEEN`.
 10. **No bike departs on fuel that was recorded before its rider's last `SEEN`,** or before the convoy returned to the stop that it left.
 11. **A missing rider whose latest sighting is a `HERE` of this tour is listed with where they were seen before it, too.**
 
 ## Other rules
+- A group has six riders at most, unless the captain sets another size from 2 to 20. One rider can't be both its front and its rear, so a lone rider can't depart, and with `GROUPSIZE 2` neither can an odd number.
+- A rider who isn't present is accounted for when the captain excuses or withdraws them, with a reason. An excuse lasts for one halt, and a withdrawal for the rest of the tour. A sighting isn't enough, and it leaves an excused or withdrawn rider as they are.
+- A later gap that a bike couldn't cross even on a full tank gets a warning, and doesn't stop today's departure. The leg across the gap is refused when its turn comes.
 - A server holds one route, one roster and one tour at a time, and keeps no history.
 - A bike's fuel is unknown when a tour starts, after `BIKE`, and once its rider is marked absent, excused or withdrawn. It's never assumed to be full.
 - A rider who is late to a roll call is assumed to have kept to the route, unless they're reported by `SEEN`.
 - A roll call may be at any stop from the one that the convoy left onward, even past the leg's end. For a halt that isn't on the route, add a stop first.
 - The convoy never goes back beyond the stop that it left. To undo a roll call at the wrong stop, account for everyone, `FINISH`, and start again at the right one.
 - A new tour calls everyone on the roster, including those who withdrew from the last. Sightings are kept from tour to tour.
-- The sighting that was reported last is the one shown. Answering a roll call and departing both count as being seen at that stop.
-- A sighting leaves an excused or withdrawn rider as they are.
-- While the convoy is riding, the roster, the group size, attendance and fuel can't change. The route can, and if the leg's end is left without fuel, `STATUS` and the reply to each change warn of it. `STATUS` then measures the gap from the last pump before it, or from the leg's start.
+- The sighting that was reported last is the one in a `missing` line. Answering a roll call and departing both count as being seen at that stop.
+- While the convoy is riding, the roster, the group size, attendance and fuel can't change, even by `SEEN`. The route can, and if the leg's end is left without fuel, `STATUS` and the reply to each change warn of it. `STATUS` then measures the gap from the last pump before it, or from the leg's start.
 - The stop where the convoy is halted, and the two ends of its leg, can't be removed.
 - No two stops share a name or a km, and no two riders share a name. A reserve is less than its bike's range.
 - Groups are formed afresh at each departure, and depend only on who is present, their skills, their order on the roster and the group size. Their sizes differ by one at most.
