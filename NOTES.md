@@ -5,8 +5,8 @@ None.
 
 ## Rules that must always hold
 1. **Nobody is left behind.** The convoy doesn't depart, and the tour doesn't end, until every rider is present or explicitly accounted for. Only the captain's word does that.
-2. **Everyone who rides on is in exactly one group,** and nobody else is in any.
-3. **Every group is small, and has a qualified rider at the front and another at the rear.**
+2. **Everyone who rides on is in exactly one group,** and nobody else is in any, with teams or without.
+3. **Every group is small, and has a qualified rider at the front and another at the rear,** with teams or without.
 4. **Nobody is sent further than their fuel goes.** No leg is longer than any continuing bike's remaining range, less its reserve. Only a refill or a reading adds to that range.
 5. **We stop for fuel only when we have to.** A leg ends at the finish if every bike can get there, and otherwise at the furthest pump that they all can reach.
 6. **A missing rider is listed with the last place they were seen.** A sighting is never made up or erased.
@@ -15,6 +15,9 @@ None.
 9. **Nobody departs in a group unless they've answered the roll call** since they were last reported by `SEEN`.
 10. **No bike departs on fuel that was recorded before its rider's last `SEEN`,** or before the convoy returned to the stop that it left.
 11. **A missing rider whose latest sighting is a `HERE` of this tour is listed with where they were seen before it, too.**
+12. **Teammates who are present always depart in the same group.**
+13. **Only `TEAM`, `UNTEAM`, `KEEP` and `DROP` change a team.**
+14. **A departure is refused because of teams only if no grouping could keep the rules** that README.md gives for them.
 
 ## Other rules
 - A group has six riders at most, unless the captain sets another size from 2 to 20. One rider can't be both its front and its rear, so a lone rider can't depart, and with `GROUPSIZE 2` neither can an odd number.
@@ -27,10 +30,15 @@ None.
 - The convoy never goes back beyond the stop that it left. To undo a roll call at the wrong stop, account for everyone, `FINISH`, and start again at the right one.
 - A new tour calls everyone on the roster, including those who withdrew from the last. Sightings are kept from tour to tour.
 - The sighting that was reported last is the one in a `missing` line. Answering a roll call and departing both count as being seen at that stop.
-- While the convoy is riding, the roster, the group size, attendance and fuel can't change, even by `SEEN`. The route can, and if the leg's end is left without fuel, `STATUS` and the reply to each change warn of it. `STATUS` then measures the gap from the last pump before it, or from the leg's start.
+- While the convoy is riding, the roster, the teams, the group size, attendance and fuel can't change, even by `SEEN`. The route can, and if the leg's end is left without fuel, `STATUS` and the reply to each change warn of it. `STATUS` then measures the gap from the last pump before it, or from the leg's start.
 - The stop where the convoy is halted, and the two ends of its leg, can't be removed.
 - No two stops share a name or a km, and no two riders share a name. A reserve is less than its bike's range.
-- Groups are formed afresh at each departure, and depend only on who is present, their skills, their order on the roster and the group size. Their sizes differ by one at most.
+- Groups are formed afresh at each departure, and depend only on who is present, their skills, their order on the roster, the teams and the group size. If no two teammates are present, their sizes differ by one at most.
+- A team's only qualified rider, if their skill is `both`, takes the front unless the free riders are too few for the rears. Then as few such riders as will do take the rear, the newest team's first.
+- Free riders who can take only one end get the open ends before those who can take either. Each of the rest joins the smallest group, or the first of those in a tie.
+- An `ERR unled` has no `needs` line for a group of free riders, so it may have only `spare` lines.
+- A team that's named again by `TEAM` becomes the newest. `KEEP` leaves every rider who isn't present without a team.
+- `TEAM` is refused for its form, such as a repeated name, before `riding`, and for that before an unknown name. `UNTEAM` may repeat a name.
 - A place or a reason has to have something visible in it. `EXCUSE` and `WITHDRAW` take one rider, so a second name is read as the reason.
 - The limits are 500 riders, 500 stops, 100,000 km, 32 bytes for a name, 200 for a place or a reason, and 4,096 for a line.
 - In a tour that was saved before rules 9 to 11, the marks and fuel stand as they were recorded, and the rules apply to what's sent from then on. A sighting from before then doesn't count as a `HERE`, so it has no `earlier` line, and the next `HERE` makes it one, even at the same roll call.
