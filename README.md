@@ -57,8 +57,11 @@ Distances and fuel are in whole kilometres. A name is the letters a to z, in eit
 | `PUMP stop fuel\|dry`, `UNSTOP stop` | Says whether a stop has fuel, or removes it |
 | `RIDER name range reserve [skill]` | Adds a rider, with their bike's range on a full tank. The skill is `front`, `rear`, `both` or `plain`, which is the default |
 | `BIKE rider range reserve`, `SKILL rider skill` | Changes a rider's bike or skill |
-| `DROP rider` | Takes a rider off the roster, between tours |
+| `DROP rider` | Takes a rider off the roster and out of their team, between tours |
 | `GROUPSIZE riders` | Sets the most riders in a group, from 2 to 20. It starts at 6 |
+| `TEAM rider...` | Makes a new team of two or more, in riding order. They leave any team that they were in. Not on a leg |
+| `UNTEAM rider...` | Takes riders out of their teams, if they have any. Not on a leg |
+| `TEAMS` | Lists the teams, oldest first |
 | `ROLLCALL stop` | Opens the roll call where the convoy has halted. The first one starts the tour. One at the stop that the convoy left makes everyone's fuel unknown |
 | `HERE rider...`, `ABSENT rider...` | Marks riders as present, or as missing again |
 | `EXCUSE rider reason` | Accounts for a rider who won't ride this leg. They're called again at the next halt |

@@ -1,5 +1,5 @@
 // Carries out each request, and returns its reply. Nothing here waits.
-import ./meaning { phase_follows, riders_follow, setup_follows }
+import ./meaning { phase_follows, riders_follow, setup_follows, teams_follow }
 import ./protocol { Command, Query, Verb }
 import ./replies
 import ./riders { Attendance }
@@ -11,6 +11,7 @@ pub fn run(edit tour: Tour, command: Command, now: Moment) -> Text {
   claim if succeeds { riders_follow(command, now, old tour, tour) }
   claim if succeeds { phase_follows(command, old tour, tour) }
   claim if succeeds { setup_follows(command, old tour, tour) }
+  claim if succeeds { teams_follow(command, old tour, tour) }
   claim if command is :depart { succeeds == (old tour).is_ready() }
   claim if rides_safely(old tour) { rides_safely(tour) }
 
@@ -23,6 +24,8 @@ pub fn run(edit tour: Tour, command: Command, now: Moment) -> Text {
     :set_bike(name, bike) => tour.set_bike(name, bike)
     :set_skill(name, skill) => tour.set_skill(name, skill)
     :set_group_size(size) => tour.set_group_size(size)
+    :add_team(team) => tour.add_team(team)
+    :leave_teams(names) => tour.leave_teams(names)
     :open_roll_call(stop) => {
       tour.open_roll_call(stop)
       prove riders_follow(:open_roll_call(stop), now, old tour, tour)
@@ -76,6 +79,7 @@ pub fn answer(tour: Tour, query: Query) -> Text {
     :help => Verb.all.map(verb => "usage {verb.usage}")
     :route => tour.route.stops.map(replies.stop_line)
     :roster => tour.riders.map(replies.rider_line)
+    :teams => replies.team_lines(tour)
     :missing => {
       _ = tour.halt()  // With no roll call, an empty list would wrongly say that all is well.
       replies.attendance_lines(tour.missing_riders())

@@ -43,3 +43,29 @@ pub fn tour_after(lines: [Str]) -> Tour {
   send_all(edit tour, lines)
   tour
 }
+
+// These leave eight riders fueled and ready to depart, in two groups.
+pub const club_of_eight: List<Text> = [
+  "STOP palu 0 fuel",
+  "STOP parigi 85 fuel",
+  "STOP poso 220 fuel",
+  "RIDER ayu 300 30 front",
+  "RIDER budi 300 30 rear",
+  "RIDER citra 300 30 front",
+  "RIDER dewi 300 30 rear",
+  "RIDER eko 300 30 both",
+  "RIDER fajar 300 30",
+  "RIDER gita 300 30",
+  "RIDER hadi 300 30",
+  "GROUPSIZE 5",
+  "ROLLCALL palu",
+  "HERE ayu budi citra dewi eko fajar gita hadi",
+  "REFUEL ayu budi citra dewi eko fajar gita hadi",
+]
+
+pub fn club_after(lines: [Str]) -> Tour {
+  var tour = Tour()
+  for line in club_of_eight { send_all(edit tour, [line]) }
+  send_all(edit tour, lines)
+  tour
+}

@@ -3,6 +3,7 @@
 import ./protocol { Command }
 import ./riders { Rider, Sighting }
 import ./route { Route, Stop }
+import ./teams { left_without }
 import ./tour { Phase, Tour }
 import ./values { Name }
 
@@ -34,6 +35,15 @@ pub spec fn setup_follows(command: Command, before: Tour, after: Tour) -> Bool {
       == (if command is :set_group_size(size) { size } else { before.group_size })
     and (if command is :add_rider(name, _, _) { after.riders.has(name) })
     and every name, _ in before.riders { after.riders.has(name) == (command != :drop_rider(name)) }
+}
+
+pub spec fn teams_follow(command: Command, before: Tour, after: Tour) -> Bool {
+  match command {
+    :add_team(team) => after.teams.all == left_without(before.teams.all, team) + [team]
+    :leave_teams(names) => after.teams.all == left_without(before.teams.all, names)
+    :drop_rider(name) => after.teams.all == left_without(before.teams.all, [name])
+    else => after.teams == before.teams
+  }
 }
 
 spec fn route_follows(command: Command, before: Route, after: Route) -> Bool {

@@ -4,11 +4,12 @@ import ./groups { GroupSize }
 import ./refusal { Refusal }
 import ./riders { Attendance, Bike, Skill }
 import ./route { Stop }
+import ./teams { Team }
 import ./values { Km, Name, Note }
 
 pub type Request = query(Query) | command(Command)
 
-pub type Query = help | route | roster | missing | status | plan
+pub type Query = help | route | roster | teams | missing | status | plan
 
 pub type Command =
   | add_stop(Stop)
@@ -19,6 +20,8 @@ pub type Command =
   | set_bike(name: Name, bike: Bike)
   | set_skill(name: Name, skill: Skill)
   | set_group_size(GroupSize)
+  | add_team(Team)
+  | leave_teams(List<Name>)
   | open_roll_call(stop: Name)
   | mark(names: List<Name>, attendance: Attendance)
   | record_sighting(name: Name, place: Note)
@@ -38,6 +41,9 @@ pub table Verb | usage: Str {
   drop         | "DROP rider"
   roster       | "ROSTER"
   groupsize    | "GROUPSIZE riders"
+  team         | "TEAM rider..."
+  unteam       | "UNTEAM rider..."
+  teams        | "TEAMS"
   rollcall     | "ROLLCALL stop"
   here         | "HERE rider..."
   absent       | "ABSENT rider..."
@@ -86,6 +92,9 @@ pub fn parse(line: [u8]) -> Request {
     (:drop, [name]) => :command(:drop_rider(parse_name(name)))
     (:roster, []) => :query(:roster)
     (:groupsize, [size]) => :command(:set_group_size(parse_group_size(size)))
+    (:team, [_, _, ..]) => :command(:add_team(parse_team(words[1..])))
+    (:unteam, [_, ..]) => :command(:leave_teams(words[1..].map(parse_name)))
+    (:teams, []) => :query(:teams)
     (:rollcall, [stop]) => :command(:open_roll_call(parse_name(stop)))
     (:here, [_, ..]) => :command(:mark(words[1..].map(parse_name), :present))
     (:absent, [_, ..]) => :command(:mark(words[1..].map(parse_name), :missing))
@@ -109,6 +118,10 @@ pub fn parse(line: [u8]) -> Request {
 fn parse_name(word: Str) -> Name {
   Name.of(word.lower_ascii())
     else fail Refusal.bad_value("a name of up to {values.max_name_size} letters, digits or hyphens")
+}
+
+fn parse_team(words: [Str]) -> Team {
+  Team.of(words.map(parse_name)) else fail Refusal.bad_value("each rider's name only once")
 }
 
 fn parse_note(words: [Str]) -> Note {

@@ -78,6 +78,10 @@ pub fn rider_line(name: Name, rider: Rider) -> Text {
   "rider {name} {rider.bike.range} {rider.bike.reserve} {rider.skill.name}"
 }
 
+pub fn team_lines(current: Tour) -> List<Text> {
+  current.teams.all.map(team => "team {team.join(" ")}")
+}
+
 pub fn attendance_lines(roster: Map<Name, Rider>) -> List<Text> {
   roster
     .map((name, rider) => match rider.attendance {

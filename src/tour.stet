@@ -8,6 +8,7 @@ import ./groups { Group, GroupSize }
 import ./refusal { Refusal }
 import ./riders { Attendance, Bike, Rider, Sighting, Skill }
 import ./route { Place, Route, Stop }
+import ./teams { Team, Teams, left_without }
 import ./values { Km, Name, Note }
 
 pub const max_riders = 500
@@ -23,6 +24,7 @@ pub type Tour {
   pub readonly riders: Map<Name, Rider> = Map(),
   pub readonly group_size: GroupSize = 6,
   pub readonly phase: Phase = :idle,
+  pub readonly teams: Teams = Teams(),
 }
   // **The convoy is never on an unsafe leg,** whatever is done before or after it departs. That's
   // true of a new tour, and every method keeps it true.
@@ -61,6 +63,9 @@ pub type Tour {
   claim every method except [set_bike] { keeps_bikes(old @riders, @riders) }
   claim every method except [set_skill] { keeps_skills(old @riders, @riders) }
   claim every method except [set_group_size] { @group_size == old @group_size }
+
+  // **Only the captain changes a team.**
+  claim every method except [add_team, leave_teams, drop_rider] { @teams == old @teams }
 
   // A method that refuses changes nothing.
   claim every method {
@@ -172,11 +177,13 @@ pub fn Tour.add_rider(edit self, name: Name, bike: Bike, skill: Skill) {
 pub fn Tour.drop_rider(edit self, name: Name) {
   claim succeeds == (@phase is :idle and (old @riders).has(name))
   claim if succeeds { not @riders.has(name) }
+  claim if succeeds { @teams.all == left_without(old @teams.all, [name]) }
   claim differs_only_at(old @riders, @riders, name)
 
   @check_on_roster(name)
   if @phase is not :idle { fail Refusal.tour_under_way }
   @riders.retain((other, _) => other != name)  // This keeps the others in order.
+  @teams.remove([name])
 }
 
 pub fn Tour.set_bike(edit self, name: Name, bike: Bike) {
@@ -209,6 +216,26 @@ pub fn Tour.set_group_size(edit self, size: GroupSize) {
 
   @check_not_riding()
   @group_size = size
+}
+
+// ## Teams
+
+pub fn Tour.add_team(edit self, team: Team) {
+  claim succeeds == (@phase is not :riding(_) and every name in team { @riders.has(name) })
+  claim if succeeds { @teams.all == left_without(old @teams.all, team) + [team] }
+
+  @check_not_riding()
+  for name in team { @check_on_roster(name) }
+  @teams.add(team)
+}
+
+pub fn Tour.leave_teams(edit self, names: [Name]) {
+  claim succeeds == (@phase is not :riding(_) and every name in names { @riders.has(name) })
+  claim if succeeds { @teams.all == left_without(old @teams.all, names) }
+
+  @check_not_riding()
+  for name in names { @check_on_roster(name) }
+  @teams.remove(names)
 }
 
 // ## The roll call

@@ -442,6 +442,7 @@ const older_tour: List<Text> = [
 test "a tour that was saved in an older layout carries on from what it recorded" {
   saved = codec.from_hex(older_tour.join("")) else panic("that isn't hex")
   var tour = bytes.try_decode<Tour>(saved) else panic("the tour can't be read")
+  expect send(edit tour, "TEAMS") == "OK"
   send_all(edit tour, ["SEEN budi wrong road", "ROLLCALL parigi", "HERE ayu budi citra"])
   expect send(edit tour, "STATUS") == """
     halted parigi 85
