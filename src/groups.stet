@@ -65,24 +65,25 @@ pub fn form(convoy: Map<Name, Rider>, size: GroupSize) -> List<Group> {
 
   count = convoy.size.ceil_div(size)
   pools = sort_by_skill(convoy)
-  Lineup { fronts, others, rears } = line_up(pools, count)
+  Lineup { fronts, others, rears } = line_up(pools, count, count)
+    else fail Refusal.too_few_qualified(count, pools.front.size, pools.rear.size, pools.both.size)
   deal(fronts, others, rears, size)
 }
 
-data Pools {
+pub data Pools {
   plain: List<Name> = [],
   front: List<Name> = [],
   rear: List<Name> = [],
   both: List<Name> = [],
 }
 
-spec fn Pools.total(self) -> Int { @plain.size + @front.size + @rear.size + @both.size }
+pub spec fn Pools.total(self) -> Int { @plain.size + @front.size + @rear.size + @both.size }
 
-spec fn Pools.count_of(self, name: Name) -> Int {
+pub spec fn Pools.count_of(self, name: Name) -> Int {
   @plain.count_of(name) + @front.count_of(name) + @rear.count_of(name) + @both.count_of(name)
 }
 
-fn sort_by_skill(convoy: Map<Name, Rider>) -> Pools {
+pub fn sort_by_skill(convoy: Map<Name, Rider>) -> Pools {
   claim result.total() == convoy.size
   claim every name: Name { result.count_of(name) == Int(convoy.has(name)) }
   claim every name in result.front + result.both {
@@ -110,47 +111,44 @@ fn sort_by_skill(convoy: Map<Name, Rider>) -> Pools {
   pools
 }
 
-data Lineup { fronts: List<Name>, others: List<Name>, rears: List<Name> }
+pub data Lineup { fronts: List<Name>, others: List<Name>, rears: List<Name> }
 
-// Picks the ends of `count` groups. Riders who can take only one end go first, and those who can
-// take either fill the gaps.
-fn line_up(pools: Pools, count: Size) -> Lineup {
-  claim succeeds
-    == (pools.front.size + pools.both.size >= count
-      and pools.rear.size + pools.both.size >= count
-      and pools.front.size + pools.rear.size + pools.both.size >= 2 * count)
-  claim if succeeds {
-    result.fronts.size == count
-      and result.rears.size == count
-      and result.others.size == pools.total() - 2 * count
+// Picks that many front and rear riders, if there are enough. Riders who can take only one end go
+// first, and those who can take either fill the gaps.
+pub fn line_up(pools: Pools, fronts: Size, rears: Size) -> Lineup? {
+  claim (result is not none)
+    == (pools.front.size + pools.both.size >= fronts
+      and pools.rear.size + pools.both.size >= rears
+      and pools.front.size + pools.rear.size + pools.both.size >= fronts + rears)
+  claim if result is some(lineup) {
+    lineup.fronts.size == fronts
+      and lineup.rears.size == rears
+      and lineup.others.size == pools.total() - fronts - rears
   }
 
-  claim if succeeds {
-    every name in result.fronts { pools.front.has(name) or pools.both.has(name) }
+  claim if result is some(lineup) {
+    every name in lineup.fronts { pools.front.has(name) or pools.both.has(name) }
   }
 
-  claim if succeeds {
-    every name in result.rears { pools.rear.has(name) or pools.both.has(name) }
+  claim if result is some(lineup) {
+    every name in lineup.rears { pools.rear.has(name) or pools.both.has(name) }
   }
 
-  claim if succeeds {
+  claim if result is some(lineup) {
     every name: Name {
-      result.fronts.count_of(name) + result.others.count_of(name) + result.rears.count_of(name)
+      lineup.fronts.count_of(name) + lineup.others.count_of(name) + lineup.rears.count_of(name)
         == pools.count_of(name)
     }
   }
 
   Pools { plain, front, rear, both } = pools
-  (led, swept) = (min(count, front.size), min(count, rear.size))
-  gaps = (count - led) + (count - swept)
-  if gaps > both.size {
-    fail Refusal.too_few_qualified(count, front.size, rear.size, both.size)
-  }
-
+  (led, swept) = (min(fronts, front.size), min(rears, rear.size))
+  gaps = (fronts - led) + (rears - swept)
+  if gaps > both.size { return none }
   Lineup {
-    fronts: front[..led] + both[..count - led],
+    fronts: front[..led] + both[..fronts - led],
     others: plain + front[led..] + rear[swept..] + both[gaps..],
-    rears: rear[..swept] + both[count - led..gaps],
+    rears: rear[..swept] + both[fronts - led..gaps],
   }
 }
 

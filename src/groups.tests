@@ -47,3 +47,10 @@ test "every convoy of up to six is grouped evenly, unless no grouping at all wou
     expect sizes.all(one => one <= size and sizes.all(other => one <= other + 1))
   }
 }
+
+test "a lineup may have more of one end than the other" {
+  pools = sort_by_skill(convoy_of([:both, :front, :plain, :front, :rear]))
+  expect line_up(pools, 1, 2)
+    == Lineup { fronts: ["r1"], others: ["r2", "r3"], rears: ["r4", "r0"] }
+  expect line_up(pools, 0, 3) is none
+}
