@@ -82,6 +82,23 @@ A `HERE` may be a mistake. So if a missing rider's latest sighting is a `HERE` o
 
 The server only knows what it's told. A detour that nobody reports, or turning back to a stop partway along the leg, still needs `GAUGE`.
 
+### Teams
+A team keeps its riders in one group. Teams are saved, and last from tour to tour. Being missing, excused or withdrawn doesn't take a rider out of theirs, and a team that's left with one rider ends. They don't affect attendance, fuel or where a leg ends.
+
+`PLAN` and `DEPART` count only the riders who are present, and one with no teammate present is free. Unless everyone is free:
+1. Each team rides in one group. **Two teams never share a group,** so to put two couples in one, make them one team.
+2. The teams' groups come first, oldest first. There are more only if the convoy wouldn't fit in those, and then as few as will hold it.
+3. A team fills as many of its group's two ends as it can. Given a choice, the front goes to the earliest named, and then the rear to the latest. But a team's only qualified rider, if their skill is `both`, takes whichever end lets the convoy leave. Free riders fill all other ends.
+4. In the middle, the team's other riders keep their order, with any free riders behind them.
+5. No free rider is in the middle of a group that's two or more larger than another.
+
+`TEAM`, `SKILL` and `GROUPSIZE` are never refused for a team's size or skills. A departure may be, if nothing else stops it. These lines name only present riders, in the order of `TEAMS`:
+
+| Refusal | When | Its lines |
+|-|-|-|
+| `ERR crowded` | A team, with the ends that it lacks, is over the group size | `crowded rider...` for each such team |
+| `ERR unled` | No team is crowded, but the free riders can't fill every open end | `needs front\|rear\|either\|both rider...` for each team that lacks an end. Then `spare rider skill` for each qualified rider in the middle of a team, whom you could free |
+
 NOTES.md has the finer rules and the limits.
 
 ## What's proved

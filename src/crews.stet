@@ -35,6 +35,11 @@ pub fn Crew.new(riders: [Name], convoy: Map<Name, Rider>) -> Crew {
   Crew { riders, front, middle, rear, can_switch: rear is none and not sweepers.is_empty() }
 }
 
+pub fn Crew.switch_to_rear(edit self) {
+  @rear = @front.take()
+  @can_switch = false
+}
+
 pub fn Crew.need(self) -> Need? {
   match (@front, @rear) {
     (some(_), some(_)) => none

@@ -1,4 +1,5 @@
 // Why a request was refused. replies.stet has the words for each case.
+import ./crews { Crew }
 import ./riders { Rider }
 import ./values { Km, Name }
 
@@ -21,6 +22,8 @@ pub type Refusal =
   | no_pump(at: Name)
   | over_range(name: Name, range: Km)
   | too_few_qualified(groups: Int, front_only: Int, rear_only: Int, either: Int)
+  | crowded(teams: List<Crew>, group_size: Int)
+  | unled(teams: List<Crew>, convoy: Map<Name, Rider>)
   | end_of_route
   | fuel_unknown(List<Name>)
   | out_of_range(nearest: Name, distance: Int, short: Map<Name, Rider>)

@@ -1,5 +1,6 @@
 // The words of each reply. A reply is any number of detail lines, which begin in lower case, and
 // then one line that begins with OK or ERR.
+import ./crews { Crew }
 import ./fuel
 import ./refusal { Refusal }
 import ./riders { Rider, Sighting }
@@ -44,6 +45,16 @@ pub fn refused(refusal: Refusal) -> Text {
       "unqualified",
       "need {count} front and {count} rear, have {front_only} front, {rear_only} rear and {either} both",
     )
+    :crowded(teams, size) => error(
+      "crowded",
+      "{teams.size.with_noun("team", "teams")} won't fit in a group of {size} with a front and a rear",
+      teams.map(crew => "crowded {crew.riders.join(" ")}"),
+    )
+    :unled(teams, convoy) => error(
+      "unled",
+      "the free riders can't fill every open end, so use UNTEAM or TEAM",
+      teams.filter_map(needs_line) + teams.flat_map(crew => spare_lines(crew, convoy)),
+    )
     :nobody_present => error("nobody-present", "nobody is riding on, so use FINISH")
     :end_of_route => error("end-of-route", "this is the last stop, so use FINISH")
     :fuel_unknown(names) =>
@@ -80,6 +91,18 @@ pub fn rider_line(name: Name, rider: Rider) -> Text {
 
 pub fn team_lines(current: Tour) -> List<Text> {
   current.teams.all.map(team => "team {team.join(" ")}")
+}
+
+fn needs_line(crew: Crew) -> Text? {
+  need = try crew.need()
+  "needs {need.name} {crew.riders.join(" ")}"
+}
+
+fn spare_lines(crew: Crew, convoy: Map<Name, Rider>) -> List<Text> {
+  crew.middle.filter_map(name => {
+    rider = convoy.get(name) else panic("a crew's riders are in the convoy")
+    if rider.skill is :plain { none } else { "spare {name} {rider.skill.name}" }
+  })
 }
 
 pub fn attendance_lines(roster: Map<Name, Rider>) -> List<Text> {

@@ -3,6 +3,7 @@ import bytes { Bytes }
 import ./changes {
   accounts_for_nobody, adds_no_fuel, differs_only_at, keeps_bikes, keeps_sightings, keeps_skills,
 }
+import ./formation
 import ./fuel
 import ./groups { Group, GroupSize }
 import ./refusal { Refusal }
@@ -507,7 +508,7 @@ pub fn Tour.plan(self) -> Leg {
   convoy = @present_riders()
   if convoy.is_empty() { fail Refusal.nobody_present }
   to = fuel.next_stop(@route.stops, from.km, convoy)
-  Leg { from, to: to.place(), groups: groups.form(convoy, @group_size) }
+  Leg { from, to: to.place(), groups: formation.form(convoy, @teams, @group_size) }
 }
 
 // Closes the roll call, and returns the leg that the convoy has set out on.

@@ -1,0 +1,77 @@
+import ./helpers { club_after, code_of, send, send_all }
+import ./tour { Tour }
+
+// Returns a reply's lines, without the leg or the message.
+fn lines_of(edit tour: Tour, request: Str) -> List<Text> {
+  reply = send(edit tour, request)
+  lines = reply.lines().map(line => Text(line))
+  lines[..lines.size - 1].filter(line => not line.starts_with("leg ")) + [code_of(reply)]
+}
+
+test "each team rides in its own group, with free riders behind its middle" {
+  var tour = club_after(["TEAM citra gita fajar budi", "TEAM ayu hadi dewi"])
+  expect lines_of(edit tour, each("PLAN", "DEPART"))
+    == ["group 1 citra gita fajar budi", "group 2 ayu hadi eko dewi", "OK"]
+}
+
+test "a rider with no teammate present is free" {
+  var tour = club_after(["TEAM hadi gita"])
+  expect lines_of(edit tour, "PLAN")
+    == ["group 1 ayu hadi gita budi", "group 2 citra fajar eko dewi", "OK"]
+  send_all(edit tour, ["EXCUSE hadi flat tyre"])
+  expect lines_of(edit tour, "PLAN")
+    == ["group 1 ayu fajar gita budi", "group 2 citra eko dewi", "OK"]
+  expect lines_of(edit tour, "TEAMS") == ["team hadi gita", "OK"]
+}
+
+test "a team is crowded if it doesn't fit along with the end that it lacks" {
+  var tour = club_after(["TEAM ayu fajar gita hadi citra"])
+  expect send(edit tour, each("PLAN", "DEPART")) == """
+    crowded ayu fajar gita hadi citra
+    ERR crowded 1 team won't fit in a group of 5 with a front and a rear
+    """
+  send_all(edit tour, ["GROUPSIZE 6"])
+  expect lines_of(edit tour, "PLAN")
+    == ["group 1 ayu fajar gita hadi citra budi", "group 2 eko dewi", "OK"]
+}
+
+test "a team's only qualified rider takes whichever end lets the convoy leave" {
+  var tour = club_after(["TEAM eko fajar", "TEAM ayu citra gita budi"])
+  expect lines_of(edit tour, "PLAN")
+    == ["group 1 eko fajar hadi dewi", "group 2 ayu citra gita budi", "OK"]
+  send_all(edit tour, ["SKILL dewi front"])
+  expect lines_of(edit tour, "PLAN")
+    == ["group 1 dewi fajar hadi eko", "group 2 ayu citra gita budi", "OK"]
+  send_all(edit tour, ["TEAM ayu citra gita budi dewi"])
+  expect lines_of(edit tour, "PLAN")
+    == ["needs either eko fajar", "spare citra front", "spare dewi front", "unled"]
+}
+
+test "of two such riders, the newer team's moves to the rear, and only if one has to" {
+  var tour = club_after(["SKILL ayu both", "TEAM eko fajar", "TEAM ayu gita"])
+  expect lines_of(edit tour, "PLAN")
+    == ["group 1 eko fajar hadi budi", "group 2 ayu gita citra dewi", "OK"]
+  send_all(edit tour, ["SKILL dewi plain"])
+  expect lines_of(edit tour, "PLAN")
+    == ["group 1 eko fajar dewi budi", "group 2 citra gita hadi ayu", "OK"]
+}
+
+test "two teams never share a group, however large it may be" {
+  var tour = club_after(["GROUPSIZE 20", "TEAM eko ayu", "TEAM citra budi"])
+  expect lines_of(edit tour, "PLAN")
+    == ["group 1 ayu fajar hadi eko", "group 2 citra gita dewi budi", "OK"]
+  send_all(edit tour, ["TEAM fajar gita"])
+  expect lines_of(edit tour, "PLAN") == ["needs both fajar gita", "unled"]
+}
+
+test "a group of free riders can be left unled by a team that lacks nothing" {
+  var tour = club_after(["TEAM ayu eko citra budi"])
+  expect lines_of(edit tour, "PLAN") == ["spare eko both", "spare citra front", "unled"]
+}
+
+test "too few qualified riders is said before a crowded team, and that before an unled one" {
+  var tour = club_after(["TEAM ayu budi citra dewi eko fajar"])
+  expect lines_of(edit tour, "PLAN") == ["crowded ayu budi citra dewi eko fajar", "crowded"]
+  send_all(edit tour, ["GROUPSIZE 3"])
+  expect lines_of(edit tour, "PLAN") == ["unqualified"]
+}
