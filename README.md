@@ -62,6 +62,7 @@ Distances and fuel are in whole kilometres. A name is the letters a to z, in eit
 | `TEAM rider...` | Makes a new team of two or more, in riding order. They leave any team that they were in. Not on a leg |
 | `UNTEAM rider...` | Takes riders out of their teams, if they have any. Not on a leg |
 | `TEAMS` | Lists the teams, oldest first |
+| `KEEP` | Replaces all teams with the groups that `PLAN` would give, and lists them. It's refused as `PLAN` would be |
 | `ROLLCALL stop` | Opens the roll call where the convoy has halted. The first one starts the tour. One at the stop that the convoy left makes everyone's fuel unknown |
 | `HERE rider...`, `ABSENT rider...` | Marks riders as present, or as missing again |
 | `EXCUSE rider reason` | Accounts for a rider who won't ride this leg. They're called again at the next halt |

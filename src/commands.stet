@@ -12,7 +12,7 @@ pub fn run(edit tour: Tour, command: Command, now: Moment) -> Text {
   claim if succeeds { phase_follows(command, old tour, tour) }
   claim if succeeds { setup_follows(command, old tour, tour) }
   claim if succeeds { teams_follow(command, old tour, tour) }
-  claim if command is :depart { succeeds == (old tour).is_ready() }
+  claim if command is :depart | :keep_groups { succeeds == (old tour).is_ready() }
   claim if rides_safely(old tour) { rides_safely(tour) }
 
   match command {
@@ -26,6 +26,10 @@ pub fn run(edit tour: Tour, command: Command, now: Moment) -> Text {
     :set_group_size(size) => tour.set_group_size(size)
     :add_team(team) => tour.add_team(team)
     :leave_teams(names) => tour.leave_teams(names)
+    :keep_groups => {
+      tour.keep_groups()
+      return replies.ok(replies.team_lines(tour))
+    }
     :open_roll_call(stop) => {
       tour.open_roll_call(stop)
       prove riders_follow(:open_roll_call(stop), now, old tour, tour)

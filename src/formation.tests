@@ -26,7 +26,7 @@ test "a rider with no teammate present is free" {
 
 test "a team is crowded if it doesn't fit along with the end that it lacks" {
   var tour = club_after(["TEAM ayu fajar gita hadi citra"])
-  expect send(edit tour, each("PLAN", "DEPART")) == """
+  expect send(edit tour, each("PLAN", "DEPART", "KEEP")) == """
     crowded ayu fajar gita hadi citra
     ERR crowded 1 team won't fit in a group of 5 with a front and a rear
     """
@@ -74,4 +74,24 @@ test "too few qualified riders is said before a crowded team, and that before an
   expect lines_of(edit tour, "PLAN") == ["crowded ayu budi citra dewi eko fajar", "crowded"]
   send_all(edit tour, ["GROUPSIZE 3"])
   expect lines_of(edit tour, "PLAN") == ["unqualified"]
+}
+
+test "groups that are kept last when a front rider drops out" {
+  var tour = club_after([])
+  expect send(edit tour, "KEEP") == "team ayu fajar gita budi\nteam citra hadi eko dewi\nOK"
+  send_all(edit tour, ["DEPART", "ROLLCALL parigi", "HERE ayu budi dewi eko fajar gita hadi"])
+  send_all(edit tour, ["WITHDRAW citra broken chain"])
+  expect lines_of(edit tour, "DEPART")
+    == ["group 1 ayu fajar gita budi", "group 2 eko hadi dewi", "OK"]
+}
+
+test "a spare rider can be freed for another team, and KEEP then forgets whoever is away" {
+  var tour = club_after(["KEEP", "WITHDRAW ayu fever"])
+  expect lines_of(edit tour, "DEPART") == ["needs front fajar gita budi", "spare eko both", "unled"]
+  send_all(edit tour, ["UNTEAM eko"])
+  expect lines_of(edit tour, "PLAN")
+    == ["group 1 eko fajar gita budi", "group 2 citra hadi dewi", "OK"]
+  for request in ["KEEP", "TEAMS"] {
+    expect send(edit tour, request) == "team eko fajar gita budi\nteam citra hadi dewi\nOK"
+  }
 }

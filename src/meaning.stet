@@ -3,7 +3,7 @@
 import ./protocol { Command }
 import ./riders { Rider, Sighting }
 import ./route { Route, Stop }
-import ./teams { left_without }
+import ./teams { are_groups, left_without }
 import ./tour { Phase, Tour }
 import ./values { Name }
 
@@ -42,6 +42,7 @@ pub spec fn teams_follow(command: Command, before: Tour, after: Tour) -> Bool {
     :add_team(team) => after.teams.all == left_without(before.teams.all, team) + [team]
     :leave_teams(names) => after.teams.all == left_without(before.teams.all, names)
     :drop_rider(name) => after.teams.all == left_without(before.teams.all, [name])
+    :keep_groups => before.plan() returns leg and are_groups(after.teams.all, leg.groups)
     else => after.teams == before.teams
   }
 }

@@ -22,6 +22,7 @@ pub type Command =
   | set_group_size(GroupSize)
   | add_team(Team)
   | leave_teams(List<Name>)
+  | keep_groups
   | open_roll_call(stop: Name)
   | mark(names: List<Name>, attendance: Attendance)
   | record_sighting(name: Name, place: Note)
@@ -44,6 +45,7 @@ pub table Verb | usage: Str {
   team         | "TEAM rider..."
   unteam       | "UNTEAM rider..."
   teams        | "TEAMS"
+  keep         | "KEEP"
   rollcall     | "ROLLCALL stop"
   here         | "HERE rider..."
   absent       | "ABSENT rider..."
@@ -95,6 +97,7 @@ pub fn parse(line: [u8]) -> Request {
     (:team, [_, _, ..]) => :command(:add_team(parse_team(words[1..])))
     (:unteam, [_, ..]) => :command(:leave_teams(words[1..].map(parse_name)))
     (:teams, []) => :query(:teams)
+    (:keep, []) => :command(:keep_groups)
     (:rollcall, [stop]) => :command(:open_roll_call(parse_name(stop)))
     (:here, [_, ..]) => :command(:mark(words[1..].map(parse_name), :present))
     (:absent, [_, ..]) => :command(:mark(words[1..].map(parse_name), :missing))

@@ -1,5 +1,6 @@
 // The riders whom the captain wants kept together.
 import bytes { Bytes }
+import ./groups { Group, places_of }
 import ./values { Name }
 
 // Two or more different riders, in riding order.
@@ -26,6 +27,18 @@ pub fn Teams.new(all: [Team] = []) -> Teams {
   claim result.all == all
 
   Teams { all }
+}
+
+pub spec fn are_groups(teams: [Team], formed: [Group]) -> Bool {
+  teams.size == formed.size
+    and every at, group in formed { teams[at] == [group.front] + group.middle + [group.rear] }
+}
+
+pub fn Teams.of_groups(formed: [Group]) -> Teams {
+  proved require every name: Name { places_of(formed, name) <= 1 }
+  claim are_groups(result.all, formed)
+
+  Teams(formed.map(group => Team(group.in_order())))
 }
 
 pub fn Teams.remove(edit self, names: [Name]) {

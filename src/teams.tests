@@ -44,5 +44,6 @@ test "a rider who is away stays in their team" {
 test "on a leg, teams can be listed but not changed" {
   var tour = club_after(["TEAM ayu budi", "DEPART"])
   expect outcome(edit tour, each("TEAM ayu eko", "UNTEAM ayu")) == "riding"
+  expect outcome(edit tour, "KEEP") == "no-roll-call"
   expect send(edit tour, "TEAMS") == "team ayu budi\nOK"
 }

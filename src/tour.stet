@@ -66,7 +66,9 @@ pub type Tour {
   claim every method except [set_group_size] { @group_size == old @group_size }
 
   // **Only the captain changes a team.**
-  claim every method except [add_team, leave_teams, drop_rider] { @teams == old @teams }
+  claim every method except [add_team, leave_teams, keep_groups, drop_rider] {
+    @teams == old @teams
+  }
 
   // A method that refuses changes nothing.
   claim every method {
@@ -237,6 +239,14 @@ pub fn Tour.leave_teams(edit self, names: [Name]) {
   @check_not_riding()
   for name in names { @check_on_roster(name) }
   @teams.remove(names)
+}
+
+// Replaces all the teams with the groups that would ride if the convoy left now.
+pub fn Tour.keep_groups(edit self) {
+  claim succeeds == (old self).is_ready()
+  claim if succeeds { teams.are_groups(@teams.all, (old self).plan().groups) }
+
+  @teams = Teams.of_groups(@plan().groups)
 }
 
 // ## The roll call

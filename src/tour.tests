@@ -164,7 +164,7 @@ test "a plan or a departure that's refused says what stands in the way" {
     ("GROUPSIZE 2", "ERR unqualified need 2 front and 2 rear, have 0 front, 0 rear and 2 both"),
   )
   send_all(edit tour, [change])
-  expect send(edit tour, each("PLAN", "DEPART")) == refusal
+  expect send(edit tour, each("PLAN", "DEPART", "KEEP")) == refusal
 }
 
 test "there's no plan if nobody rides on" {
