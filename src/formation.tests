@@ -1,4 +1,6 @@
-import ./helpers { club_after, code_of, send, send_all }
+import random
+import ./helpers { club_after, code_of, send, send_all, tour_after }
+import ./team_rules { Convoy }
 import ./tour { Tour }
 
 // Returns a reply's lines, without the leg or the message.
@@ -93,5 +95,65 @@ test "a spare rider can be freed for another team, and KEEP then forgets whoever
     == ["group 1 eko fajar gita budi", "group 2 citra hadi dewi", "OK"]
   for request in ["KEEP", "TEAMS"] {
     expect send(edit tour, request) == "team eko fajar gita budi\nteam citra hadi dewi\nOK"
+  }
+}
+
+// Enrolls up to 14 riders, puts most of them in teams, and excuses a few.
+fn random_convoy(edit rng: random.Rng, edit tour: Tour) -> Convoy {
+  var convoy = Convoy { skills: Map(), teams: [], group_size: 2 + rng.below(6) }
+  send_all(edit tour, ["GROUPSIZE {convoy.group_size}"])
+  var names = List.filled_by(2 + rng.below(13), number => "r{number}")
+  for name in names {
+    skill = ["plain", "front", "rear", "both"][rng.below(4)]
+    send_all(edit tour, ["RIDER {name} 300 30 {skill}", "HERE {name}", "REFUEL {name}"])
+    if rng.below(8) == 0 {
+      send_all(edit tour, ["EXCUSE {name} late"])
+    } else {
+      convoy.skills[name] = skill
+    }
+  }
+
+  rng.shuffle(edit names)
+  while names.size >= 2 and rng.below(5) > 0 {
+    team = names.split_off(max(names.size - 2 - rng.below(4), 0))
+    send_all(edit tour, ["TEAM {team.join(" ")}"])
+    convoy.teams.push(team)
+  }
+
+  convoy
+}
+
+test "random convoys are grouped by the rules, unless no grouping could keep them" {
+  set_time_limit(120s)
+  var tried = Map<Text, Int>()
+  for seed in 0..10_000 {
+    var rng = random.new(u64(seed))
+    var tour = tour_after(["STOP palu 0 fuel", "STOP poso 220 fuel", "ROLLCALL palu"])
+    convoy = random_convoy(edit rng, edit tour)
+    var plan = lines_of(edit tour, "PLAN")
+    code = plan.pop() else panic("a reply has a code")
+    tried.increment(code)
+    if convoy.skills.is_empty() {
+      expect code == "nobody-present"
+    } else if (Convoy { ..convoy, teams: [] }).is_unled() {
+      expect code == "unqualified"
+    } else if not convoy.crowded_lines().is_empty() {
+      expect code == "crowded" and plan == convoy.crowded_lines()
+    } else if convoy.is_unled() {
+      expect code == "unled" and plan == convoy.unled_lines()
+      if plan.any(line => line.starts_with("needs either ")) { tried.increment("needs either") }
+    } else {
+      expect code == "OK"
+      formed = plan.map(line => line.words().list()[2..].map(name => Text(name)))
+      convoy.check_groups(formed)
+
+      // Keeping the groups doesn't move anyone.
+      expect lines_of(edit tour, "KEEP") == formed.map(group => "team {group.join(" ")}") + ["OK"]
+      expect lines_of(edit tour, "PLAN") == plan + ["OK"]
+    }
+  }
+
+  for case in ["OK", "unqualified", "crowded", "unled", "needs either"] {
+    expect (tried.get(case) else 0) >= 100
   }
 }
