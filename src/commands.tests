@@ -1,6 +1,7 @@
 // Rides random tours, and compares the replies with a model that's written from the spec's words.
 import random
 import ./helpers { code_of, send, send_all }
+import ./team_rules { Convoy }
 
 type Answer = unheard | here | excused | withdrawn
 
@@ -27,6 +28,7 @@ type Model {
   pumps: Set<Int> = Set(),
   members: List<Member> = [],
   group_size: Int = 6,
+  teams: List<List<Text>> = [],
   stage: Stage = :idle,
   km: Int = 0,  // Where the convoy is halted, or last was.
   seen_on_leg: Set<Text> = Set(),
@@ -51,24 +53,9 @@ fn Model.last_safe_stop(self) -> Int? {
   found
 }
 
-// Tries every way to give these members the ends that are still to be filled.
-fn can_fill(members: [Member], fronts: Int, rears: Int) -> Bool {
-  if fronts == 0 and rears == 0 { return true }
-  member = members.first() else return false
-  can_fill(members[1..], fronts, rears)
-    or (fronts > 0
-      and member.skill is "front" | "both"
-      and can_fill(members[1..], fronts - 1, rears))
-    or (rears > 0 and member.skill is "rear" | "both" and can_fill(members[1..], fronts, rears - 1))
-}
-
-fn Model.fewest_groups(self) -> Int? {
-  convoy = @continuing()
-  for count in 1..=convoy.size {
-    if count * @group_size >= convoy.size and can_fill(convoy, count, count) { return count }
-  }
-
-  none
+fn Model.convoy(self) -> Convoy {
+  skills = Map.of(@continuing(), member => (member.name, member.skill))
+  Convoy { skills, teams: @teams, group_size: @group_size }
 }
 
 // Returns the code of the first obstacle that's there, or "OK".
@@ -78,13 +65,16 @@ fn verdict(obstacles: [(Bool, Str)]) -> Text {
 
 fn Model.departure_code(self) -> Text {
   if @stage is not :halted { return "no-roll-call" }
+  convoy = @convoy()
   verdict([
     (@members.any(member => member.answer is :unheard), "missing"),
     (@continuing().is_empty(), "nobody-present"),
     (@kms.last() == @km, "end-of-route"),
     (@continuing().any(member => member.runs_dry_at is none), "fuel-unknown"),
     (@last_safe_stop() is none, "out-of-range"),
-    (@fewest_groups() is none, "unqualified"),
+    (Convoy { ..convoy, teams: [] }.is_unled(), "unqualified"),
+    (not convoy.crowded_lines().is_empty(), "crowded"),
+    (convoy.is_unled(), "unled"),
   ])
 }
 
@@ -120,6 +110,9 @@ fn Model.everyone_missing(self) -> List<Text> {
 
 // A refusal for missing riders lists them as MISSING does, and counts riders and not lines.
 fn Model.check_refusal(self, reply: Str) {
+  lines = reply.lines().filter(line => not line.starts_with("ERR ")).map(line => Text(line))
+  if code_of(reply) == "crowded" { expect lines == @convoy().crowded_lines() }
+  if code_of(reply) == "unled" { expect lines == @convoy().unled_lines() }
   if code_of(reply) != "missing" { return }
   count = @members.count(member => member.answer is :unheard).with_noun("rider", "riders")
   expect reply == "{@everyone_missing().join("\n")}\nERR missing {count} not accounted for"
@@ -154,6 +147,8 @@ fn Model.leg_lines(self, to: Int, groups: List<Text>) -> List<Text> {
   ["leg km{@km} km{to} {to - @km} {reason}"] + groups + @dry_warning() + gaps
 }
 
+fn Model.team_lines(self) -> List<Text> { @teams.map(team => "team {team.join(" ")}") }
+
 fn Model.status_lines(self) -> List<Text> {
   riders = @members.flat_map(member => @member_lines(member))
   match @stage {
@@ -170,23 +165,13 @@ fn details(reply: Str) -> List<Text> {
   lines[..lines.size - 1]
 }
 
-fn Model.has_skill(self, name: Str, skill: Str) -> Bool {
-  @members.any(member => member.name == name and (member.skill == skill or member.skill == "both"))
+fn riders_in(group_line: Str) -> List<Text> {
+  group_line.words().list()[2..].map(name => Text(name))
 }
 
 fn Model.check_groups(self, groups: [Text]) {
-  expect groups.size == @fewest_groups()
-  var placed = List<Text>()
-  for at, line in groups {
-    expect line.starts_with("group {at + 1} ")
-    words = line.words().list()
-    names = words[2..]
-    expect 2 <= names.size <= @group_size
-    expect @has_skill(names[0], "front") and @has_skill(names[names.size - 1], "rear")
-    for name in names { placed.push(name) }
-  }
-
-  expect placed.sorted() == @continuing().map(member => member.name).sorted()
+  for at, line in groups { expect line.starts_with("group {at + 1} ") }
+  @convoy().check_groups(groups.map(line => riders_in(line)))
 }
 
 // Returns the stage that departing now would lead to.
@@ -206,6 +191,7 @@ fn Model.check_queries(self, edit tour: Tour) {
     == @kms.map(km => "stop km{km} {km} {pump_word(@pumps.has(km))}")
   expect details(send(edit tour, "ROSTER"))
     == @members.map(one => "rider {one.name} {one.range} {one.reserve} {one.skill}")
+  expect details(send(edit tour, "TEAMS")) == @team_lines()
   expect details(send(edit tour, "STATUS")) == @status_lines()
   missing = send(edit tour, "MISSING")
   if @stage is :halted {
@@ -287,7 +273,11 @@ fn Model.enroll(edit self, member: Member) -> Step {
 fn Model.drop(edit self, name: Str) -> Step {
   code =
     verdict([(not @has_member(name), "no-such-rider"), (@stage is not :idle, "tour-under-way")])
-  if code == "OK" { @members.retain(member => member.name != name) }
+  if code == "OK" {
+    @members.retain(member => member.name != name)
+    @take_out_of_teams([name])
+  }
+
   @step("DROP {name}", code)
 }
 
@@ -310,6 +300,38 @@ fn Model.change_group_size(edit self, size: Int) -> Step {
   code = verdict([(@is_riding(), "riding")])
   if code == "OK" { @group_size = size }
   @step("GROUPSIZE {size}", code)
+}
+
+fn Model.take_out_of_teams(edit self, names: [Text]) {
+  for edit team in @teams { team.retain(name => not names.has(name)) }
+  @teams.retain(team => team.size > 1)
+}
+
+fn Model.team(edit self, names: [Text]) -> Step {
+  code = verdict([
+    (names.size == 1, "usage"),
+    (Set.of(names).size < names.size, "bad-value"),
+    (@is_riding(), "riding"),
+    (names.any(name => not @has_member(name)), "no-such-rider"),
+  ])
+  if code == "OK" {
+    @take_out_of_teams(names)
+    @teams.push(names)
+  }
+
+  @step("TEAM {names.join(" ")}", code)
+}
+
+fn Model.unteam(edit self, names: [Text]) -> Step {
+  code =
+    verdict([(@is_riding(), "riding"), (names.any(name => not @has_member(name)), "no-such-rider")])
+  if code == "OK" { @take_out_of_teams(names) }
+  @step("UNTEAM {names.join(" ")}", code)
+}
+
+fn Model.keep(edit self, planned: Stage?) -> Step {
+  if planned is some(:riding(_, groups)) { @teams = groups.map(line => riders_in(line)) }
+  Step { line: "KEEP", code: @departure_code(), details: @team_lines() }
 }
 
 fn Model.mark(edit self, names: [Text], answer: Answer) -> Step {
@@ -487,7 +509,17 @@ fn Model.random_edit(edit self, edit rng: random.Rng) -> Step {
   }
 }
 
+fn Model.random_team_step(edit self, edit rng: random.Rng, planned: Stage?) -> Step {
+  names = List.filled_by([1, 2, 2, 2, 3, 4][rng.below(6)], _ => @random_name(edit rng))
+  match rng.below(6) {
+    0..=2 => @team(names)
+    3 => @unteam(names)
+    else => @keep(planned)
+  }
+}
+
 fn Model.random_step(edit self, edit rng: random.Rng, planned: Stage?) -> Step {
+  if rng.below(20) == 0 { return @random_team_step(edit rng, planned) }
   if rng.below(if @stage is :halted { 10 } else { 3 }) == 0 { return @random_edit(edit rng) }
 
   // Left to chance alone, the convoy would seldom move.
@@ -530,6 +562,7 @@ test "random tours agree with the model" {
       planned = model.check_plan(plan)
       if planned is none {
         expect send(edit tour, "DEPART", model.now) == plan
+        expect send(edit tour, "KEEP") == plan
         tried.increment("DEPART {code_of(plan)}")
       }
 
@@ -554,6 +587,7 @@ test "random tours agree with the model" {
         tried.increment("ROLLCALL keeps an earlier place")
       }
 
+      if step.code == "OK" and not model.teams.is_empty() { tried.increment("{verb} with teams") }
       if reply.contains("\nearlier ") { tried.increment("{verb} gives an earlier place") }
       if reply.contains(" on a full tank") { tried.increment("{verb} warns of a gap") }
     }
@@ -571,6 +605,19 @@ const steps_to_try: List<Text> = [
   "DEPART fuel-unknown",
   "DEPART out-of-range",
   "DEPART unqualified",
+  "DEPART crowded",
+  "DEPART unled",
+  "DEPART with teams",
+  "FINISH with teams",
+  "DROP with teams",
+  "TEAM OK between tours",
+  "TEAM OK at a halt",
+  "TEAM riding on a leg",
+  "TEAM bad-value at a halt",
+  "TEAM no-such-rider at a halt",
+  "UNTEAM OK at a halt",
+  "UNTEAM riding on a leg",
+  "KEEP OK",
   "SEEN OK on a leg",
   "SEEN OK at a halt",
   "SEEN OK for a present rider",
