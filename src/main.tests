@@ -4,6 +4,7 @@ import time
 import server/scenarios {
   checkpoint, power_loss, send_sigterm, set_disk_fault, start, wait, write_bytes,
 }
+import ./helpers { club_of_eight }
 
 with scenarios
 
@@ -321,6 +322,59 @@ test "the place before a mistaken HERE survives a restart, until the next sighti
     expect send("after", "SEEN citra Toboli market") == "OK"
     expect send("after", "MISSING").words().list()
       is ["missing", "citra", "seen", _, "at", "Toboli", "market", "OK"]
+  })
+}
+
+fn gather_club(connection: Str) {
+  sign_in(connection)
+  for request in club_of_eight { expect send(connection, request) == "OK" }
+}
+
+test "teams survive a power failure, and then depart together" {
+  with_server(() => {
+    gather_club("before")
+    for request in ["TEAM citra gita fajar budi", "TEAM ayu hadi dewi"] {
+      expect send("before", request) == "OK"
+    }
+
+    power_loss()
+    start([])
+    sign_in("after")
+    expect send("after", "DEPART") == """
+      leg palu poso 220 finish
+      group 1 citra gita fajar budi
+      group 2 ayu hadi eko dewi
+      OK
+      """
+    for request in ["TEAM ayu eko", "UNTEAM ayu"] {
+      expect send("after", request).starts_with("ERR riding ")
+    }
+
+    expect send("after", "KEEP").starts_with("ERR no-roll-call ")
+    expect send("after", "TEAMS") == "team citra gita fajar budi\nteam ayu hadi dewi\nOK"
+  })
+}
+
+test "a team that races with a departure either rides together or is refused" {
+  with_server(() => {
+    gather_club("setup")
+    requests: List<Str> = ["DEPART", "TEAM fajar hadi"]
+    first = each(0, 1)
+    replies = send_together([requests[first], requests[1 - first]])
+    if replies[1 - first] == "OK" {
+      expect replies[first].contains("group 1 ayu fajar hadi budi\n")
+    } else {
+      expect replies[1 - first].starts_with("ERR riding ") and send("setup", "TEAMS") == "OK"
+      expect replies[first].contains("group 1 ayu fajar gita budi\n")
+    }
+  })
+}
+
+test "when two captains put one rider in a team at once, only one of the teams is left" {
+  with_server(() => {
+    gather_club("setup")
+    expect send_together(["TEAM ayu budi", "TEAM ayu dewi"]) == ["OK", "OK"]
+    expect send("setup", "TEAMS") is "team ayu budi\nOK" | "team ayu dewi\nOK"
   })
 }
 

@@ -63,6 +63,37 @@ def report_sightings(riders):
         captain.ok(f"SEEN {rider} {NOTE}")
 
 
+def check_teams(captain):
+    """Tries the longest teams that fit on a line, and ends with the most that there can be."""
+    longest = [" ".join(RIDERS[at:at + 124]) for at in range(0, 500, 124)]
+    for team in longest:
+        captain.ok(f"TEAM {team}")
+    assert captain.send("KEEP")[:-1] == [f"crowded {team}" for team in longest]
+    for_everyone(captain, "UNTEAM")
+    assert captain.ok("TEAMS") == []
+
+    captain.ok("GROUPSIZE 20")
+    captain.ok(f"TEAM {RIDERS[1]} {RIDERS[0]}")
+    teams = [line.split()[1:] for line in captain.ok("KEEP")]
+    assert [len(team) for team in teams] == [20] * 25 and sorted(sum(teams, [])) == RIDERS
+    assert (teams[0][0], teams[0][-1]) == (RIDERS[1], RIDERS[0])
+    for rider in teams[0]:
+        captain.ok(f"SKILL {rider} plain")
+    assert captain.send("DEPART")[:-1] == [f"crowded {' '.join(teams[0])}"]
+    for rider in teams[0][:2]:
+        captain.ok(f"EXCUSE {rider} late")
+    spares = [f"spare {rider} both" for team in teams[1:] for rider in team[1:-1]]
+    assert captain.send("DEPART")[:-1] == [f"needs both {' '.join(teams[0][2:])}"] + spares
+    for rider in teams[0]:
+        captain.ok(f"SKILL {rider} both")
+
+    for verb in ["HERE", "REFUEL", "UNTEAM"]:
+        for_everyone(captain, verb)
+    captain.ok("GROUPSIZE 2")
+    plan = captain.ok("PLAN")
+    assert len(captain.ok("KEEP")) == 250 and captain.ok("PLAN") == plan
+
+
 with Server():
     captain = Captain()
     for number, stop in enumerate(STOPS):
@@ -107,6 +138,8 @@ with Server() as server:
 
     for_everyone(captain, "HERE")
     assert captain.send("PLAN")[:-1] == [f"unknown {rider}" for rider in RIDERS]
+    for_everyone(captain, "REFUEL")
+    check_teams(captain)
     for rider in RIDERS:
         captain.ok(f"GAUGE {rider} 50")
     *short, refusal = captain.send("PLAN")
@@ -116,6 +149,7 @@ with Server() as server:
     assert len(captain.ok("STATUS")) == 501
     captain.ok("FINISH")
     captain.ok(f"DROP {RIDERS[0]}")
+    assert len(captain.ok("TEAMS")) == 249
     captain.ok(f"UNSTOP {STOPS[0]}")
 
     server.terminate()
