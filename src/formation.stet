@@ -1,22 +1,126 @@
 // Forms the convoy's groups around its teams. README.md gives the rules in words.
-import ./crews { Crew }
-import ./groups { Group, GroupSize }
+part proofs/formation
+
+import ./crews { Crew, can_lead, can_sweep }
+import ./groups { Group, GroupSize, Pools, places_of }
 import ./refusal { Refusal }
 import ./riders { Rider }
-import ./teams { Teams }
+import ./teams { Team, Teams }
 import ./values { Name }
 
+// Every rider has one place in a small, well-led group, and nobody else has any.
+pub spec fn places_everyone(formed: [Group], convoy: Map<Name, Rider>, size: GroupSize) -> Bool {
+  every name: Name { places_of(formed, name) == Int(convoy.has(name)) }
+    and every group in formed { groups.is_small_and_led(group, convoy, size) }
+}
+
+// The present riders of each team that has two or more of them, oldest first.
+pub spec fn riding_teams(all: [Team], convoy: Map<Name, Rider>) -> [[Name]] {
+  last = all.last() else return []
+  members = last.filter(name => convoy.has(name))
+  riding_teams(all[..all.size - 1], convoy) + if members.size >= 2 { [members] } else { [] }
+}
+
+// Whether the first team is in the first group, the second in the second, and so on.
+pub spec fn gives_each_a_group(formed: [Group], riding: [[Name]]) -> Bool {
+  riding.size <= formed.size and every at, team in riding {
+    every name in team { formed[at].has(name) }
+  }
+}
+
+// Whether there are enough qualified riders, and some grouping suits the teams.
+pub spec fn is_possible(convoy: Map<Name, Rider>, club_teams: Teams, size: GroupSize) -> Bool {
+  opaque
+  riding = riding_teams(club_teams.all, convoy)
+  groups.has_enough_qualified(convoy, size)
+    and (riding.is_empty() or any formed: List<Group> {
+      places_everyone(formed, convoy, size) and gives_each_a_group(formed, riding)
+    })
+}
+
+// Whether no two teammates are in different groups.
+pub spec fn splits_no_team(formed: [Group], club_teams: Teams) -> Bool {
+  opaque
+  every team in club_teams.all { is_together(formed, team) }
+}
+
+spec fn is_together(formed: [Group], team: [Name]) -> Bool {
+  every at, group in formed {
+    every other_at, other in formed {
+      if any name in team { group.has(name) } and any mate in team { other.has(mate) } {
+        at == other_at
+      }
+    }
+  }
+}
+
 pub fn form(convoy: Map<Name, Rider>, club_teams: Teams, size: GroupSize) -> List<Group> {
+  // **With teams too, everyone is in one small, well-led group.**
+  claim if succeeds { places_everyone(result, convoy, size) }
+
+  // **Teammates who are present ride together,** and each team has its own group, oldest first.
+  claim if succeeds {
+    gives_each_a_group(result, riding_teams(club_teams.all, convoy))
+  }
+
+  claim if succeeds { splits_no_team(result, club_teams) } by {
+    if succeeds { own_groups_split_no_team(result, convoy, club_teams) }
+  }
+
+  // There are more groups than teams only if the convoy wouldn't fit otherwise.
+  claim if succeeds {
+    result.size == max(riding_teams(club_teams.all, convoy).size, convoy.size.ceil_div(size))
+  }
+
+  // If everyone is free, the teams make no difference.
+  claim if succeeds and riding_teams(club_teams.all, convoy).is_empty() {
+    result == groups.form(convoy, size)
+  }
+
+  // **It's refused because of teams only if no grouping at all would do.**
+  claim succeeds == is_possible(convoy, club_teams, size)
+
   without_teams = groups.form(convoy, size)  // Its refusal comes before those about teams.
   present = crews_in(convoy, club_teams)
   if present.is_empty() { without_teams } else { form_around(present, convoy, size) }
 }
 
+spec fn riders_of(all: [Crew]) -> [[Name]] { all.map(crew => crew.riders) }
+
+spec fn places_in(all: [Crew], name: Name) -> Int { all.sum(crew => crew.places_of(name)) }
+
+spec fn are_crews_of(all: [Crew], convoy: Map<Name, Rider>) -> Bool {
+  every name: Name { places_in(all, name) <= Int(convoy.has(name)) }
+    and every name: Name {
+      places_in(all, name) == Int(any crew in all { crew.riders.has(name) })
+    }
+    and every crew in all {
+      crew.has_qualified_ends(convoy)
+        and crew.lacks_only_what_it_must(convoy)
+        and every name: Name { crew.places_of(name) == Int(crew.riders.has(name)) }
+    }
+}
+
 // A rider with no teammate present is free, and so is in no crew.
 fn crews_in(convoy: Map<Name, Rider>, club_teams: Teams) -> List<Crew> {
+  claim riders_of(result) == riding_teams(club_teams.all, convoy)
+  claim are_crews_of(result, convoy)
+
   var present = List<Crew>()
-  for team in club_teams.all {
+  for at, team in club_teams.all {
+    invariant riders_of(present) == riding_teams(club_teams.all[..at], convoy)
+    invariant every later in at..club_teams.all.size {
+      every name in club_teams.all[later] { places_in(present, name) == 0 }
+    }
+
+    invariant are_crews_of(present, convoy)
+
     members = team.filter(name => convoy.has(name))
+    prove every name: Name { team.count_of(name) <= 1 } by { teams.names_each_once(team, name) }
+    prove every name: Name {
+      members.count_of(name) == Int(team.has(name) and convoy.has(name))
+    }
+
     if members.size >= 2 { present.push(Crew(members, convoy)) }
   }
 
@@ -24,36 +128,142 @@ fn crews_in(convoy: Map<Name, Rider>, club_teams: Teams) -> List<Crew> {
 }
 
 fn form_around(present: [Crew], convoy: Map<Name, Rider>, size: GroupSize) -> List<Group> {
-  crowded = present.filter(crew => crew.middle.size + 2 > size)
-  if not crowded.is_empty() { fail Refusal.crowded(crowded, size) }
+  proved require are_crews_of(present, convoy)
+  claim if succeeds { places_everyone(result, convoy, size) }
+  claim if succeeds { gives_each_a_group(result, riders_of(present)) }
+  claim if succeeds { result.size == max(present.size, convoy.size.ceil_div(size)) }
+  claim if fails { has_no_grouping(present, convoy, size) }
 
-  teamed = Set.of(present.flat_map(crew => crew.riders))
-  free = groups.sort_by_skill(convoy.filter((name, _) => not teamed.has(name)))
+  crowded = present.filter(crew => crew.middle.size + 2 > size)
+  if not crowded.is_empty() {
+    proof crowded_crew_has_no_grouping(present, convoy, size)
+    fail Refusal.crowded(crowded, size)
+  }
+
+  free = free_riders(present, convoy)
   var all = present + List.filled(max(convoy.size.ceil_div(size) - present.size, 0), Crew {})
+  spec unswitched = all
+  proof padding_changes_nothing(present, all, free, convoy)
+  proof shortage_has_no_grouping(present, all, free, convoy, size)
   switch_ends(edit all, free.rear.size + free.both.size)
   lineup =
     groups.line_up(free, open_fronts(all), open_rears(all)) else fail Refusal.unled(present, convoy)
 
   var formed = fill_ends(all, lineup.fronts, lineup.rears)
+  spec with_ends = formed
+  prove every name: Name {
+    places_of(formed, name) + lineup.others.count_of(name) == Int(convoy.has(name))
+  }
+
+  prove every at, crew in all {
+    crew.has_qualified_ends(convoy) and crew.middle.size + 2 <= size
+  } by {
+    prove is_same_or_switched(crew, unswitched[at])
+  }
+
+  prove every name in lineup.fronts { can_lead(convoy, name) }
+  prove every name in lineup.rears { can_sweep(convoy, name) }
+  prove every group in formed { groups.is_small_and_led(group, convoy, size) }
+  proof crews_are_in_their_groups(present, unswitched, all, formed, convoy)
   fill_middles(edit formed, lineup.others)
+  proof even_groups_are_small(with_ends, formed, convoy, size)
   formed
+}
+
+spec fn are_free(free: Pools, all: [Crew], convoy: Map<Name, Rider>) -> Bool {
+  every name: Name {
+    free.count_of(name) + places_in(all, name) == Int(convoy.has(name))
+  }
+    and every name: Name {
+      if free.count_of(name) > 0 {
+        can_lead(convoy, name) == (free.front.has(name) or free.both.has(name))
+          and can_sweep(convoy, name) == (free.rear.has(name) or free.both.has(name))
+      }
+    }
+}
+
+fn free_riders(present: [Crew], convoy: Map<Name, Rider>) -> Pools {
+  proved require are_crews_of(present, convoy)
+  claim are_free(result, present, convoy)
+
+  teamed = Set.of(present.flat_map(crew => crew.riders))
+  others = convoy.filter((name, _) => not teamed.has(name))
+  free = groups.sort_by_skill(others)
+  prove every name: Name {
+    if others.has(name) { others.get(name) == convoy.get(name) }
+  }
+
+  prove every name in free.plain { not can_lead(convoy, name) and not can_sweep(convoy, name) }
+  prove every name in free.front { can_lead(convoy, name) and not can_sweep(convoy, name) }
+  prove every name in free.rear { not can_lead(convoy, name) and can_sweep(convoy, name) }
+  prove every name in free.both { can_lead(convoy, name) and can_sweep(convoy, name) }
+  free
 }
 
 fn open_fronts(all: [Crew]) -> Size { all.count(crew => crew.front is none) }
 
 fn open_rears(all: [Crew]) -> Size { all.count(crew => crew.rear is none) }
 
+// The rears that would still be open if every crew switched that can.
+spec fn unswept(all: [Crew]) -> Int { all.count(crew => crew.rear is none and not crew.can_switch) }
+
+spec fn is_same_or_switched(crew: Crew, was: Crew) -> Bool {
+  crew == was
+    or (was.can_switch and crew == Crew { ..was, front: none, rear: was.front, can_switch: false })
+}
+
 // Moves a crew's only qualified rider to its rear, for as long as there are more open rears than
 // free riders who can take one.
 fn switch_ends(edit all: List<Crew>, sweepers: Int) {
+  proved require every crew in all {
+    if crew.can_switch { crew.front is not none and crew.rear is none }
+  }
+
+  claim all.size == old all.size
+    and every at, crew in all { is_same_or_switched(crew, (old all)[at]) }
+  claim every name: Name { places_in(all, name) == places_in(old all, name) }
+  claim open_fronts(all) + open_rears(all) == open_fronts(old all) + open_rears(old all)
+  claim open_rears(all) == min(open_rears(old all), max(sweepers, unswept(old all)))
+
   for at in reverse 0..all.size {
+    invariant all.size == old all.size and every i in 0..at { all[i] == (old all)[i] }
+    invariant every i, crew in all { is_same_or_switched(crew, (old all)[i]) }
+    invariant every name: Name { places_in(all, name) == places_in(old all, name) }
+    invariant open_fronts(all) + open_rears(all) == open_fronts(old all) + open_rears(old all)
+    invariant open_rears(all) == min(
+      open_rears(old all),
+      max(sweepers, open_rears((old all)[..at]) + unswept((old all)[at..])),
+    )
+
     if all[at].can_switch and open_rears(all) > sweepers { all[at].switch_to_rear() }
   }
 }
 
 fn fill_ends(all: [Crew], fronts: [Name], rears: [Name]) -> List<Group> {
+  proved require fronts.size == open_fronts(all) and rears.size == open_rears(all)
+  claim result.size == all.size and every at, group in result {
+    group.middle == all[at].middle
+      and (if all[at].front is some(front) {
+        group.front == front
+      } else {
+        fronts.has(group.front)
+      })
+      and (if all[at].rear is some(rear) { group.rear == rear } else { rears.has(group.rear) })
+  }
+
+  claim every name: Name {
+    places_of(result, name) == places_in(all, name) + fronts.count_of(name) + rears.count_of(name)
+  }
+
   var formed = List<Group>(), led = 0, swept = 0
-  for crew in all {
+  for at, crew in all {
+    invariant led == open_fronts(all[..at]) and swept == open_rears(all[..at])
+    invariant led <= fronts.size and swept <= rears.size
+    invariant every name: Name {
+      places_of(formed, name)
+        == places_in(all[..at], name) + fronts[..led].count_of(name) + rears[..swept].count_of(name)
+    }
+
     formed.push(Group {
       front: crew.front else fronts[led],
       middle: crew.middle,
@@ -69,8 +279,28 @@ fn fill_ends(all: [Crew], fronts: [Name], rears: [Name]) -> List<Group> {
 
 // Each rider joins the smallest group, behind those who are in its middle already.
 fn fill_middles(edit formed: List<Group>, others: [Name]) {
-  for name in others {
+  claim formed.size == old formed.size and every at, group in formed {
+    group.front == (old formed)[at].front
+      and group.rear == (old formed)[at].rear
+      and every name in (old formed)[at].middle { group.middle.has(name) }
+  }
+
+  claim every name: Name {
+    places_of(formed, name) == places_of(old formed, name) + others.count_of(name)
+  }
+
+  // No group that has grown is two or more larger than another.
+  claim every at, group in formed {
+    group.middle.size == (old formed)[at].middle.size
+      or every other in formed { group.middle.size <= other.middle.size + 1 }
+  }
+
+  for done, rider in others {
+    invariant every name: Name {
+      places_of(formed, name) == places_of(old formed, name) + others[..done].count_of(name)
+    }
+
     smallest = formed.find_min_by(group => group.middle.size) else panic("a team has a group")
-    formed[smallest].middle.push(name)
+    formed[smallest].middle.push(rider)
   }
 }

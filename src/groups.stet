@@ -12,11 +12,45 @@ pub data Group { front: Name, middle: List<Name>, rear: Name }
 
 pub fn Group.in_order(self) -> List<Name> { [@front] + @middle + [@rear] }
 
+pub spec fn Group.has(self, name: Name) -> Bool {
+  @front == name or @middle.has(name) or @rear == name
+}
+
 // The number of places that the groups give to a rider.
 pub spec fn places_of(groups: [Group], name: Name) -> Int {
   groups.sum(
     group => Int(group.front == name) + group.middle.count_of(name) + Int(group.rear == name)
   )
+}
+
+pub proof fn places_are_distinct(groups: [Group]) {
+  require every name: Name { places_of(groups, name) <= 1 }
+  claim every group in groups {
+    every name: Name {
+      Int(group.front == name) + group.middle.count_of(name) + Int(group.rear == name)
+        <= places_of(groups, name)
+    }
+  }
+
+  claim every at, group in groups {
+    every earlier in 0..at {
+      every name: Name { not (group.has(name) and groups[earlier].has(name)) }
+    }
+  }
+
+  if not groups.is_empty() {
+    before = groups[..groups.size - 1]
+    last = groups[groups.size - 1]
+    prove every name: Name {
+      places_of(groups, name)
+        == places_of(before, name)
+          + Int(last.front == name)
+          + last.middle.count_of(name)
+          + Int(last.rear == name)
+    }
+
+    places_are_distinct(before)
+  }
 }
 
 pub spec fn is_small_and_led(group: Group, roster: Map<Name, Rider>, size: GroupSize) -> Bool {
@@ -92,6 +126,14 @@ pub fn sort_by_skill(convoy: Map<Name, Rider>) -> Pools {
 
   claim every name in result.rear + result.both {
     convoy.get(name) is some(rider) and rider.skill.can_sweep
+  }
+
+  claim every name in result.plain + result.rear {
+    convoy.get(name) is some(rider) and not rider.skill.can_lead
+  }
+
+  claim every name in result.plain + result.front {
+    convoy.get(name) is some(rider) and not rider.skill.can_sweep
   }
 
   claim convoy.values().count(rider => rider.skill.can_lead) == result.front.size + result.both.size

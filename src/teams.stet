@@ -7,6 +7,12 @@ import ./values { Name }
 pub type Team = List<Name>
   where it.size >= 2 and every name in it { it.count(other => other == name) == 1 }
 
+pub proof fn names_each_once(team: Team, name: Name) {
+  claim team.count_of(name) <= 1
+
+  prove team.count_of(name) == team.count(other => other == name)
+}
+
 // The oldest team is first.
 pub type Teams { pub readonly all: List<Team> = [] }
   // allow(slow-guard): the teams name only riders on the roster, which has 500 at most
@@ -38,7 +44,18 @@ pub fn Teams.of_groups(formed: [Group]) -> Teams {
   proved require every name: Name { places_of(formed, name) <= 1 }
   claim are_groups(result.all, formed)
 
-  Teams(formed.map(group => Team(group.in_order())))
+  proof groups.places_are_distinct(formed)
+  Teams(formed.map(group => team_of(group)))
+}
+
+fn team_of(group: Group) -> Team {
+  proved require every name: Name { places_of([group], name) <= 1 }
+  claim result == [group.front] + group.middle + [group.rear]
+
+  names = group.in_order()
+  prove every name: Name { names.count_of(name) <= 1 }
+  prove every name in names { names.count(other => other == name) == names.count_of(name) }
+  names
 }
 
 pub fn Teams.remove(edit self, names: [Name]) {

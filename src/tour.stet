@@ -115,7 +115,7 @@ spec fn is_safe(leg: Leg, roster: Map<Name, Rider>, group_size: GroupSize) -> Bo
 
 pub spec fn rides_safely(tour: Tour) -> Bool {
   :riding(leg) = tour.phase else return true
-  is_safe(leg, tour.riders, tour.group_size)
+  is_safe(leg, tour.riders, tour.group_size) and formation.splits_no_team(leg.groups, tour.teams)
 }
 
 pub spec fn is_on_route(tour: Tour) -> Bool {
@@ -499,7 +499,7 @@ pub spec fn Tour.is_ready(self) -> Bool {
   nobody_is_missing(@riders)
     and not convoy.is_empty()
     and fuel.has_stop_in_reach(@route.stops, at.km, convoy)
-    and groups.has_enough_qualified(convoy, @group_size)
+    and formation.is_possible(convoy, @teams, @group_size)
 }
 
 // Returns the leg that the convoy would ride if it left now.
@@ -507,6 +507,11 @@ pub fn Tour.plan(self) -> Leg {
   claim succeeds == @is_ready()
   claim if succeeds {
     @phase == :halted(result.from) and is_safe(result, @riders, @group_size)
+  }
+
+  claim if succeeds { formation.splits_no_team(result.groups, @teams) }
+  claim if succeeds {
+    result.groups == formation.form(@present_riders(), @teams, @group_size)
   }
 
   claim if succeeds {

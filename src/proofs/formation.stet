@@ -1,0 +1,321 @@
+// Lemmas for the claims in src/formation.stet.
+part of formation
+
+spec fn suits(formed: [Group], present: [Crew], convoy: Map<Name, Rider>, size: GroupSize) -> Bool {
+  places_everyone(formed, convoy, size) and gives_each_a_group(formed, riders_of(present))
+}
+
+spec fn has_no_grouping(present: [Crew], convoy: Map<Name, Rider>, size: GroupSize) -> Bool {
+  opaque
+  every formed: List<Group> { not suits(formed, present, convoy, size) }
+}
+
+proof fn own_groups_split_no_team(formed: [Group], convoy: Map<Name, Rider>, club_teams: Teams) {
+  require every name: Name { places_of(formed, name) == Int(convoy.has(name)) }
+  require gives_each_a_group(formed, riding_teams(club_teams.all, convoy))
+  claim splits_no_team(formed, club_teams)
+
+  groups.places_are_distinct(formed)
+  prove every at, team in club_teams.all { is_together(formed, team) } by {
+    teammates_ride_as_a_team(club_teams.all, convoy, at)
+  }
+}
+
+proof fn teammates_ride_as_a_team(all: [Team], convoy: Map<Name, Rider>, at: Int) {
+  require 0 <= at < all.size
+  claim every name in all[at] {
+    every mate in all[at] {
+      if name != mate and convoy.has(name) and convoy.has(mate) {
+        any riding in riding_teams(all, convoy) { riding.has(name) and riding.has(mate) }
+      }
+    }
+  }
+
+  if at < all.size - 1 { teammates_ride_as_a_team(all[..all.size - 1], convoy, at) }
+}
+
+// ## The groups that are formed
+
+spec fn is_padded(all: [Crew], present: [Crew]) -> Bool {
+  present.size <= all.size and every at, crew in all {
+    crew == if at < present.size { present[at] } else { Crew {} }
+  }
+}
+
+proof fn padding_changes_nothing(
+  present: [Crew],
+  all: [Crew],
+  free: Pools,
+  convoy: Map<Name, Rider>,
+) {
+  require is_padded(all, present), are_crews_of(present, convoy), are_free(free, present, convoy)
+  claim are_crews_of(all, convoy)
+  claim are_free(free, all, convoy)
+
+  prove all[..present.size] == present
+  prove every name: Name { places_in(all[present.size..], name) == 0 }
+  prove every name: Name { places_in(all, name) == places_in(present, name) }
+}
+
+proof fn crews_are_in_their_groups(
+  present: [Crew],
+  unswitched: [Crew],
+  all: [Crew],
+  formed: [Group],
+  convoy: Map<Name, Rider>,
+) {
+  require is_padded(unswitched, present), are_crews_of(unswitched, convoy)
+  require formed.size == all.size and all.size == unswitched.size
+  require every at, crew in all { is_same_or_switched(crew, unswitched[at]) }
+  require every at, group in formed {
+    group.middle == all[at].middle
+      and (if all[at].front is some(front) { group.front == front })
+      and (if all[at].rear is some(rear) { group.rear == rear })
+  }
+
+  claim gives_each_a_group(formed, riders_of(present))
+
+  prove every at, crew in present {
+    every name in crew.riders { all[at].places_of(name) == 1 }
+  }
+}
+
+spec fn everyone_in(formed: [Group]) -> [Name] {
+  claim every name: Name { result.count_of(name) == places_of(formed, name) }
+  claim result.size == formed.sum(group => group.middle.size + 2)
+
+  last = formed.last() else return []
+  everyone_in(formed[..formed.size - 1]) + [last.front] + last.middle + [last.rear]
+}
+
+proof fn fewer_of_each_is_fewer(some_names: [Name], names: [Name]) {
+  require every name: Name { some_names.count_of(name) <= names.count_of(name) }
+  claim some_names.size <= names.size
+
+  if some_names.last() is some(last) {
+    prove some_names.count_of(last) > 0 and names.has(last)
+    if names.find_where(name => name == last) is some(at) {
+      fewer_of_each_is_fewer(some_names[..some_names.size - 1], names.without(at))
+    }
+  }
+}
+
+proof fn sizes_add_up(formed: [Group], convoy: Map<Name, Rider>) {
+  require every name: Name { places_of(formed, name) == Int(convoy.has(name)) }
+  claim formed.sum(group => group.middle.size + 2) == convoy.size
+
+  prove every name: Name { convoy.keys().count_of(name) == Int(convoy.has(name)) }
+
+  fewer_of_each_is_fewer(everyone_in(formed), convoy.keys())
+  fewer_of_each_is_fewer(convoy.keys(), everyone_in(formed))
+}
+
+proof fn full_groups_add_up(formed: [Group], size: Int) {
+  claim if every group in formed { group.middle.size + 2 >= size } {
+    formed.sum(group => group.middle.size + 2)
+      >= formed.size * size + Int(any group in formed { group.middle.size + 2 > size })
+  }
+
+  if not formed.is_empty() { full_groups_add_up(formed[..formed.size - 1], size) }
+}
+
+// If a group had grown too large, all the others would be full, and there aren't that many riders.
+proof fn even_groups_are_small(
+  before: [Group],
+  formed: [Group],
+  convoy: Map<Name, Rider>,
+  size: GroupSize,
+) {
+  require every name: Name { places_of(formed, name) == Int(convoy.has(name)) }
+  require before.size == formed.size, formed.size >= convoy.size.ceil_div(size)
+  require every group in before { group.middle.size + 2 <= size }
+  require every at, group in formed {
+    group.middle.size == before[at].middle.size
+      or every other in formed { group.middle.size <= other.middle.size + 1 }
+  }
+
+  claim every group in formed { group.middle.size + 2 <= size }
+
+  sizes_add_up(formed, convoy)
+  full_groups_add_up(formed, size)
+  prove formed.size * size >= convoy.size
+}
+
+// ## Why no other grouping would do
+
+// The ends of a group that aren't its crew's.
+spec fn borrowed_ends(group: Group, crew: Crew) -> [Name] {
+  (if crew.riders.has(group.front) { [] } else { [group.front] })
+    + (if crew.riders.has(group.rear) { [] } else { [group.rear] })
+}
+
+proof fn crew_fits_its_group(crew: Crew, group: Group, convoy: Map<Name, Rider>, size: GroupSize) {
+  require crew.has_qualified_ends(convoy),
+    crew.lacks_only_what_it_must(convoy),
+    groups.is_small_and_led(group, convoy, size)
+  require every name: Name { crew.places_of(name) == Int(crew.riders.has(name)) }
+  require group.front != group.rear, every name in crew.riders { group.has(name) }
+  claim crew.middle.size + 2 <= size
+
+  front: [Name] = if crew.front is some(name) { [name] } else { [] }
+  rear: [Name] = if crew.rear is some(name) { [name] } else { [] }
+  borrowed = borrowed_ends(group, crew)
+  prove front.size + rear.size + borrowed.size >= 2
+  prove every name: Name {
+    (front + crew.middle + rear).count_of(name) == crew.places_of(name)
+  }
+
+  fewer_of_each_is_fewer(
+    front + crew.middle + rear + borrowed,
+    [group.front] + group.middle + [group.rear],
+  )
+}
+
+proof fn crews_fit(present: [Crew], formed: [Group], convoy: Map<Name, Rider>, size: GroupSize) {
+  require are_crews_of(present, convoy)
+  require places_everyone(formed, convoy, size), gives_each_a_group(formed, riders_of(present))
+  claim every crew in present { crew.middle.size + 2 <= size }
+
+  groups.places_are_distinct(formed)
+  prove every at, crew in present { crew.middle.size + 2 <= size } by {
+    prove riders_of(present)[at] == crew.riders
+    crew_fits_its_group(crew, formed[at], convoy, size)
+  }
+}
+
+proof fn crowded_crew_has_no_grouping(present: [Crew], convoy: Map<Name, Rider>, size: GroupSize) {
+  require are_crews_of(present, convoy), any crew in present { crew.middle.size + 2 > size }
+  claim has_no_grouping(present, convoy, size)
+
+  prove every formed: List<Group> { not suits(formed, present, convoy, size) } by {
+    if suits(formed, present, convoy, size) { crews_fit(present, formed, convoy, size) }
+  }
+}
+
+// The front and rear riders who come from a pool.
+spec fn ends_from(pool: [Name], formed: [Group]) -> [Name] {
+  claim every name: Name {
+    result.count_of(name) <= if pool.has(name) { places_of(formed, name) } else { 0 }
+  }
+
+  last = formed.last() else return []
+  ends_from(pool, formed[..formed.size - 1])
+    + (if pool.has(last.front) { [last.front] } else { [] })
+    + (if pool.has(last.rear) { [last.rear] } else { [] })
+}
+
+// If each crew's group takes `wanted` ends from a pool, the pool has that many riders in all.
+proof fn pool_covers(pool: [Name], all: [Crew], formed: [Group], wanted: fn(Crew) -> Int) {
+  require every name: Name { places_of(formed, name) <= 1 }
+  require all.size <= formed.size
+  require every at, crew in all {
+    wanted(crew) <= Int(pool.has(formed[at].front)) + Int(pool.has(formed[at].rear))
+  }
+
+  decreases formed.size
+  claim all.sum(wanted) <= ends_from(pool, formed).size <= pool.size
+
+  fewer_of_each_is_fewer(ends_from(pool, formed), pool)
+  if not formed.is_empty() {
+    pool_covers(pool, all[..min(all.size, formed.size - 1)], formed[..formed.size - 1], wanted)
+  }
+}
+
+spec fn can_fill_open_ends(free: Pools, all: [Crew]) -> Bool {
+  fronts = all.count(crew => crew.front is none)
+  rears = all.count(crew => crew.rear is none)
+  fronts <= free.front.size + free.both.size
+    and unswept(all) <= free.rear.size + free.both.size
+    and fronts + rears <= free.front.size + free.rear.size + free.both.size
+}
+
+proof fn outsiders_are_free(
+  all: [Crew],
+  formed: [Group],
+  convoy: Map<Name, Rider>,
+  at: Int,
+  name: Name,
+) {
+  require are_crews_of(all, convoy), gives_each_a_group(formed, riders_of(all))
+  require every other: Name { places_of(formed, other) <= 1 }
+  require 0 <= at < all.size, formed[at].has(name)
+  claim all[at].riders.has(name) or places_in(all, name) == 0
+
+  groups.places_are_distinct(formed)
+  prove every other, crew in all {
+    if crew.riders.has(name) { formed[other].has(name) }
+  } by {
+    prove riders_of(all)[other] == crew.riders
+  }
+}
+
+proof fn grouping_needs_free_ends(
+  all: [Crew],
+  formed: [Group],
+  free: Pools,
+  convoy: Map<Name, Rider>,
+  size: GroupSize,
+) {
+  require are_crews_of(all, convoy), are_free(free, all, convoy)
+  require places_everyone(formed, convoy, size), gives_each_a_group(formed, riders_of(all))
+  claim can_fill_open_ends(free, all)
+
+  leaders = free.front + free.both
+  sweepers = free.rear + free.both
+  prove every group in formed { group.front != group.rear } by {
+    groups.places_are_distinct(formed)
+  }
+
+  prove every at, crew in all {
+    (if crew.front is none { leaders.has(formed[at].front) })
+      and (if crew.rear is none {
+        sweepers.has(formed[at].rear)
+          or (crew.can_switch and crew.front is not none and leaders.has(formed[at].front))
+      })
+  } by {
+    outsiders_are_free(all, formed, convoy, at, formed[at].front)
+    outsiders_are_free(all, formed, convoy, at, formed[at].rear)
+    prove can_lead(convoy, formed[at].front) and can_sweep(convoy, formed[at].rear)
+    prove crew.riders.has(formed[at].front) or leaders.has(formed[at].front)
+    prove crew.riders.has(formed[at].rear) or sweepers.has(formed[at].rear)
+  }
+
+  pool_covers(leaders, all, formed, crew => Int(crew.front is none))
+  pool_covers(sweepers, all, formed, crew => Int(crew.rear is none and not crew.can_switch))
+  pool_covers(
+    leaders + free.rear,
+    all,
+    formed,
+    crew => Int(crew.front is none) + Int(crew.rear is none),
+  )
+}
+
+proof fn grouping_has_room(formed: [Group], convoy: Map<Name, Rider>, size: GroupSize) {
+  require places_everyone(formed, convoy, size)
+  claim formed.size >= convoy.size.ceil_div(size)
+
+  sizes_add_up(formed, convoy)
+  prove formed.sum(group => group.middle.size + 2) <= formed.size * size
+}
+
+proof fn shortage_has_no_grouping(
+  present: [Crew],
+  all: [Crew],
+  free: Pools,
+  convoy: Map<Name, Rider>,
+  size: GroupSize,
+) {
+  require is_padded(all, present), all.size == max(present.size, convoy.size.ceil_div(size))
+  require are_crews_of(all, convoy), are_free(free, all, convoy)
+  claim can_fill_open_ends(free, all) or has_no_grouping(present, convoy, size)
+
+  prove every formed: List<Group> {
+    can_fill_open_ends(free, all) or not suits(formed, present, convoy, size)
+  } by {
+    if suits(formed, present, convoy, size) {
+      grouping_has_room(formed, convoy, size)
+      prove every at in 0..present.size { riders_of(all)[at] == riders_of(present)[at] }
+      grouping_needs_free_ends(all, formed, free, convoy, size)
+    }
+  }
+}
