@@ -127,6 +127,7 @@ fn crews_in(convoy: Map<Name, Rider>, club_teams: Teams) -> List<Crew> {
   present
 }
 
+// Gives each crew a group, adds any more that the convoy needs, and shares out the free riders.
 fn form_around(present: [Crew], convoy: Map<Name, Rider>, size: GroupSize) -> List<Group> {
   proved require are_crews_of(present, convoy)
   claim if succeeds { places_everyone(result, convoy, size) }
@@ -151,6 +152,8 @@ fn form_around(present: [Crew], convoy: Map<Name, Rider>, size: GroupSize) -> Li
 
   var formed = fill_ends(all, lineup.fronts, lineup.rears)
   spec with_ends = formed
+
+  // Everyone now has a place, or is among the others who are about to get one.
   prove every name: Name {
     places_of(formed, name) + lineup.others.count_of(name) == Int(convoy.has(name))
   }
@@ -239,6 +242,7 @@ fn switch_ends(edit all: List<Crew>, sweepers: Int) {
   }
 }
 
+// Hands the free front and rear riders to the crews that lack them, in order.
 fn fill_ends(all: [Crew], fronts: [Name], rears: [Name]) -> List<Group> {
   proved require fronts.size == open_fronts(all) and rears.size == open_rears(all)
   claim result.size == all.size and every at, group in result {
@@ -295,11 +299,7 @@ fn fill_middles(edit formed: List<Group>, others: [Name]) {
       or every other in formed { group.middle.size <= other.middle.size + 1 }
   }
 
-  for done, rider in others {
-    invariant every name: Name {
-      places_of(formed, name) == places_of(old formed, name) + others[..done].count_of(name)
-    }
-
+  for rider in others {
     smallest = formed.find_min_by(group => group.middle.size) else panic("a team has a group")
     formed[smallest].middle.push(rider)
   }

@@ -40,14 +40,6 @@ pub proof fn places_are_distinct(groups: [Group]) {
 
   if not groups.is_empty() {
     before = groups[..groups.size - 1]
-    last = groups[groups.size - 1]
-    prove every name: Name {
-      places_of(groups, name)
-        == places_of(before, name)
-          + Int(last.front == name)
-          + last.middle.count_of(name)
-          + Int(last.rear == name)
-    }
 
     places_are_distinct(before)
   }

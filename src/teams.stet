@@ -7,11 +7,7 @@ import ./values { Name }
 pub type Team = List<Name>
   where it.size >= 2 and every name in it { it.count(other => other == name) == 1 }
 
-pub proof fn names_each_once(team: Team, name: Name) {
-  claim team.count_of(name) <= 1
-
-  prove team.count_of(name) == team.count(other => other == name)
-}
+pub proof fn names_each_once(team: Team, name: Name) { claim team.count_of(name) <= 1 }
 
 // The oldest team is first.
 pub type Teams { pub readonly all: List<Team> = [] }
@@ -53,8 +49,6 @@ fn team_of(group: Group) -> Team {
   claim result == [group.front] + group.middle + [group.rear]
 
   names = group.in_order()
-  prove every name: Name { names.count_of(name) <= 1 }
-  prove every name in names { names.count(other => other == name) == names.count_of(name) }
   names
 }
 

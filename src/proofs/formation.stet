@@ -52,9 +52,7 @@ proof fn padding_changes_nothing(
   claim are_crews_of(all, convoy)
   claim are_free(free, all, convoy)
 
-  prove all[..present.size] == present
   prove every name: Name { places_in(all[present.size..], name) == 0 }
-  prove every name: Name { places_in(all, name) == places_in(present, name) }
 }
 
 proof fn crews_are_in_their_groups(
@@ -74,10 +72,6 @@ proof fn crews_are_in_their_groups(
   }
 
   claim gives_each_a_group(formed, riders_of(present))
-
-  prove every at, crew in present {
-    every name in crew.riders { all[at].places_of(name) == 1 }
-  }
 }
 
 spec fn everyone_in(formed: [Group]) -> [Name] {
@@ -93,7 +87,6 @@ proof fn fewer_of_each_is_fewer(some_names: [Name], names: [Name]) {
   claim some_names.size <= names.size
 
   if some_names.last() is some(last) {
-    prove some_names.count_of(last) > 0 and names.has(last)
     if names.find_where(name => name == last) is some(at) {
       fewer_of_each_is_fewer(some_names[..some_names.size - 1], names.without(at))
     }
@@ -138,7 +131,6 @@ proof fn even_groups_are_small(
 
   sizes_add_up(formed, convoy)
   full_groups_add_up(formed, size)
-  prove formed.size * size >= convoy.size
 }
 
 // ## Why no other grouping would do
@@ -176,9 +168,7 @@ proof fn crews_fit(present: [Crew], formed: [Group], convoy: Map<Name, Rider>, s
   require places_everyone(formed, convoy, size), gives_each_a_group(formed, riders_of(present))
   claim every crew in present { crew.middle.size + 2 <= size }
 
-  groups.places_are_distinct(formed)
   prove every at, crew in present { crew.middle.size + 2 <= size } by {
-    prove riders_of(present)[at] == crew.riders
     crew_fits_its_group(crew, formed[at], convoy, size)
   }
 }
@@ -242,11 +232,6 @@ proof fn outsiders_are_free(
   claim all[at].riders.has(name) or places_in(all, name) == 0
 
   groups.places_are_distinct(formed)
-  prove every other, crew in all {
-    if crew.riders.has(name) { formed[other].has(name) }
-  } by {
-    prove riders_of(all)[other] == crew.riders
-  }
 }
 
 proof fn grouping_needs_free_ends(
@@ -262,9 +247,6 @@ proof fn grouping_needs_free_ends(
 
   leaders = free.front + free.both
   sweepers = free.rear + free.both
-  prove every group in formed { group.front != group.rear } by {
-    groups.places_are_distinct(formed)
-  }
 
   prove every at, crew in all {
     (if crew.front is none { leaders.has(formed[at].front) })
@@ -276,8 +258,6 @@ proof fn grouping_needs_free_ends(
     outsiders_are_free(all, formed, convoy, at, formed[at].front)
     outsiders_are_free(all, formed, convoy, at, formed[at].rear)
     prove can_lead(convoy, formed[at].front) and can_sweep(convoy, formed[at].rear)
-    prove crew.riders.has(formed[at].front) or leaders.has(formed[at].front)
-    prove crew.riders.has(formed[at].rear) or sweepers.has(formed[at].rear)
   }
 
   pool_covers(leaders, all, formed, crew => Int(crew.front is none))
@@ -295,7 +275,6 @@ proof fn grouping_has_room(formed: [Group], convoy: Map<Name, Rider>, size: Grou
   claim formed.size >= convoy.size.ceil_div(size)
 
   sizes_add_up(formed, convoy)
-  prove formed.sum(group => group.middle.size + 2) <= formed.size * size
 }
 
 proof fn shortage_has_no_grouping(
@@ -314,7 +293,6 @@ proof fn shortage_has_no_grouping(
   } by {
     if suits(formed, present, convoy, size) {
       grouping_has_room(formed, convoy, size)
-      prove every at in 0..present.size { riders_of(all)[at] == riders_of(present)[at] }
       grouping_needs_free_ends(all, formed, free, convoy, size)
     }
   }
