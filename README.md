@@ -1,6 +1,6 @@
 # Touring Convoy Roll Call
 
-A TCP server that takes a motorbike club through roll calls and departures. The captain enters the route and each bike's range, and calls the roll at every halt. The server lists who is missing and where they were last seen, forms small groups with a qualified rider at each end, and picks the next necessary fuel stop for the bikes that are there.
+A TCP server that takes a motorbike club through roll calls and departures. The captain enters the route and each bike's range, and calls the roll at every halt. The server lists who is missing and where they were last seen, forms small groups with a qualified rider at each end, keeps teams together, and picks the next necessary fuel stop for the bikes that are there.
 
 ## Running it
 
@@ -114,7 +114,12 @@ These are about what the captain has recorded. The server can't know of a wrong 
 
 **Groups**
 - From departure until the next roll call, every rider who was present is in exactly one group, and nobody else is in any. No group is over the size limit, and each has a qualified front rider and a different, qualified rear rider.
-- The groups are as few as the limit allows, and their sizes differ by one at most.
+- If no two teammates are present, the groups are as few as the limit allows, their sizes differ by one at most, and they're the same as with no teams.
+
+**Teams**
+- Teammates who are present depart in the same group. Each team with two or more present has its own group, oldest first, and there are more groups only as the convoy needs them. Which riders take the ends, the order in the middle and how even the sizes are is only tested.
+- Nobody is in two teams, or twice in one, and a team has two riders or more.
+- Only `TEAM`, `UNTEAM`, `KEEP` and `DROP` change a team. `UNTEAM` and `DROP` take out just the riders that they name, and end any team that's left with one. `TEAM` does that too, and adds its team last. `KEEP` leaves just the planned groups as teams.
 
 **Fuel**
 - No leg is longer than any continuing bike's remaining range less its reserve, and no bike departs with unknown fuel.
@@ -125,24 +130,25 @@ These are about what the captain has recorded. The server can't know of a wrong 
 - The search for a later gap finds the first one that a bike can't cross on a full tank, and finds none if there's none. If a leg has no such warning, every bike on it can get from pump to pump until the finish, starting with a full tank. The warnings' words, and which replies have them, are only tested.
 
 **Leaving, and the route**
-- `DEPART` is refused only if no roll call is open, someone is missing, nobody is present, no pump or finish ahead is known to be in every bike's reach, or too few riders are qualified. It can still fail to be saved.
+- `DEPART` is refused only if no roll call is open, someone is missing, nobody is present, no pump or finish ahead is known to be in every bike's reach, too few riders are qualified, or no way of putting everyone in small, well-led groups gives each team its own. `KEEP` is refused just when `DEPART` would be. Either can still fail to be saved.
 - The stops are in order, and no two share a name or a km. Only `STOP`, `UNSTOP` and `PUMP` change the route, each just at the stop that it names, and the stops that the convoy is using stay on it.
 
 **The server**
 - A connection can't read or change the saved tour until the library has accepted a captain's token on it.
 - A command succeeds only if it ran to its end, and with the reply that the store has handed back.
-- Some rules are proved of every change that's saved, whichever code makes it: a new halt calls everyone who hasn't withdrawn, no roll call closes with a rider missing, each continuing rider has one small, well-led group, and no leg outruns a bike's recorded fuel. How marks and fuel come to be recorded is proved only of the commands above.
+- Some rules are proved of every change that's saved, whichever code makes it: a new halt calls everyone who hasn't withdrawn, no roll call closes with a rider missing, each continuing rider has one small, well-led group, no team is split, and no leg outruns a bike's recorded fuel. How marks and fuel come to be recorded is proved only of the commands above.
 - No index or conversion in the server's own code can be out of range.
 
 The proofs take the libraries' word that the store syncs a change before it hands back the reply, that it discards one that fails, and that tokens are checked properly. They don't rule out a panic inside a library, or running out of memory.
 
 ## What's checked as it runs
-- The form of names and notes, the range of each distance, that a reserve is less than its range, and that no bike has more fuel than its tank holds. These are checked when the saved tour is read too, as is the order of the stops, but not the place in a sighting.
+- The form of names and notes, the range of each distance, that a reserve is less than its range, and that no bike has more fuel than its tank holds. These are checked when the saved tour is read too, as are the order of the stops and that the teams name nobody twice, but not the place in a sighting.
 
 ## What's only tested
-- Reading a line as the right request, passing the time on, and wording the replies. That includes which refusal is given, the places in the `missing` and `earlier` lines, which replies have those lines, the groups' lines and the warnings. Random tours send every command, between tours, at halts and on legs, and compare the replies with a separate model.
+- Reading a line as the right request, passing the time on, and wording the replies. That includes which refusal is given, the places in the `missing` and `earlier` lines, which replies have those lines, the `group`, `team`, `crowded`, `needs` and `spare` lines, and the warnings. Random tours send every command, between tours, at halts and on legs, and compare the replies with a separate model.
+- Rules 3 to 5 for teams. Random convoys are judged by a slow model that tries every way to fill the ends.
 - That a list of riders with one wrong name changes nothing, and that the other commands are accepted when they should be.
 - That confirmed changes survive a crash or a power failure, that nobody sees a change before it's saved, and that captains who act at once don't lose each other's changes.
 - That a stranger's reply doesn't depend on the tour, that a blank note is refused, that a reply doesn't wait for later requests, and the limits on a line's length and on silence.
-- That a tour in an older layout opens and carries on.
-- A tour of 500 riders and 500 stops, on the built server.
+- That a tour in an older layout opens with no teams, and carries on.
+- A tour of 500 riders, 250 teams and 500 stops, on the built server.
