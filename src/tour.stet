@@ -553,6 +553,21 @@ pub fn Tour.depart(edit self, now: Moment) -> Leg {
 
   leg = @plan()
   for _, edit rider in @riders {
+    // Without this, the proof needs the longer search.
+    invariant every name, was in old @riders {
+      @riders.get(name)
+        == if _rest.has(name) or was.attendance is not :present {
+          was
+        } else {
+          Rider {
+            ..was,
+            last_seen: Sighting { place: leg.from.name, time: now },
+            seen_earlier: none,
+            is_seen_at_roll_call: false,
+          }
+        }
+    }
+
     if rider.attendance is :present { rider.see(Sighting { place: leg.from.name, time: now }) }
   }
 
