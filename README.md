@@ -55,6 +55,7 @@ Distances and fuel are in whole kilometres. A name is the letters a to z, in eit
 | `AUTH token` | Signs in. It has to be the first line |
 | `STOP name km fuel\|dry` | Adds a stop, `km` along the route. The furthest one is the finish |
 | `PUMP stop fuel\|dry`, `UNSTOP stop` | Says whether a stop has fuel, or removes it |
+| `KM stop km` | Corrects how far along the route a stop is, even while the convoy is using it. It has to stay between its neighbours |
 | `RIDER name range reserve [skill]` | Adds a rider, with their bike's range on a full tank. The skill is `front`, `rear`, `both` or `plain`, which is the default |
 | `BIKE rider range reserve`, `SKILL rider skill` | Changes a rider's bike or skill |
 | `DROP rider` | Takes a rider off the roster and out of their team, between tours |

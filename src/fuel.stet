@@ -55,6 +55,13 @@ pub fn next_stop(stops: [Stop], from: Km, convoy: Map<Name, Rider>) -> Stop {
   fail Refusal.out_of_range(nearest.name, distance, short)
 }
 
+// Refuses a leg that some bike hasn't the fuel for.
+pub fn check_in_range(from: Place, to: Place, convoy: Map<Name, Rider>) {
+  distance = to.km - from.km
+  short = convoy.filter((_, rider) => not has_fuel_for(rider, distance))
+  if not short.is_empty() { fail Refusal.out_of_range(to.name, distance, short) }
+}
+
 // A stretch of the route with no pump along it.
 pub data Gap { from: Place, to: Place }
 

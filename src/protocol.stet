@@ -15,6 +15,7 @@ pub type Command =
   | add_stop(Stop)
   | remove_stop(Name)
   | set_pump(name: Name, has_fuel: Bool)
+  | set_km(name: Name, km: Km)
   | add_rider(name: Name, bike: Bike, skill: Skill)
   | drop_rider(Name)
   | set_bike(name: Name, bike: Bike)
@@ -35,6 +36,7 @@ pub table Verb | usage: Str {
   stop         | "STOP name km fuel|dry"
   unstop       | "UNSTOP stop"
   pump         | "PUMP stop fuel|dry"
+  km           | "KM stop km"
   route        | "ROUTE"
   rider        | "RIDER name range reserve [plain|front|rear|both]"
   bike         | "BIKE rider range reserve"
@@ -83,6 +85,7 @@ pub fn parse(line: [u8]) -> Request {
     }))
     (:unstop, [name]) => :command(:remove_stop(parse_name(name)))
     (:pump, [name, pump]) => :command(:set_pump(parse_name(name), parse_pump(pump)))
+    (:km, [name, km]) => :command(:set_km(parse_name(name), parse_km(km)))
     (:route, []) => :query(:route)
     (:rider, [name, range, reserve]) =>
       :command(:add_rider(parse_name(name), parse_bike(range, reserve), :plain))

@@ -9,6 +9,7 @@ pub type Refusal =
   | bad_value(expected: Text)
   | stop_exists(Name)
   | no_such_stop(Name)
+  | out_of_order(neighbour: Name, km: Km)
   | route_full
   | rider_exists(Name)
   | no_such_rider(Name)

@@ -23,6 +23,8 @@ pub fn refused(refusal: Refusal) -> Text {
     :bad_value(expected) => error("bad-value", "expected {expected}")
     :stop_exists(name) => error("stop-exists", "{name} already has that name or km")
     :no_such_stop(name) => error("no-such-stop", "{name} isn't on the route")
+    :out_of_order(neighbour, km) =>
+      error("out-of-order", "that's at or past {neighbour}, which is at km {km}")
     :route_full => error("route-full", "a route has {route.max_stops} stops at most")
     :rider_exists(name) => error("rider-exists", "{name} is already on the roster")
     :no_such_rider(name) => error("no-such-rider", "{name} isn't on the roster")

@@ -13,6 +13,13 @@ pub data Place { name: Name, km: Km }
 
 pub fn Stop.place(self) -> Place { Place { name: @name, km: @km } }
 
+// Says that a stop is really at `km`.
+pub data Correction { stop: Place, km: Km }
+
+pub fn Place.corrected(self, correction: Correction) -> Place {
+  if self == correction.stop { Place { ..self, km: correction.km } } else { self }
+}
+
 pub type Route { pub readonly stops: List<Stop> = [] }
   // The stops are in order, and no two share a km.
   claim every at in 1..@stops.size { @stops[at - 1].km < @stops[at].km }
@@ -99,4 +106,17 @@ pub fn Route.set_pump(edit self, name: Name, has_fuel: Bool) {
   }
 
   @stops[@position(name)].has_fuel = has_fuel
+}
+
+pub fn Route.set_km(edit self, name: Name, km: Km) {
+  at = @position(name)
+  if @stops.get(at - 1) is some(previous) and km <= previous.km {
+    fail Refusal.out_of_order(previous.name, previous.km)
+  }
+
+  if @stops.get(at + 1) is some(next) and km >= next.km {
+    fail Refusal.out_of_order(next.name, next.km)
+  }
+
+  @stops[at].km = km
 }

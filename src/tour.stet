@@ -8,7 +8,7 @@ import ./fuel
 import ./groups { Group, GroupSize }
 import ./refusal { Refusal }
 import ./riders { Attendance, Bike, Rider, Sighting, Skill }
-import ./route { Place, Route, Stop }
+import ./route { Correction, Place, Route, Stop }
 import ./teams { Team, Teams, left_without }
 import ./values { Km, Name, Note }
 
@@ -150,6 +150,28 @@ pub fn Tour.remove_stop(edit self, name: Name) {
 }
 
 pub fn Tour.set_pump(edit self, name: Name, has_fuel: Bool) { @route.set_pump(name, has_fuel) }
+
+// Corrects a stop's km, on the route and wherever the convoy is using it.
+pub fn Tour.set_km(edit self, name: Name, km: Km) {
+  correction = Correction { stop: @route.stop(name).place(), km }
+  var corrected = copy self
+  corrected.route.set_km(name, km)
+  corrected.phase = @phase.corrected(correction)
+  if corrected.phase is :riding(leg) {
+    fuel.check_in_range(leg.from, leg.to, corrected.present_riders())
+  }
+
+  self = corrected
+}
+
+fn Phase.corrected(self, correction: Correction) -> Phase {
+  match self {
+    :idle => :idle
+    :halted(at) => :halted(at.corrected(correction))
+    :riding(leg) =>
+      :riding(Leg { ..leg, from: leg.from.corrected(correction), to: leg.to.corrected(correction) })
+  }
+}
 
 // ## The roster
 

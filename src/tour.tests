@@ -426,6 +426,113 @@ test "a second roll call at one stop isn't taken for the first" {
     """
 }
 
+// ## Correcting a stop's km
+
+fn road_book() -> Tour {
+  tour_after([
+    "STOP palu 0 fuel",
+    "STOP toboli 65 dry",
+    "STOP parigi 85 fuel",
+    "STOP poso 220 fuel",
+    "RIDER ayu 300 30 front",
+    "RIDER budi 180 20 rear",
+  ])
+}
+
+// Two riders fill up at palu, and then the captain sends these lines.
+fn pair_after(lines: [Str]) -> Tour {
+  var tour = road_book()
+  send_all(edit tour, ["ROLLCALL palu", "HERE ayu budi", "REFUEL ayu budi"])
+  send_all(edit tour, lines)
+  tour
+}
+
+test "a corrected stop keeps its name and its pump" {
+  var tour = road_book()
+  for line in ["KM toboli 62", "KM toboli 62", "KM palu 3", "KM poso 100000"] {
+    expect send(edit tour, line) == "OK"
+  }
+
+  expect send(edit tour, "ROUTE") == """
+    stop palu 3 fuel
+    stop toboli 62 dry
+    stop parigi 85 fuel
+    stop poso 100000 fuel
+    OK
+    """
+}
+
+test "a correction is refused for its form, and then for an unknown stop" {
+  var tour = road_book()
+  (line, code) = each(
+    ("KM parigi", "usage"),
+    ("KM parigi 90 fuel", "usage"),
+    ("KM parigi 85.5", "bad-value"),
+    ("KM pari_gi 85", "bad-value"),
+    ("KM ampana 100001", "bad-value"),
+    ("KM ampana 85", "no-such-stop"),
+  )
+  expect outcome(edit tour, line) == code
+  expect tour == road_book()
+  expect send(edit tour, "HELP").lines().has("usage KM stop km")
+}
+
+test "a stop can't be moved to or past a neighbour" {
+  var tour = road_book()
+  expect send(edit tour, "KM parigi {each(65, 0)}")
+    == "ERR out-of-order that's at or past toboli, which is at km 65"
+  expect send(edit tour, "KM parigi {each(220, 230)}")
+    == "ERR out-of-order that's at or past poso, which is at km 220"
+  expect tour == road_book()
+  send_all(edit tour, ["KM parigi 66", "KM parigi 219"])
+}
+
+test "a plan uses the corrected km" {
+  var tour = pair_after([])
+  expect send(edit tour, "PLAN").starts_with("leg palu parigi 85 fuel\n")
+  send_all(edit tour, ["KM poso 160"])
+  expect send(edit tour, "PLAN").starts_with("leg palu poso 160 finish\n")
+  send_all(edit tour, ["KM poso 161"])
+  expect send(edit tour, "PLAN").starts_with("leg palu parigi 85 fuel\n")
+}
+
+test "either end of a leg can be corrected, and the next roll call counts from that" {
+  (correction, km) = each(("KM parigi 80", 80), ("KM palu 5", 85))
+  var tour = pair_after(["DEPART", correction])
+  expect send(edit tour, "STATUS").starts_with("leg palu parigi 80 fuel\ngroup 1 ayu budi\n")
+  send_all(edit tour, ["ROLLCALL parigi", "HERE ayu budi"])
+  expect send(edit tour, "STATUS")
+    == "halted parigi {km}\npresent ayu fuel 220\npresent budi fuel 100\nOK"
+}
+
+test "a correction on a leg is answered as PUMP is" {
+  var tour = pair_after(["DEPART"])
+  expect send(edit tour, "KM poso 250") == "OK"
+  expect send(edit tour, "STATUS")
+    .contains("warning budi can't cover the 165 km from parigi to poso on a full tank\n")
+  send_all(edit tour, ["PUMP parigi dry"])
+  expect send(edit tour, "KM toboli 60")
+    == "warning parigi has no fuel, so halt sooner if you can and plan again\nOK"
+}
+
+test "a roll call stays open while its stop is corrected" {
+  var tour = road_book()
+  send_all(edit tour, ["ROLLCALL parigi", "HERE ayu", "KM parigi 88"])
+  expect send(edit tour, "STATUS")
+    == "halted parigi 88\npresent ayu fuel unknown\nmissing budi never seen\nOK"
+  send_all(edit tour, ["HERE budi", "REFUEL ayu budi"])
+  expect send(edit tour, "DEPART") == "leg parigi poso 132 finish\ngroup 1 ayu budi\nOK"
+}
+
+test "a correction that would stretch the leg past a bike's fuel has to wait for the roll call" {
+  var tour = pair_after(["KM palu 10", "DEPART", "KM parigi 170"])
+  correction = each("KM parigi 171", "KM palu 9")
+  expect send(edit tour, correction)
+    == "short budi fuel 180 reserve 20\nERR out-of-range 1 bike can't cover the 161 km to parigi"
+  expect outcome(edit tour, "KM parigi 220") == "out-of-order"
+  send_all(edit tour, ["ROLLCALL parigi", correction])
+}
+
 // ## Saved tours
 
 // A tour in the layout of saved/0002. It's on the leg from palu to parigi, after
