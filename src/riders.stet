@@ -1,4 +1,5 @@
 // What the club knows about one rider.
+import ./route { Correction, Place }
 import ./values { Km, Note }
 
 // `range` is how far a full tank goes, and `reserve` is the part of that which no plan may use.
@@ -17,6 +18,9 @@ pub type Attendance = missing | present | excused(reason: Note) | withdrawn(reas
 
 pub data Sighting { place: Text, time: Moment }
 
+// A REFUEL or a GAUGE, which said how far a bike could go from a stop.
+pub data Reading { at: Place, fuel: Km }
+
 pub data Rider {
   bike: Bike,
   skill: Skill,
@@ -30,6 +34,8 @@ pub data Rider {
   is_seen_at_roll_call: Bool = false,
   // How far the bike can go from the convoy's latest halt. It's none if nobody has vouched for it.
   fuel: Km? = none,
+  // What `fuel` is counted from, if it's known. A tour that was saved without readings has none.
+  last_reading: Reading? = none,
   // Whether a sighting was reported on this leg. The leg was planned on `fuel`, so that stands
   // until the next roll call.
   may_have_detoured: Bool = false,
@@ -46,6 +52,11 @@ pub fn Rider.see_at_roll_call(edit self, take sighting: Sighting) {
   if not @is_seen_at_roll_call { @seen_earlier = @last_seen }
   @last_seen = sighting
   @is_seen_at_roll_call = true
+}
+
+pub fn Rider.record(edit self, take reading: Reading) {
+  @fuel = reading.fuel
+  @last_reading = reading
 }
 
 // Only the bike, the skill and the last sighting are kept from one tour to the next.
@@ -71,5 +82,20 @@ pub fn Rider.called_after(self, distance: Km) -> Rider {
     is_seen_at_roll_call: false,
     fuel: if is_distance_known and @fuel is some(before) { Km.of(before - distance) } else { none },
     may_have_detoured: false,
+  }
+}
+
+// Counts the fuel again after a correction. `halt` is the convoy's latest, as it was before that.
+// A shorter ride gives nothing back, since only a refill or a reading adds to a bike's range.
+pub fn Rider.recounted(self, halt: Place, correction: Correction) -> Rider {
+  counted = @fuel else return self
+  reading = @last_reading
+    else return Rider { ..self, fuel: Km.of(counted - correction.most_added_before(halt)) }
+  at = reading.at.corrected(correction)
+  ridden = halt.corrected(correction).km - at.km
+  Rider {
+    ..self,
+    fuel: Km.of(min(counted, reading.fuel - ridden)),
+    last_reading: Reading { ..reading, at },
   }
 }

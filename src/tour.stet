@@ -7,7 +7,7 @@ import ./formation
 import ./fuel
 import ./groups { Group, GroupSize }
 import ./refusal { Refusal }
-import ./riders { Attendance, Bike, Rider, Sighting, Skill }
+import ./riders { Attendance, Bike, Reading, Rider, Sighting, Skill }
 import ./route { Correction, Place, Route, Stop }
 import ./teams { Team, Teams, left_without }
 import ./values { Km, Name, Note }
@@ -151,17 +151,31 @@ pub fn Tour.remove_stop(edit self, name: Name) {
 
 pub fn Tour.set_pump(edit self, name: Name, has_fuel: Bool) { @route.set_pump(name, has_fuel) }
 
-// Corrects a stop's km, on the route and wherever the convoy is using it.
+// Corrects a stop's km, on the route, wherever the convoy is using it and in the fuel that was
+// counted from it.
 pub fn Tour.set_km(edit self, name: Name, km: Km) {
   correction = Correction { stop: @route.stop(name).place(), km }
   var corrected = copy self
   corrected.route.set_km(name, km)
   corrected.phase = @phase.corrected(correction)
+  if @phase.latest_halt() is some(halt) {
+    for _, edit rider in corrected.riders { rider = rider.recounted(halt, correction) }
+  }
+
   if corrected.phase is :riding(leg) {
     fuel.check_in_range(leg.from, leg.to, corrected.present_riders())
   }
 
   self = corrected
+}
+
+// Where the convoy is halted, or the stop that it left.
+pub fn Phase.latest_halt(self) -> Place? {
+  match self {
+    :idle => none
+    :halted(at) => at
+    :riding(leg) => leg.from
+  }
 }
 
 fn Phase.corrected(self, correction: Correction) -> Phase {
@@ -476,7 +490,10 @@ pub fn Tour.refuel(edit self, name: Name) {
   }
 
   claim if succeeds {
-    @riders[name] == Rider { ..(old @riders)[name], fuel: (old @riders)[name].bike.range }
+    was = (old @riders)[name]
+    full = was.bike.range
+    @phase is :halted(at)
+      and @riders[name] == Rider { ..was, fuel: full, last_reading: Reading { at, fuel: full } }
   }
 
   claim differs_only_at(old @riders, @riders, name)
@@ -484,7 +501,7 @@ pub fn Tour.refuel(edit self, name: Name) {
   @check_present(name)
   stop = @route.stop(@halt().name)
   if not stop.has_fuel { fail Refusal.no_pump(stop.name) }
-  @riders[name].fuel = @riders[name].bike.range
+  @riders[name].record(Reading { at: @halt(), fuel: @riders[name].bike.range })
 }
 
 // Records how far a bike can go now, as after a part fill, a jerrycan or a detour.
@@ -494,13 +511,18 @@ pub fn Tour.set_fuel(edit self, name: Name, km: Km) {
       and (old @riders).get(name) is some(rider)
       and rider.attendance is :present
       and km <= rider.bike.range)
-  claim if succeeds { @riders[name] == Rider { ..(old @riders)[name], fuel: km } }
+  claim if succeeds {
+    @phase is :halted(at)
+      and @riders[name]
+        == Rider { ..(old @riders)[name], fuel: km, last_reading: Reading { at, fuel: km } }
+  }
+
   claim differs_only_at(old @riders, @riders, name)
 
   @check_present(name)
   range = @riders[name].bike.range
   if km > range { fail Refusal.over_range(name, range) }
-  @riders[name].fuel = km
+  @riders[name].record(Reading { at: @halt(), fuel: km })
 }
 
 // ## Leaving a halt

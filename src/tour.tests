@@ -533,6 +533,70 @@ test "a correction that would stretch the leg past a bike's fuel has to wait for
   send_all(edit tour, ["ROLLCALL parigi", correction])
 }
 
+// The pair have ridden to parigi without filling up again, which leaves them 215 and 95 km.
+fn pair_at_parigi() -> Tour { pair_after(["DEPART", "ROLLCALL parigi", "HERE ayu budi"]) }
+
+// Each present rider's fuel, as STATUS gives it.
+fn fuel_shown(edit tour: Tour) -> List<Text> {
+  status = send(edit tour, "STATUS")
+  status.lines().filter_map(line => match line.words().list() {
+    ["present", _, "fuel", km] => Text(km)
+    else => none
+  })
+}
+
+test "moving the halt closer to the next pump doesn't bring that pump into range" {
+  var tour = pair_at_parigi()
+  send_all(edit tour, ["KM parigi 150"])
+  expect send(edit tour, "DEPART")
+    == "short budi fuel 30 reserve 20\nERR out-of-range 1 bike can't cover the 70 km to poso"
+  send_all(edit tour, ["KM parigi 181"])
+  expect fuel_shown(edit tour) == ["119", "unknown"]
+}
+
+test "fuel that was recorded at the halt stands when the halt is corrected" {
+  var tour = pair_at_parigi()
+  send_all(edit tour, [each("REFUEL budi", "GAUGE budi 180"), "KM parigi 88"])
+  expect fuel_shown(edit tour) == ["212", "180"]
+}
+
+test "a correction adds no fuel, and doesn't count a kilometre twice" {
+  var tour = pair_at_parigi()
+  for line in ["KM parigi 70", "KM parigi 85", "KM palu 3", "KM parigi 88", "KM toboli 4"] {
+    send_all(edit tour, [line])
+    expect fuel_shown(edit tour) == ["215", "95"]
+  }
+}
+
+test "fuel is counted again when the stop where it was recorded is corrected, halts later" {
+  var tour = pair_after(["KM palu 10", "DEPART", "ROLLCALL toboli", "HERE ayu budi"])
+  send_all(edit tour, ["GAUGE budi 120", "DEPART", "ROLLCALL parigi", "HERE ayu budi"])
+  expect fuel_shown(edit tour) == ["225", "100"]
+  send_all(edit tour, ["KM palu 0"])
+  expect fuel_shown(edit tour) == ["215", "100"]
+  send_all(edit tour, ["KM toboli 60"])
+  expect fuel_shown(edit tour) == ["215", "95"]
+}
+
+test "moving a leg's start forward doesn't lose the kilometres before it" {
+  var tour = pair_at_parigi()
+  send_all(edit tour, ["REFUEL budi", "DEPART", "KM parigi 90", "ROLLCALL poso", "HERE ayu budi"])
+  expect fuel_shown(edit tour) == ["80", "50"]
+}
+
+test "a stop behind the leg can't be corrected so that a bike is short for it" {
+  var tour = pair_after(["KM palu 10", "KM poso 280", "BIKE budi 220 20", "REFUEL budi", "DEPART"])
+  send_all(edit tour, ["ROLLCALL parigi", "HERE ayu budi", "REFUEL budi", "DEPART"])
+  expect send(edit tour, "KM palu 9")
+    == "short ayu fuel 224 reserve 30\nERR out-of-range 1 bike can't cover the 195 km to poso"
+}
+
+test "fuel is still counted from a stop that was removed, even if another takes its name" {
+  var tour = pair_at_parigi()
+  send_all(edit tour, ["UNSTOP palu", "STOP palu 400 fuel", "KM palu 410", "KM parigi 88"])
+  expect fuel_shown(edit tour) == ["212", "92"]
+}
+
 // ## Saved tours
 
 // A tour in the layout of saved/0002. It's on the leg from palu to parigi, after
@@ -546,9 +610,13 @@ const older_tour: List<Text> = [
   "646961456369747261",
 ]
 
-test "a tour that was saved in an older layout carries on from what it recorded" {
+fn open_older_tour() -> Tour {
   saved = codec.from_hex(older_tour.join("")) else panic("that isn't hex")
-  var tour = bytes.try_decode<Tour>(saved) else panic("the tour can't be read")
+  bytes.try_decode<Tour>(saved) else panic("the tour can't be read")
+}
+
+test "a tour that was saved in an older layout carries on from what it recorded" {
+  var tour = open_older_tour()
   expect send(edit tour, "TEAMS") == "OK"
   send_all(edit tour, ["SEEN budi wrong road", "ROLLCALL parigi", "HERE ayu budi citra"])
   expect send(edit tour, "STATUS") == """
@@ -565,4 +633,19 @@ test "a tour that was saved in an older layout carries on from what it recorded"
     earlier citra seen 1970-01-01T00:00:00.000Z at Kebun Kopi
     OK
     """
+}
+
+test "fuel that was saved without its reading loses all that a correction may have cost it" {
+  var tour = open_older_tour()
+  send_all(edit tour, ["KM parigi 80", "ROLLCALL parigi", "HERE ayu budi", "REFUEL budi"])
+  for (line, left) in [
+    ("KM parigi 80", "220"),
+    ("KM parigi 83", "217"),
+    ("KM parigi 82", "217"),
+    ("KM palu 5", "217"),
+    ("KM palu 3", "215"),
+  ] {
+    send_all(edit tour, [line])
+    expect fuel_shown(edit tour) == [left, "180"]
+  }
 }
