@@ -14,17 +14,19 @@ data Member {
   reserve: Int,
   skill: Text,
   answer: Answer = :unheard,
-  runs_dry_at: Int? = none,    // The km at which the tank will be empty, if that's known.
-  reports: List<Report> = [],  // Every sighting that there has been.
+  runs_dry_at: Int? = none,      // The km at which the tank will be empty, if that's known.
+  reading: (Text, Int)? = none,  // The stop and the fuel of the last REFUEL or GAUGE.
+  reports: List<Report> = [],    // Every sighting that there has been.
 }
 
 // The spec allows many groupings, so a leg keeps the lines that the server gave, once they're
 // checked.
 type Stage = idle | halted | riding(to: Int, groups: List<Text>)
 
-// The stop at each km is named after it, as in "km40".
 type Model {
   kms: List<Int> = [],
+  names: Map<Int, Text> = Map(),      // The name of the stop at each of those.
+  road_book: Map<Text, Int> = Map(),  // The latest km of every stop that there has been.
   pumps: Set<Int> = Set(),
   members: List<Member> = [],
   group_size: Int = 6,
@@ -38,6 +40,8 @@ type Model {
 }
 
 // ## What the server should say
+
+fn Model.name_at(self, km: Int) -> Text { @names.get(km) else "nowhere" }
 
 fn Model.continuing(self) -> List<Member> { @members.filter(member => member.answer is :here) }
 
@@ -123,7 +127,7 @@ fn Model.can_end_at(self, km: Int) -> Bool { @pumps.has(km) or @kms.last() == km
 fn Model.dry_warning(self) -> List<Text> {
   :riding(to, _) = @stage else return []
   if @can_end_at(to) { return [] }
-  ["warning km{to} has no fuel, so halt sooner if you can and plan again"]
+  ["warning {@name_at(to)} has no fuel, so halt sooner if you can and plan again"]
 }
 
 // Sets out with a full tank and rides a kilometre at a time, filling up only where there's a pump.
@@ -132,7 +136,7 @@ fn Model.gap_warning(self, member: Member) -> Text? {
   for km in @km + 1..=try @kms.last() {
     if not @can_end_at(km) { continue }
     if km + member.reserve > filled_at + member.range {
-      return "warning {member.name} can't cover the {km - filled_at} km from km{filled_at} to km{km} on a full tank"
+      return "warning {member.name} can't cover the {km - filled_at} km from {@name_at(filled_at)} to {@name_at(km)} on a full tank"
     }
 
     filled_at = km
@@ -144,7 +148,7 @@ fn Model.gap_warning(self, member: Member) -> Text? {
 fn Model.leg_lines(self, to: Int, groups: List<Text>) -> List<Text> {
   reason = if @kms.last() == to { "finish" } else if @pumps.has(to) { "fuel" } else { "dry" }
   gaps = @continuing().filter_map(member => @gap_warning(member))
-  ["leg km{@km} km{to} {to - @km} {reason}"] + groups + @dry_warning() + gaps
+  ["leg {@name_at(@km)} {@name_at(to)} {to - @km} {reason}"] + groups + @dry_warning() + gaps
 }
 
 fn Model.team_lines(self) -> List<Text> { @teams.map(team => "team {team.join(" ")}") }
@@ -153,7 +157,7 @@ fn Model.status_lines(self) -> List<Text> {
   riders = @members.flat_map(member => @member_lines(member))
   match @stage {
     :idle => ["idle"]
-    :halted => ["halted km{@km} {@km}"] + riders
+    :halted => ["halted {@name_at(@km)} {@km}"] + riders
     :riding(to, groups) => @leg_lines(to, groups) + riders
   }
 }
@@ -188,7 +192,7 @@ fn Model.check_plan(self, reply: Str) -> Stage? {
 
 fn Model.check_queries(self, edit tour: Tour) {
   expect details(send(edit tour, "ROUTE"))
-    == @kms.map(km => "stop km{km} {km} {pump_word(@pumps.has(km))}")
+    == @kms.map(km => "stop {@name_at(km)} {km} {pump_word(@pumps.has(km))}")
   expect details(send(edit tour, "ROSTER"))
     == @members.map(one => "rider {one.name} {one.range} {one.reserve} {one.skill}")
   expect details(send(edit tour, "TEAMS")) == @team_lines()
@@ -231,28 +235,35 @@ fn Model.step(self, line: Str, code: Str) -> Step {
 
 fn Model.is_riding(self) -> Bool { @stage is :riding(_, _) }
 
-fn Model.add_stop(edit self, km: Int, has_fuel: Bool) -> Step {
-  code = verdict([(@kms.has(km), "stop-exists")])
-  if code == "OK" {
-    @kms.insert(@kms.count(other => other < km), km)
-    if has_fuel { @pumps.add(km) }
-  }
+fn Model.put_on_route(edit self, name: Str, km: Int, has_fuel: Bool) {
+  @kms.insert(@kms.count(other => other < km), km)
+  @names[km] = name
+  @road_book[name] = km
+  if has_fuel { @pumps.add(km) }
+}
 
-  @step("STOP km{km} {km} {pump_word(has_fuel)}", code)
+fn Model.take_off_route(edit self, km: Int) {
+  @kms.retain(other => other != km)
+  @names.swap_remove(km)
+  @pumps.swap_remove(km)
+}
+
+fn Model.add_stop(edit self, km: Int, has_fuel: Bool) -> Step {
+  name: Text = @names.get(km) else "s{@road_book.size}"
+  code = verdict([(@kms.has(km), "stop-exists")])
+  if code == "OK" { @put_on_route(name, km, has_fuel) }
+  @step("STOP {name} {km} {pump_word(has_fuel)}", code)
 }
 
 fn Model.remove_stop(edit self, km: Int) -> Step {
+  line = "UNSTOP {@name_at(km)}"
   code = verdict([
     (not @kms.has(km), "no-such-stop"),
     (@stage is not :idle and km == @km, "stop-in-use"),
     (@stage is :riding(to, _) and km == to, "stop-in-use"),
   ])
-  if code == "OK" {
-    @kms.retain(other => other != km)
-    @pumps.swap_remove(km)
-  }
-
-  @step("UNSTOP km{km}", code)
+  if code == "OK" { @take_off_route(km) }
+  @step(line, code)
 }
 
 fn Model.set_pump(edit self, km: Int, has_fuel: Bool) -> Step {
@@ -261,7 +272,47 @@ fn Model.set_pump(edit self, km: Int, has_fuel: Bool) -> Step {
     if has_fuel { @pumps.add(km) } else { @pumps.swap_remove(km) }
   }
 
-  @step("PUMP km{km} {pump_word(has_fuel)}", code)
+  @step("PUMP {@name_at(km)} {pump_word(has_fuel)}", code)
+}
+
+fn Model.move_stop(edit self, from: Int, to: Int) {
+  (name, has_fuel, halt) = (@name_at(from), @pumps.has(from), @km)
+  @take_off_route(from)
+  @put_on_route(name, to, has_fuel)
+  if @stage is :idle { return }
+  if @km == from { @km = to }
+  if @stage is :riding(end, groups) and end == from { @stage = :riding(to, groups) }
+  for edit member in @members {
+    dry = member.runs_dry_at else continue
+    (stop, fuel) = member.reading else panic("known fuel was read somewhere")
+    corrected = min(@road_book[stop] + fuel, @km + dry - halt)
+    member.runs_dry_at = if corrected < @km { none } else { corrected }
+  }
+}
+
+fn Model.total_fuel(self) -> Int { @members.sum(member => (member.runs_dry_at else @km) - @km) }
+
+fn Model.correct_km(edit self, from: Int, to: Int) -> Step {
+  line = "KM {@name_at(from)} {to}"
+  code = verdict([
+    (to < 0, "bad-value"),
+    (not @kms.has(from), "no-such-stop"),
+    (@kms.any(km => from < km <= to or to <= km < from), "out-of-order"),
+  ])
+  if code != "OK" { return @step(line, code) }
+
+  var moved = copy self
+  moved.move_stop(from, to)
+  if moved.stage is :riding(end, _)
+      and not moved.continuing()
+        .all(one => one.runs_dry_at is some(dry) and end + one.reserve <= dry) {
+    return @step(line, "out-of-range")
+  }
+
+  step = @step(line, code)
+  costs_fuel = moved.total_fuel() < @total_fuel()
+  self = moved
+  if costs_fuel { Step { ..step, case: "{step.case}, costing fuel" } } else { step }
 }
 
 fn Model.enroll(edit self, member: Member) -> Step {
@@ -347,7 +398,7 @@ fn Model.mark(edit self, names: [Text], answer: Answer) -> Step {
     (names.any(name => not @has_member(name)), "no-such-rider"),
   ])
   if code != "OK" { return Step { line, code } }
-  report = Report { ..@seen_at("km{@km}"), roll_call: @roll_calls }
+  report = Report { ..@seen_at("{@name_at(@km)}"), roll_call: @roll_calls }
   for name in names {
     edit member = @member(name)
     member.answer = answer
@@ -378,6 +429,14 @@ fn Model.fuel_code(self, name: Str) -> Text {
   ])
 }
 
+fn Model.record_fuel(edit self, name: Str, fuel: Int) {
+  @member(name) = Member {
+    ..@member(name),
+    runs_dry_at: @km + fuel,
+    reading: (@name_at(@km), fuel),
+  }
+}
+
 fn Model.refuel(edit self, names: [Text]) -> Step {
   line = "REFUEL {names.join(" ")}"
   for name in names {
@@ -385,7 +444,7 @@ fn Model.refuel(edit self, names: [Text]) -> Step {
     if not @pumps.has(@km) { return Step { line, code: "no-pump" } }
   }
 
-  for name in names { @member(name).runs_dry_at = @km + @member(name).range }
+  for name in names { @record_fuel(name, @member(name).range) }
   Step { line, code: "OK" }
 }
 
@@ -393,12 +452,12 @@ fn Model.gauge(edit self, name: Str, reading: Int) -> Step {
   line = "GAUGE {name} {reading}"
   if @fuel_code(name) != "OK" { return Step { line, code: @fuel_code(name) } }
   if reading > @member(name).range { return Step { line, code: "over-range" } }
-  @member(name).runs_dry_at = @km + reading
+  @record_fuel(name, reading)
   Step { line, code: "OK" }
 }
 
 fn Model.call_the_roll(edit self, km: Int) -> Step {
-  line = "ROLLCALL km{km}"
+  line = "ROLLCALL {@name_at(km)}"
   code = verdict([
     (not @kms.has(km), "no-such-stop"),
     (@stage is :halted, "roll-call-open"),
@@ -439,7 +498,7 @@ fn Model.call_the_roll(edit self, km: Int) -> Step {
 
 fn Model.depart(edit self, planned: Stage) -> Step {
   @stage = planned
-  report = @seen_at("km{@km}")
+  report = @seen_at("{@name_at(@km)}")
   for edit member in @members {
     if member.answer is :here { member.reports.push(report) }
   }
@@ -509,6 +568,18 @@ fn Model.random_edit(edit self, edit rng: random.Rng) -> Step {
   }
 }
 
+// This is usually a stop that the convoy is using, or the one before its halt.
+fn Model.random_correction(edit self, edit rng: random.Rng) -> Step {
+  km = match rng.below(4) {
+    0 => @km
+    1 => @kms.last_where(other => other < @km) else @km
+    2 if @stage is :riding(to, _) => to
+    else => @random_km(edit rng)
+  }
+
+  @correct_km(km, km + rng.below(11) - 5)
+}
+
 fn Model.random_team_step(edit self, edit rng: random.Rng, planned: Stage?) -> Step {
   names = List.filled_by([1, 2, 2, 2, 3, 4][rng.below(6)], _ => @random_name(edit rng))
   match rng.below(6) {
@@ -519,6 +590,7 @@ fn Model.random_team_step(edit self, edit rng: random.Rng, planned: Stage?) -> S
 }
 
 fn Model.random_step(edit self, edit rng: random.Rng, planned: Stage?) -> Step {
+  if rng.below(if @is_riding() { 5 } else { 25 }) == 0 { return @random_correction(edit rng) }
   if rng.below(20) == 0 { return @random_team_step(edit rng, planned) }
   if rng.below(if @stage is :halted { 10 } else { 3 }) == 0 { return @random_edit(edit rng) }
 
@@ -638,6 +710,15 @@ const steps_to_try: List<Text> = [
   "UNSTOP OK at a halt",
   "UNSTOP OK on a leg",
   "UNSTOP stop-in-use on a leg",
+  "KM OK between tours",
+  "KM OK at a halt",
+  "KM OK at a halt, costing fuel",
+  "KM OK on a leg",
+  "KM OK on a leg, costing fuel",
+  "KM no-such-stop at a halt",
+  "KM out-of-order on a leg",
+  "KM out-of-range on a leg",
+  "KM warns of a dry stop",
   "RIDER OK at a halt",
   "RIDER riding on a leg",
   "BIKE OK at a halt",
