@@ -202,7 +202,7 @@ test "when two captains depart at once, the convoy leaves once" {
 test "bad news that races with a departure either stops it or is refused" {
   with_server(() => {
     prepare("setup")
-    news = each("ABSENT citra", "GAUGE citra 100", "RIDER dewi 200 20")
+    news = each("ABSENT citra", "GAUGE citra 100", "RIDER dewi 200 20", "KM poso 231")
     replies = send_together(["DEPART", news])
     expect (replies[0] == departure) != (replies[1] == "OK")
   })
@@ -322,6 +322,47 @@ test "the place before a mistaken HERE survives a restart, until the next sighti
     expect send("after", "SEEN citra Toboli market") == "OK"
     expect send("after", "MISSING").words().list()
       is ["missing", "citra", "seen", _, "at", "Toboli", "market", "OK"]
+  })
+}
+
+test "corrections survive a power failure, and so does what the fuel is counted from" {
+  with_server(() => {
+    set_out("before")
+    for request in ["KM toboli 62", "KM parigi 80", "KM poso 100000"] {
+      expect send("before", request) == "OK"
+    }
+
+    power_loss()
+    start([])
+    sign_in("after")
+    expect send("after", "ROUTE")
+      == "stop palu 0 fuel\nstop toboli 62 dry\nstop parigi 80 fuel\nstop poso 100000 fuel\nOK"
+    expect send("after", "STATUS").starts_with("leg palu parigi 80 fuel\ngroup 1 ayu citra budi\n")
+    for request in ["ROLLCALL parigi", "HERE ayu"] { expect send("after", request) == "OK" }
+    expect send("after", "STATUS").starts_with("halted parigi 80\npresent ayu fuel 220\n")
+    expect send("after", "KM parigi 90") == "OK"
+    expect send("after", "STATUS").starts_with("halted parigi 90\npresent ayu fuel 210\n")
+  })
+}
+
+test "a correction that races with a roll call leaves the same fuel, whichever is first" {
+  with_server(() => {
+    set_out("setup")
+    requests: List<Str> = ["ROLLCALL parigi", "KM parigi 90"]
+    first = each(0, 1)
+    expect send_together([requests[first], requests[1 - first]]) == ["OK", "OK"]
+    expect send("setup", "HERE ayu") == "OK"
+    expect send("setup", "STATUS").starts_with("halted parigi 90\npresent ayu fuel 210\n")
+  })
+}
+
+test "two captains can't move neighbouring stops past each other at once" {
+  with_server(() => {
+    set_out("setup")
+    expect send_together(["KM toboli 80", "KM parigi 70"]) is [
+      "OK",
+      "ERR out-of-order that's at or past toboli, which is at km 80",
+    ] | ["ERR out-of-order that's at or past parigi, which is at km 70", "OK"]
   })
 }
 

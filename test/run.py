@@ -115,6 +115,12 @@ with Server():
     assert len(groups) == 250 and sorted(sum(groups, [])) == RIDERS
     assert sum(line.startswith("warning ") for line in details) == 500
 
+    *short, refusal = captain.send(f"KM {STOPS[2]} 401")
+    assert len(short) == 500 and refusal.startswith("ERR out-of-range")
+    captain.ok(f"KM {STOPS[2]} 399")
+    captain.ok(f"KM {STOPS[-1]} 100000")
+    assert captain.ok("STATUS")[0] == f"leg {STOPS[0]} {STOPS[2]} 399 fuel"
+
     with ThreadPoolExecutor(50) as pool:
         list(pool.map(report_sightings, [RIDERS[at::50] for at in range(50)]))
     status = captain.ok("STATUS")
@@ -140,6 +146,12 @@ with Server() as server:
     assert captain.send("PLAN")[:-1] == [f"unknown {rider}" for rider in RIDERS]
     for_everyone(captain, "REFUEL")
     check_teams(captain)
+
+    captain.ok("DEPART")
+    captain.ok(f"ROLLCALL {STOPS[3]}")
+    for_everyone(captain, "HERE")
+    captain.ok(f"KM {STOPS[3]} 649")
+    assert captain.ok("STATUS")[1:] == [f"present {rider} fuel 200" for rider in RIDERS]
     for rider in RIDERS:
         captain.ok(f"GAUGE {rider} 50")
     *short, refusal = captain.send("PLAN")
