@@ -57,6 +57,8 @@ pub fn next_stop(stops: [Stop], from: Km, convoy: Map<Name, Rider>) -> Stop {
 
 // Refuses a leg that some bike hasn't the fuel for.
 pub fn check_in_range(from: Place, to: Place, convoy: Map<Name, Rider>) {
+  claim succeeds == all_can_ride(convoy, to.km - from.km)
+
   distance = to.km - from.km
   short = convoy.filter((_, rider) => not has_fuel_for(rider, distance))
   if not short.is_empty() { fail Refusal.out_of_range(to.name, distance, short) }

@@ -1,10 +1,10 @@
 // Rules about a whole series of commands. meaning.stet says what each command does to the record,
 // and these prove that the record never drifts from what the captain has said.
 import ./groups
-import ./meaning { phase_follows, riders_follow }
+import ./meaning { moved, phase_follows, riders_follow }
 import ./protocol { Command }
-import ./riders { Sighting }
-import ./tour { Tour, is_on_route, leaves_nobody_behind }
+import ./riders { Reading, Sighting }
+import ./tour { Tour, is_on_route, leaves_nobody_behind, rides_safely }
 import ./values { Name }
 
 // A command that succeeded, and the tour that it was run on.
@@ -77,6 +77,71 @@ pub proof fn fuel_is_current(past: [Event], tour: Tour, name: Name) {
   }
 
   if past.last() is some(last) { fuel_is_current(past[..past.size - 1], last.before, name) }
+}
+
+// The bike's last REFUEL or GAUGE, with its stop where the corrections since then have put it.
+pub spec fn corrected_reading(past: [Event], name: Name) -> Reading? {
+  last = try past.last()
+  earlier = corrected_reading(past[..past.size - 1], name)
+  match (last.command, last.before.phase) {
+    (:refuel(names), :halted(at)) if names.has(name) => Reading {
+      at,
+      fuel: (try last.before.riders.get(name)).bike.range,
+    }
+    (:set_fuel(named, fuel), :halted(at)) if named == name => Reading { at, fuel }
+    (:set_km(stop, km), _) if earlier is some(reading) => Reading {
+      ..reading,
+      at: moved(reading.at, last.before.route, stop, km),
+    }
+    else => earlier
+  }
+}
+
+pub proof fn corrections_strand_nobody(past: [Event], tour: Tour, name: Name) {
+  require leads_to(past, tour)
+  require rides_safely(tour)  // state.stet proves this of every tour that's saved.
+
+  // **No leg ends further from a bike's last refill or reading than that fuel goes,** less its
+  // reserve, however the stops have been corrected before or since the departure.
+  claim if tour.phase is :riding(leg) and groups.places_of(leg.groups, name) > 0 {
+    corrected_reading(past, name) is some(reading)
+      and tour.riders.get(name) is some(rider)
+      and leg.to.km - reading.at.km <= reading.fuel - rider.bike.reserve
+  }
+
+  readings_are_kept(past, tour, name)
+}
+
+// Whether a bike has no more fuel than its last reading, less the distance since.
+spec fn is_counted_from_reading(tour: Tour, name: Name) -> Bool {
+  halt = tour.phase.latest_halt() else return true
+  rider = tour.riders.get(name) else return true
+  left = rider.fuel else return true
+  rider.last_reading is some(reading) and left <= reading.fuel - (halt.km - reading.at.km)
+}
+
+proof fn readings_are_kept(past: [Event], tour: Tour, name: Name) {
+  require leads_to(past, tour)
+
+  claim is_counted_from_reading(tour, name)
+  claim if tour.phase is not :idle
+      and tour.riders.get(name) is some(rider)
+      and rider.fuel is not none {
+    rider.last_reading == corrected_reading(past, name)
+  }
+
+  if past.last() is some(last) {
+    readings_are_kept(past[..past.size - 1], last.before, name)
+    command_keeps_count(last, tour, name)
+  }
+}
+
+proof fn command_keeps_count(event: Event, tour: Tour, name: Name) {
+  require riders_follow(event.command, event.time, event.before, tour)
+  require phase_follows(event.command, event.before, tour)
+  require is_on_route(event.before), is_counted_from_reading(event.before, name)
+
+  claim is_counted_from_reading(tour, name) by { cases event.command }
 }
 
 // ## The place before a HERE

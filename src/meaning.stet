@@ -1,16 +1,17 @@
 // What each command means. commands.stet is proved to do just this, so a command can't touch
 // anything that it isn't given here.
 import ./protocol { Command }
-import ./riders { Rider, Sighting }
-import ./route { Route, Stop }
+import ./riders { Reading, Rider, Sighting }
+import ./route { Place, Route, Stop, moves_one_stop }
 import ./teams { are_groups, left_without }
-import ./tour { Phase, Tour }
-import ./values { Name }
+import ./tour { Leg, Phase, Tour }
+import ./values { Km, Name }
 
 pub spec fn riders_follow(command: Command, now: Moment, before: Tour, after: Tour) -> Bool {
   every name, rider in after.riders {
     attendance_follows(command, name, before.riders.get(name), rider, before.phase)
       and fuel_follows(command, name, before.riders.get(name), rider, before)
+      and reading_follows(command, name, before.riders.get(name), rider, before)
       and detour_follows(command, name, before.riders.get(name), rider, before.phase)
       and bike_follows(command, name, before.riders.get(name), rider)
       and skill_follows(command, name, before.riders.get(name), rider)
@@ -23,10 +24,26 @@ pub spec fn phase_follows(command: Command, before: Tour, after: Tour) -> Bool {
   match command {
     :open_roll_call(stop) =>
       after.phase is :halted(at) and at.name == stop and before.route.has_place(at)
-    :depart => before.plan() returns leg and after.phase == :riding(leg)
+    :depart => before.plan() returns leg
+      and before.phase == :halted(leg.from)
+      and after.phase == :riding(leg)
     :finish => after.phase is :idle
+    :set_km(name, km) => match before.phase {
+      :idle => after.phase is :idle
+      :halted(at) => after.phase == :halted(moved(at, before.route, name, km))
+      :riding(leg) => after.phase == :riding(Leg {
+        ..leg,
+        from: moved(leg.from, before.route, name, km),
+        to: moved(leg.to, before.route, name, km),
+      })
+    }
     else => after.phase == before.phase
   }
+}
+
+// Where a place is after `KM name km`. One that's no longer on the route stays where it was.
+pub spec fn moved(place: Place, before: Route, name: Name, km: Km) -> Place {
+  if before.stop(name) returns stop and stop.place() == place { Place { name, km } } else { place }
 }
 
 pub spec fn setup_follows(command: Command, before: Tour, after: Tour) -> Bool {
@@ -60,6 +77,7 @@ spec fn route_follows(command: Command, before: Route, after: Route) -> Bool {
         after.stops[at] == if stop.name == name { Stop { ..stop, has_fuel } } else { stop }
       }
     }
+    :set_km(name, km) => if before.has_distinct_names() { moves_one_stop(before, after, name, km) }
     else => after == before
   }
 }
@@ -116,7 +134,35 @@ spec fn fuel_follows(
           } else {
             rider.fuel is none
           }
+    :set_km(stop, km)
+      if before.phase.latest_halt() is some(halt)
+        and was?.fuel is some(counted) => if rider.last_reading is some(reading) {
+          left = reading.fuel - (moved(halt, before.route, stop, km).km - reading.at.km)
+          if rider.fuel is some(now) { now == min(counted, left) } else { left < 0 }
+        } else {
+          if rider.fuel is some(now) { now <= counted }
+        }
     else => rider.fuel == was?.fuel
+  }
+}
+
+// A reading only matters while the fuel is known.
+spec fn reading_follows(
+  command: Command,
+  name: Name,
+  was: Rider?,
+  rider: Rider,
+  before: Tour,
+) -> Bool {
+  fuel = rider.fuel else return true
+  is_read_here = before.phase is :halted(at) and rider.last_reading == Reading { at, fuel }
+  match command {
+    :refuel(names) if names.has(name) => is_read_here
+    :set_fuel(named, _) if named == name => is_read_here
+    :set_km(stop, km)
+      if before.phase is not :idle and was?.last_reading is some(reading) => rider.last_reading
+        == Reading { ..reading, at: moved(reading.at, before.route, stop, km) }
+    else => rider.last_reading == was?.last_reading
   }
 }
 

@@ -55,6 +55,8 @@ pub fn Rider.see_at_roll_call(edit self, take sighting: Sighting) {
 }
 
 pub fn Rider.record(edit self, take reading: Reading) {
+  require reading.fuel <= @bike.range
+
   @fuel = reading.fuel
   @last_reading = reading
 }

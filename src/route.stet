@@ -114,7 +114,25 @@ pub fn Route.set_pump(edit self, name: Name, has_fuel: Bool) {
   @stops[@position(name)].has_fuel = has_fuel
 }
 
+// Whether the stop could be at `km` with every other stop still on the same side of it.
+pub spec fn Route.can_move(self, name: Name, km: Km) -> Bool {
+  @stop(name) returns moving and every other in @stops {
+    not (moving.km < other.km <= km or km <= other.km < moving.km)
+  }
+}
+
+pub spec fn moves_one_stop(before: Route, after: Route, name: Name, km: Km) -> Bool {
+  after.stops.size == before.stops.size and every at, stop in before.stops {
+    after.stops[at] == if stop.name == name { Stop { ..stop, km } } else { stop }
+  }
+}
+
 pub fn Route.set_km(edit self, name: Name, km: Km) {
+  claim succeeds == (old self).can_move(name, km)
+
+  // **No stop is added, removed or reordered,** and only the named one changes.
+  claim if succeeds and (old self).has_distinct_names() { moves_one_stop(old self, self, name, km) }
+
   at = @position(name)
   if @stops.get(at - 1) is some(previous) and km <= previous.km {
     fail Refusal.out_of_order(previous.name, previous.km)

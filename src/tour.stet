@@ -8,7 +8,7 @@ import ./fuel
 import ./groups { Group, GroupSize }
 import ./refusal { Refusal }
 import ./riders { Attendance, Bike, Reading, Rider, Sighting, Skill }
-import ./route { Correction, Place, Route, Stop }
+import ./route { Correction, Place, Route, Stop, moves_one_stop }
 import ./teams { Team, Teams, left_without }
 import ./values { Km, Name, Note }
 
@@ -51,9 +51,9 @@ pub type Tour {
   }
 
   // **The convoy is where the captain said.** Only a roll call, a departure or the finish moves it,
-  // and no change to the route takes away or moves a stop that it's using.
-  claim every method except [open_roll_call, depart, finish] { @phase == old @phase }
-  claim every method except [add_stop, remove_stop, set_pump] { @route == old @route }
+  // and the stops that it's using are always on the route, at the km that the route gives them.
+  claim every method except [open_roll_call, depart, finish, set_km] { @phase == old @phase }
+  claim every method except [add_stop, remove_stop, set_pump, set_km] { @route == old @route }
   claim every method {
     if is_on_route(old self) { is_on_route(self) }
   }
@@ -79,18 +79,31 @@ spec fn nobody_is_missing(roster: Map<Name, Rider>) -> Bool {
   every _, rider in roster { rider.attendance is not :missing }
 }
 
+// Whether it's the same halt, or the same leg in the same groups, though a km may be corrected.
+pub spec fn is_same_stage(before: Phase, after: Phase) -> Bool {
+  match before {
+    :idle => after is :idle
+    :halted(was) => after is :halted(at) and at.name == was.name
+    :riding(was) => after is :riding(leg)
+      and leg.from.name == was.from.name
+      and leg.to.name == was.to.name
+      and leg.groups == was.groups
+  }
+}
+
 pub spec fn leaves_nobody_behind(before: Tour, after: Tour) -> Bool {
   keeps_roster = every name, _ in before.riders { after.riders.has(name) }
+  stays = is_same_stage(before.phase, after.phase)
   calls_everyone(before, after) and match before.phase {
     :idle => after.phase is not :riding(_)
-    :halted(_) => keeps_roster and (after.phase == before.phase or nobody_is_missing(before.riders))
-    :riding(_) => keeps_roster and (after.phase == before.phase or after.phase is :halted(_))
+    :halted(_) => keeps_roster and (stays or nobody_is_missing(before.riders))
+    :riding(_) => keeps_roster and (stays or after.phase is :halted(_))
   }
 }
 
 // At a new halt, nobody's earlier answer counts, except for a withdrawal from this tour.
 spec fn calls_everyone(before: Tour, after: Tour) -> Bool {
-  if after.phase is :halted(_) and after.phase != before.phase {
+  if after.phase is :halted(_) and not is_same_stage(before.phase, after.phase) {
     every name, rider in after.riders {
       rider.attendance is :missing
         or (before.phase is not :idle
@@ -151,15 +164,56 @@ pub fn Tour.remove_stop(edit self, name: Name) {
 
 pub fn Tour.set_pump(edit self, name: Name, has_fuel: Bool) { @route.set_pump(name, has_fuel) }
 
+// Whether the stops would stay in order, and every bike on a leg would still have the fuel for it.
+pub spec fn Tour.can_correct(self, name: Name, km: Km) -> Bool {
+  @route.can_move(name, km)
+    and if @phase is :riding(leg) and @route.stop(name) returns stop {
+      correction = Correction { stop: stop.place(), km }
+      distance = leg.to.corrected(correction).km - leg.from.corrected(correction).km
+      every _, rider in @riders {
+        rider.attendance is not :present
+          or fuel.can_ride(rider.recounted(leg.from, correction), distance)
+      }
+    }
+}
+
 // Corrects a stop's km, on the route, wherever the convoy is using it and in the fuel that was
 // counted from it.
 pub fn Tour.set_km(edit self, name: Name, km: Km) {
+  claim succeeds == (old self).can_correct(name, km)
+  claim is_same_stage(old @phase, @phase)
+  claim if succeeds and (old @route).has_distinct_names() {
+    moves_one_stop(old @route, @route, name, km)
+  }
+
+  // The halt, the leg and each bike's fuel follow the stop.
+  claim if succeeds {
+    made = Correction { stop: (old @route).stop(name).place(), km }
+    @phase == (old @phase).corrected(made) and every rider_name, was in old @riders {
+      @riders.get(rider_name)
+        == if (old @phase).latest_halt() is some(halt) { was.recounted(halt, made) } else { was }
+    }
+  }
+
+  // Nothing about a rider changes but their fuel, and what that's counted from.
+  claim every rider_name, was in old @riders {
+    @riders.get(rider_name) is some(rider)
+      and rider == Rider { ..was, fuel: rider.fuel, last_reading: rider.last_reading }
+  }
+
   correction = Correction { stop: @route.stop(name).place(), km }
   var corrected = copy self
   corrected.route.set_km(name, km)
   corrected.phase = @phase.corrected(correction)
   if @phase.latest_halt() is some(halt) {
-    for _, edit rider in corrected.riders { rider = rider.recounted(halt, correction) }
+    for _, edit rider in corrected.riders {
+      invariant every rider_name, was in @riders {
+        corrected.riders.get(rider_name)
+          == if _rest.has(rider_name) { was } else { was.recounted(halt, correction) }
+      }
+
+      rider = rider.recounted(halt, correction)
+    }
   }
 
   if corrected.phase is :riding(leg) {
