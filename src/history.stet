@@ -130,18 +130,7 @@ proof fn readings_are_kept(past: [Event], tour: Tour, name: Name) {
     rider.last_reading == corrected_reading(past, name)
   }
 
-  if past.last() is some(last) {
-    readings_are_kept(past[..past.size - 1], last.before, name)
-    command_keeps_count(last, tour, name)
-  }
-}
-
-proof fn command_keeps_count(event: Event, tour: Tour, name: Name) {
-  require riders_follow(event.command, event.time, event.before, tour)
-  require phase_follows(event.command, event.before, tour)
-  require is_on_route(event.before), is_counted_from_reading(event.before, name)
-
-  claim is_counted_from_reading(tour, name) by { cases event.command }
+  if past.last() is some(last) { readings_are_kept(past[..past.size - 1], last.before, name) }
 }
 
 // ## The place before a HERE
