@@ -84,6 +84,17 @@ A `HERE` may be a mistake. So if a missing rider's latest sighting is a `HERE` o
 
 The server only knows what it's told. A detour that nobody reports, or turning back to a stop partway along the leg, still needs `GAUGE`.
 
+### Correcting a stop
+`KM` works between tours, at a halt and on a leg. A roll call stays open, and a leg keeps its stops and its groups. A km at or past a neighbouring stop is `ERR out-of-order`.
+
+If a correction shows that a bike has come further since its last `REFUEL` or `GAUGE` than was counted, its fuel drops to match. It never rises, so after undoing a mistyped `KM`, check `STATUS` and use `GAUGE`.
+
+On a leg, a correction is refused if it would leave any bike short for that leg. Halt where you safely can, open the roll call, and send it again:
+
+    > KM parigi 170
+    short budi fuel 180 reserve 20
+    ERR out-of-range 1 bike can't cover the 170 km to parigi
+
 ### Teams
 A team keeps its riders in one group. Teams are saved, and last from tour to tour. Being missing, excused or withdrawn doesn't take a rider out of theirs, and a team that's left with one rider ends. They don't affect attendance, fuel or where a leg ends.
 
@@ -127,12 +138,15 @@ These are about what the captain has recorded. The server can't know of a wrong 
 - Only `REFUEL` and `GAUGE` add fuel, and only to the present riders that they name. `REFUEL` needs a pump. `BIKE`, `ABSENT`, `EXCUSE` and `WITHDRAW` forget that rider's fuel. So does `SEEN`, but on a leg it waits for the next roll call. Once a rider is added, only `BIKE` changes their range or reserve, and only `SKILL` their skill.
 - A roll call opens at the stop that was named. There a bike has the fuel that it left with, less the distance ridden. That's unknown if it would be below zero, if its rider was reported by `SEEN` on the leg, if the convoy is back at the stop that it left, and at the start of a tour.
 - No bike departs on fuel that was recorded before its rider's last `SEEN`, or before the convoy returned to the stop that it left.
+- However the stops are corrected, no leg ends further from a bike's last `REFUEL` or `GAUGE` than that fuel goes, less its reserve. `KM` lowers fuel only as far as that reading less the corrected distance since, and forgets it only if that's below zero.
 - At departure, a leg ends at a pump or the finish, and at the furthest one that every bike can reach.
 - The search for a later gap finds the first one that a bike can't cross on a full tank, and finds none if there's none. If a leg has no such warning, every bike on it can get from pump to pump until the finish, starting with a full tank. The warnings' words, and which replies have them, are only tested.
 
 **Leaving, and the route**
 - `DEPART` is refused only if no roll call is open, someone is missing, nobody is present, no pump or finish ahead is known to be in every bike's reach, too few riders are qualified, or no way of putting everyone in small, well-led groups gives each team its own. `KEEP` is refused just when `DEPART` would be. Either can still fail to be saved.
-- The stops are in order, and no two share a name or a km. Only `STOP`, `UNSTOP` and `PUMP` change the route, each just at the stop that it names, and the stops that the convoy is using stay on it.
+- The stops are in order, and no two share a name or a km. Only `STOP`, `UNSTOP`, `PUMP` and `KM` change the route, each just at the stop that it names.
+- The halt and the two ends of a leg stay on the route, at the km that the route gives them. Showing those in `STATUS` and `ROUTE` is only tested.
+- `KM` sets the km of the stop that it names, and never adds, removes or reorders stops. It keeps the same roll call, or the same leg and groups, and everyone's attendance and sightings. It's refused just when the stop is unknown, would reach or pass another, or would leave a bike short for the current leg.
 
 **The server**
 - A connection can't read or change the saved tour until the library has accepted a captain's token on it.
@@ -148,8 +162,8 @@ The proofs take the libraries' word that the store syncs a change before it hand
 ## What's only tested
 - Reading a line as the right request, passing the time on, and wording the replies. That includes which refusal is given, the places in the `missing` and `earlier` lines, which replies have those lines, the `group`, `team`, `crowded`, `needs` and `spare` lines, and the warnings. Random tours send every command, between tours, at halts and on legs, and compare the replies with a separate model.
 - Rules 3 to 5 for teams. Random convoys are judged by a slow model that tries every way to fill the ends.
-- That a list of riders with one wrong name changes nothing, and that the other commands are accepted when they should be.
+- That a list of riders with one wrong name changes nothing, nor does giving a stop the km that it has, and that the other commands are accepted when they should be.
 - That confirmed changes survive a crash or a power failure, that nobody sees a change before it's saved, and that captains who act at once don't lose each other's changes.
 - That a stranger's reply doesn't depend on the tour, that a blank note is refused, that a reply doesn't wait for later requests, and the limits on a line's length and on silence.
-- That a tour in an older layout opens with no teams, and carries on.
+- That a tour in an older layout opens with no teams and carries on, and how much `KM` takes from the fuel that it recorded.
 - A tour of 500 riders, 250 teams and 500 stops, on the built server.
