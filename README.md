@@ -115,7 +115,9 @@ A team keeps its riders in one group. Teams are saved, and last from tour to tou
 NOTES.md has the finer rules and the limits.
 
 ## What's proved
-These are about what the captain has recorded. The server can't know of a wrong reading or an unreported detour. They hold for a server that began with no data, from a request that has been parsed to the tour that's handed to the store.
+These are about what the captain has recorded. The server can't know of a wrong reading or an unreported detour. Whether a bike can reach a stop is judged by its recorded fuel, which `KM` can leave too low.
+
+The proofs cover what a command does to the tour, on a server that began with no data. Reading requests, wording replies and opening an older version's data are only tested. A command that isn't refused can still fail to be saved.
 
 **Who is there**
 - The convoy doesn't depart, and the tour doesn't finish, while a rider is marked as missing. Nobody can be taken off the roster during a tour.
@@ -138,23 +140,24 @@ These are about what the captain has recorded. The server can't know of a wrong 
 - Only `REFUEL` and `GAUGE` add fuel, and only to the present riders that they name. `REFUEL` needs a pump. `BIKE`, `ABSENT`, `EXCUSE` and `WITHDRAW` forget that rider's fuel. So does `SEEN`, but on a leg it waits for the next roll call. Once a rider is added, only `BIKE` changes their range or reserve, and only `SKILL` their skill.
 - A roll call opens at the stop that was named. There a bike has the fuel that it left with, less the distance ridden. That's unknown if it would be below zero, if its rider was reported by `SEEN` on the leg, if the convoy is back at the stop that it left, and at the start of a tour.
 - No bike departs on fuel that was recorded before its rider's last `SEEN`, or before the convoy returned to the stop that it left.
-- However the stops are corrected, no leg ends further from a bike's last `REFUEL` or `GAUGE` than that fuel goes, less its reserve. `KM` lowers fuel only as far as that reading less the corrected distance since, and forgets it only if that's below zero.
+- No leg ends further from a bike's last `REFUEL` or `GAUGE` than that fuel goes, less its reserve. That's proved for any corrections by `KM`, but **not for those by `UNSTOP` and `STOP`.** If you remove the stop where the fuel was recorded, it still counts at its old km, even if you add it again. So use `GAUGE` after that.
+- `KM` lowers a bike's fuel only to match its last `REFUEL` or `GAUGE`, less the corrected distance since. If that's below zero, the fuel becomes unknown. Undoing the correction gives nothing back.
 - At departure, a leg ends at a pump or the finish, and at the furthest one that every bike can reach.
 - The search for a later gap finds the first one that a bike can't cross on a full tank, and finds none if there's none. If a leg has no such warning, every bike on it can get from pump to pump until the finish, starting with a full tank. The warnings' words, and which replies have them, are only tested.
 
 **Leaving, and the route**
-- `DEPART` is refused only if no roll call is open, someone is missing, nobody is present, no pump or finish ahead is known to be in every bike's reach, too few riders are qualified, or no way of putting everyone in small, well-led groups gives each team its own. `KEEP` is refused just when `DEPART` would be. Either can still fail to be saved.
+- `DEPART` is refused only if no roll call is open, someone is missing, nobody is present, no pump or finish ahead is known to be in every bike's reach, too few riders are qualified, or no way of putting everyone in small, well-led groups gives each team its own. `KEEP` is refused just when `DEPART` would be.
 - The stops are in order, and no two share a name or a km. Only `STOP`, `UNSTOP`, `PUMP` and `KM` change the route, each just at the stop that it names.
 - The halt and the two ends of a leg stay on the route, at the km that the route gives them. Showing those in `STATUS` and `ROUTE` is only tested.
-- `KM` sets the km of the stop that it names, and never adds, removes or reorders stops. It keeps the same roll call, or the same leg and groups, and everyone's attendance and sightings. It's refused just when the stop is unknown, would reach or pass another, or would leave a bike short for the current leg.
+- `KM` sets the km of the stop that it names, and never adds, removes or reorders stops. It keeps the same roll call, or the same leg and groups, and everyone's attendance and sightings. It's refused just when the stop is unknown, would reach or pass another, or would leave a bike's recorded fuel short for the current leg. That can happen to a bike that really has enough, even when you're undoing a mistyped `KM`.
 
 **The server**
 - A connection can't read or change the saved tour until the library has accepted a captain's token on it.
-- A command succeeds only if it ran to its end, and with the reply that the store has handed back.
+- A command succeeds only once it has run to its end and the store has answered. That its change is then on disk is only tested.
 - Some rules are proved of every change that's saved, whichever code makes it: a new halt calls everyone who hasn't withdrawn, no roll call closes with a rider missing, each continuing rider has one small, well-led group, no team is split, and no leg outruns a bike's recorded fuel. How marks and fuel come to be recorded is proved only of the commands above.
 - No index or conversion in the server's own code can be out of range.
 
-The proofs take the libraries' word that the store syncs a change before it hands back the reply, that it discards one that fails, and that tokens are checked properly. They don't rule out a panic inside a library, or running out of memory.
+The proofs take the libraries' word that the store syncs a change before it hands back the reply, that it discards one that fails, and that tokens are checked properly. They don't rule out running out of memory, or a panic inside a library or at the server's own two checks on teams.
 
 ## What's checked as it runs
 - The form of names and notes, the range of each distance, that a reserve is less than its range, and that no bike has more fuel than its tank holds. These are checked when the saved tour is read too, as are the order of the stops and that the teams name nobody twice, but not the place in a sighting.
