@@ -43,3 +43,34 @@ README.md or NOTES.md names the first three gaps, and each could hurt.
 - Eight captains correcting at once, through eight kills. No confirmed change was missing after any restart.
 - A second server on the same data, and data that's reached by a link, or replaced or removed while in use. Just after the folder was moved away, one more change was confirmed. Two seconds later they were refused.
 - 500 riders, 500 stops and 250 teams. `KM`, `PLAN`, `DEPART` and `STATUS` each take under 5 ms.
+
+## 2027-01-07, a second review, at ccb7551
+One new bug, seen on the built server. The code hasn't changed since the review above, so its three still stand. Every example here starts on a fresh server, with README.md's example up to its first `DEPART`.
+
+### Bugs
+**1. After a halt at a dry stop, `STATUS` doesn't warn of the gap that a dry pump leaves.**
+- **Input:** `ROLLCALL toboli`, `HERE ayu budi citra`, `DEPART`, `PUMP parigi dry`, `STATUS`.
+- **Right answer:** `warning budi can't cover the 220 km from palu to poso on a full tank`, as it gives without the halt at toboli, where nobody took on fuel. NOTES.md says that such a gap gets a warning, measured "from the last pump before it".
+- **What it did:** no warning names budi, who has 115 km of fuel, and 155 km to the next pump. There's only `warning parigi has no fuel, so halt sooner if you can and plan again`, which doesn't say whether anyone is short. The captain is first told at parigi, when `DEPART` is refused, and the convoy can't go back.
+- NOTES.md goes on, "or from the leg's start", so this may be deliberate. But that counts a full tank from a stop that has no pump.
+
+### For the owner to decide
+Each of these follows the rules as they're written, or is a case that they leave open. The likeliest to hurt come first.
+- **Should a roll call at the wrong stop be easy to undo?** After `SEEN citra Kebun Kopi` and a mistaken `ROLLCALL poso`, NOTES.md's remedy is to account for everyone, `FINISH` and start again. If that's done by `HERE`, the roll call at parigi lists citra as seen at poso, with no `earlier` line, and Kebun Kopi is gone. Even by `EXCUSE`, all fuel and withdrawals are lost.
+- **How should a bike cross a gap with a jerrycan?** With poso at 260 and a dry stop at 170, `DEPART` from parigi is refused for budi, and `GAUGE budi 240` is `ERR over-range`. The leg can't end at the dry stop either. He can go only if something false is recorded, such as a pump there.
+- **Should every gap get a warning, and not just each bike's first?** With pumps added at 385 and 630, budi is warned of the 165 km gap, which he misses by 5 km. He isn't warned of the 245 km one, which he misses by 85. That warning names only citra, whose tank is larger.
+- **Should `SEEN` refuse a place that begins with a rider's name?** At a halt, `SEEN citra budi tyre shop` puts citra at "budi tyre shop". Once she's excused, budi departs as the rear rider. NOTES.md gives this trap only for `EXCUSE` and `WITHDRAW`.
+- **Should a second mistaken `HERE` lose the real sighting?** Send `SEEN citra Kebun Kopi`. At toboli, mark everyone `HERE` and then excuse her. At parigi, do the same and then `ABSENT citra`. She's listed at parigi, and earlier at toboli, and was at neither.
+- **Should a missing rider's last excuse be shown?** After `EXCUSE citra at the clinic in Toboli` at parigi, the roll call at poso says only that she was seen at palu. And no reply shows a withdrawn rider's sighting, though `SEEN` accepts one.
+- **Should `EXCUSE` end a withdrawal?** It does, with a plain `OK`, and the rider is missing at the next halt. README.md names only `HERE` as bringing them back.
+- **Should `ERR unled` always name a team?** It can have no lines at all. On another roster, with two `both`, two `front` and three `plain` riders, make a team of the two `both`. `PLAN` gives only the error. So did 8 of the 365 such refusals in the random convoys below.
+
+### Tried, with nothing new found
+- 6,000 random convoys of up to 16 riders, against a model of my own of README.md's five rules for teams, the refusals and their lines. `KEEP` never changed the plan.
+- Data saved by real builds of all five older layouts, between tours, on a leg and at a halt, after a clean stop and after a kill. Each opened unchanged. An older build refused to start where it would have lost newer data.
+- A flipped bit at 145 places in the saved files, and each file removed. The server either had the same tour or exited with code 4. While writes failed, changes were `ERR not-saved` and left no trace, and it recovered by itself.
+- `--data` as a file, as `-`, and as a folder with other files in it. Odd tokens and lists of captains.
+- 300 races of `SEEN`, `TEAM`, `KEEP`, `GAUGE` and two `DEPART`s, each followed by a kill. A shutdown with 500 requests sent ahead.
+- Requests sent ahead of a line that's too long, a client that doesn't read, half a line left for a minute, and 500 stalled strangers.
+- Emoji, control characters and every Unicode space and format character in a note. U+FFF9 to U+FFFB pass as a whole note, as U+2800 does in bug 3 above.
+- 6,000 changes to the largest tour took 13 s, and left 5 MB on disk. It restarted in under 0.1 s.
