@@ -366,6 +366,27 @@ test "two captains can't move neighbouring stops past each other at once" {
   })
 }
 
+// Sends requests that all have to get a plain OK.
+fn send_all(connection: Str, requests: [Str]) {
+  for request in requests { expect send(connection, request) == "OK" }
+}
+
+test "a stop is in use for as long as fuel is counted from it, even after a restart" {
+  with_server(() => {
+    set_out("before")
+    send_all("before", ["ROLLCALL parigi", "HERE ayu budi citra", "REFUEL ayu budi"])
+    expect send("before", "DEPART") == "leg parigi poso 135 finish\ngroup 1 ayu citra budi\nOK"
+
+    power_loss()
+    start([])
+    sign_in("after")
+    expect send("after", "UNSTOP palu").starts_with("ERR stop-in-use ")
+    send_all("after", ["ROLLCALL poso", "HERE ayu budi citra", "GAUGE citra 40", "UNSTOP palu"])
+    expect send("after", "UNSTOP parigi").starts_with("ERR stop-in-use ")
+    send_all("after", ["FINISH", "UNSTOP parigi"])
+  })
+}
+
 fn gather_club(connection: Str) {
   sign_in(connection)
   for request in club_of_eight { expect send(connection, request) == "OK" }

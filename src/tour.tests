@@ -597,6 +597,19 @@ test "fuel is still counted from a stop that was removed, even if another takes 
   expect fuel_shown(edit tour) == ["212", "92"]
 }
 
+// ## Removing a stop
+
+test "the stop that a bike's fuel is counted from can be corrected, but not removed" {
+  var tour = on_first_leg()
+  send_all(edit tour, ["KM palu 60", "ROLLCALL parigi"])
+  expect outcome(edit tour, "UNSTOP palu") == "stop-in-use"
+  send_all(edit tour, ["HERE ayu budi citra"])
+  expect outcome(edit tour, "UNSTOP palu") == "stop-in-use"
+  send_all(edit tour, ["UNSTOP toboli", "KM palu 0"])
+  expect send(edit tour, "DEPART")
+    == "short budi fuel 95 reserve 20\nERR out-of-range 1 bike can't cover the 135 km to poso"
+}
+
 // ## Saved tours
 
 // A tour in the layout of saved/0002. It's on the leg from palu to parigi, after
