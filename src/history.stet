@@ -1,11 +1,11 @@
 // Rules about a whole series of commands. meaning.stet says what each command does to the record,
 // and these prove that the record never drifts from what the captain has said.
 import ./groups
-import ./meaning { moved, phase_follows, riders_follow }
+import ./meaning { phase_follows, riders_follow, setup_follows }
 import ./protocol { Command }
-import ./riders { Reading, Sighting }
+import ./riders { Sighting }
 import ./tour { Tour, is_on_route, leaves_nobody_behind, rides_safely }
-import ./values { Name }
+import ./values { Km, Name }
 
 // A command that succeeded, and the tour that it was run on.
 pub spec data Event { command: Command, time: Moment, before: Tour }
@@ -17,6 +17,7 @@ pub spec fn leads_to(past: [Event], tour: Tour) -> Bool {
   leads_to(past[..past.size - 1], last.before)
     and riders_follow(last.command, last.time, last.before, tour)
     and phase_follows(last.command, last.before, tour)
+    and setup_follows(last.command, last.before, tour)
     and is_on_route(last.before)
     and leaves_nobody_behind(last.before, tour)
 }
@@ -79,34 +80,29 @@ pub proof fn fuel_is_current(past: [Event], tour: Tour, name: Name) {
   if past.last() is some(last) { fuel_is_current(past[..past.size - 1], last.before, name) }
 }
 
-// The bike's last REFUEL or GAUGE, with its stop where the corrections since then have put it.
-pub spec fn corrected_reading(past: [Event], name: Name) -> Reading? {
+// The stop and the fuel of the bike's last REFUEL or GAUGE.
+pub spec fn last_recorded(past: [Event], name: Name) -> (Name, Km)? {
   last = try past.last()
-  earlier = corrected_reading(past[..past.size - 1], name)
   match (last.command, last.before.phase) {
-    (:refuel(names), :halted(at)) if names.has(name) => Reading {
-      at,
-      fuel: (try last.before.riders.get(name)).bike.range,
-    }
-    (:set_fuel(named, fuel), :halted(at)) if named == name => Reading { at, fuel }
-    (:set_km(stop, km), _) if earlier is some(reading) => Reading {
-      ..reading,
-      at: moved(reading.at, last.before.route, stop, km),
-    }
-    else => earlier
+    (:refuel(names), :halted(at)) if names.has(name) =>
+      (at.name, (try last.before.riders.get(name)).bike.range)
+    (:set_fuel(named, fuel), :halted(at)) if named == name => (at.name, fuel)
+    else => last_recorded(past[..past.size - 1], name)
   }
 }
 
-pub proof fn corrections_strand_nobody(past: [Event], tour: Tour, name: Name) {
+pub proof fn route_changes_strand_nobody(past: [Event], tour: Tour, name: Name) {
   require leads_to(past, tour)
-  require rides_safely(tour)  // state.stet proves this of every tour that's saved.
+  require rides_safely(tour), is_on_route(tour)  // state.stet proves these of every saved tour.
 
   // **No leg ends further from a bike's last refill or reading than that fuel goes,** less its
-  // reserve, however the stops have been corrected before or since the departure.
+  // reserve. That's measured on the route as it is now, however it has been changed.
   claim if tour.phase is :riding(leg) and groups.places_of(leg.groups, name) > 0 {
-    corrected_reading(past, name) is some(reading)
+    last_recorded(past, name) is some((stop, fuel))
+      and tour.route.stop(stop) returns start
+      and tour.route.stop(leg.to.name) returns end
       and tour.riders.get(name) is some(rider)
-      and leg.to.km - reading.at.km <= reading.fuel - rider.bike.reserve
+      and end.km - start.km <= fuel - rider.bike.reserve
   }
 
   readings_are_kept(past, tour, name)
@@ -127,7 +123,9 @@ proof fn readings_are_kept(past: [Event], tour: Tour, name: Name) {
   claim if tour.phase is not :idle
       and tour.riders.get(name) is some(rider)
       and rider.fuel is not none {
-    rider.last_reading == corrected_reading(past, name)
+    rider.last_reading is some(reading)
+      and last_recorded(past, name) == (reading.at.name, reading.fuel)
+      and tour.route.has_place(reading.at)
   }
 
   if past.last() is some(last) { readings_are_kept(past[..past.size - 1], last.before, name) }

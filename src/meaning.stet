@@ -42,7 +42,7 @@ pub spec fn phase_follows(command: Command, before: Tour, after: Tour) -> Bool {
 }
 
 // Where a place is after `KM name km`. One that's no longer on the route stays where it was.
-pub spec fn moved(place: Place, before: Route, name: Name, km: Km) -> Place {
+spec fn moved(place: Place, before: Route, name: Name, km: Km) -> Place {
   if before.stop(name) returns stop and stop.place() == place { Place { name, km } } else { place }
 }
 
