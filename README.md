@@ -87,6 +87,8 @@ The server only knows what it's told. A detour that nobody reports, or turning b
 ### Correcting a stop
 `KM` works between tours, at a halt and on a leg. A roll call stays open, and a leg keeps its stops and its groups. A km at or past a neighbouring stop is `ERR out-of-order`.
 
+During a tour, `UNSTOP` is `ERR stop-in-use` for the stop of any bike's last `REFUEL` or `GAUGE`, while that bike's fuel is known, even if its rider hasn't answered yet. Use `KM` to correct it.
+
 If a correction shows that a bike has come further since its last `REFUEL` or `GAUGE` than was counted, its fuel drops to match. It never rises, so after undoing a mistyped `KM`, check `STATUS` and use `GAUGE`.
 
 On a leg, a correction is refused if it would leave any bike short for that leg. Halt where you safely can, open the roll call, and send it again:
@@ -140,7 +142,7 @@ The proofs cover what a command does to the tour, on a server that began with no
 - Only `REFUEL` and `GAUGE` add fuel, and only to the present riders that they name. `REFUEL` needs a pump. `BIKE`, `ABSENT`, `EXCUSE` and `WITHDRAW` forget that rider's fuel. So does `SEEN`, but on a leg it waits for the next roll call. Once a rider is added, only `BIKE` changes their range or reserve, and only `SKILL` their skill.
 - A roll call opens at the stop that was named. There a bike has the fuel that it left with, less the distance ridden. That's unknown if it would be below zero, if its rider was reported by `SEEN` on the leg, if the convoy is back at the stop that it left, and at the start of a tour.
 - No bike departs on fuel that was recorded before its rider's last `SEEN`, or before the convoy returned to the stop that it left.
-- No leg ends further from a bike's last `REFUEL` or `GAUGE` than that fuel goes, less its reserve. That's proved for any corrections by `KM`, but **not for those by `UNSTOP` and `STOP`.** If you remove the stop where the fuel was recorded, it still counts at its old km, even if you add it again. So use `GAUGE` after that.
+- No leg ends further from a bike's last `REFUEL` or `GAUGE` than that fuel goes, less its reserve. That's by the kms that the route has now, however it has been changed.
 - `KM` lowers a bike's fuel only to match its last `REFUEL` or `GAUGE`, less the corrected distance since. If that's below zero, the fuel becomes unknown. Undoing the correction gives nothing back.
 - At departure, a leg ends at a pump or the finish, and at the furthest one that every bike can reach.
 - The search for a later gap finds the first one that a bike can't cross on a full tank, and finds none if there's none. If a leg has no such warning, every bike on it can get from pump to pump until the finish, starting with a full tank. The warnings' words, and which replies have them, are only tested.
@@ -149,6 +151,7 @@ The proofs cover what a command does to the tour, on a server that began with no
 - `DEPART` is refused only if no roll call is open, someone is missing, nobody is present, no pump or finish ahead is known to be in every bike's reach, too few riders are qualified, or no way of putting everyone in small, well-led groups gives each team its own. `KEEP` is refused just when `DEPART` would be.
 - The stops are in order, and no two share a name or a km. Only `STOP`, `UNSTOP`, `PUMP` and `KM` change the route, each just at the stop that it names.
 - The halt and the two ends of a leg stay on the route, at the km that the route gives them. Showing those in `STATUS` and `ROUTE` is only tested.
+- During a tour, the stop of a bike's last `REFUEL` or `GAUGE` stays on the route while its fuel is known. `UNSTOP` is refused only for such a stop, the halt, the leg's ends or an unknown stop.
 - `KM` sets the km of the stop that it names, and never adds, removes or reorders stops. It keeps the same roll call, or the same leg and groups, and everyone's attendance and sightings. It's refused just when the stop is unknown, would reach or pass another, or would leave a bike's recorded fuel short for the current leg. That can happen to a bike that really has enough, even when you're undoing a mistyped `KM`.
 
 **The server**

@@ -13,6 +13,7 @@ pub fn run(edit tour: Tour, command: Command, now: Moment) -> Text {
   claim if succeeds { setup_follows(command, old tour, tour) }
   claim if succeeds { teams_follow(command, old tour, tour) }
   claim if command is :depart | :keep_groups { succeeds == (old tour).is_ready() }
+  claim if command is :remove_stop(name) { succeeds == (old tour).can_remove(name) }
   claim if command is :set_km(name, km) { succeeds == (old tour).can_correct(name, km) }
   claim if rides_safely(old tour) { rides_safely(tour) }
 

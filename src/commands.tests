@@ -26,7 +26,7 @@ type Stage = idle | halted | riding(to: Int, groups: List<Text>)
 type Model {
   kms: List<Int> = [],
   names: Map<Int, Text> = Map(),      // The name of the stop at each of those.
-  road_book: Map<Text, Int> = Map(),  // The latest km of every stop that there has been.
+  road_book: Map<Text, Int> = Map(),  // The km of each stop.
   pumps: Set<Int> = Set(),
   members: List<Member> = [],
   group_size: Int = 6,
@@ -244,12 +244,16 @@ fn Model.put_on_route(edit self, name: Str, km: Int, has_fuel: Bool) {
 
 fn Model.take_off_route(edit self, km: Int) {
   @kms.retain(other => other != km)
+  @road_book.swap_remove(@name_at(km))
   @names.swap_remove(km)
   @pumps.swap_remove(km)
 }
 
+// A new stop takes the name of one that was removed, if there is one.
 fn Model.add_stop(edit self, km: Int, has_fuel: Bool) -> Step {
-  name: Text = @names.get(km) else "s{@road_book.size}"
+  var number = 0
+  while @road_book.has("s{number}") { number += 1 }
+  name: Text = @names.get(km) else "s{number}"
   code = verdict([(@kms.has(km), "stop-exists")])
   if code == "OK" { @put_on_route(name, km, has_fuel) }
   @step("STOP {name} {km} {pump_word(has_fuel)}", code)
@@ -262,7 +266,13 @@ fn Model.remove_stop(edit self, km: Int) -> Step {
     (@stage is not :idle and km == @km, "stop-in-use"),
     (@stage is :riding(to, _) and km == to, "stop-in-use"),
   ])
-  if code == "OK" { @take_off_route(km) }
+  if code != "OK" { return @step(line, code) }
+  fueled = @members.filter(member => member.runs_dry_at is not none)
+  if @stage is not :idle and fueled.any(member => member.reading?.0 == @name_at(km)) {
+    return Step { line, code: "stop-in-use", case: "for a bike's fuel" }
+  }
+
+  @take_off_route(km)
   @step(line, code)
 }
 
@@ -552,13 +562,15 @@ fn Model.random_km(self, edit rng: random.Rng) -> Int {
   rng.below(50)
 }
 
+fn Model.km_before_halt(self) -> Int { @kms.last_where(other => other < @km) else @km }
+
 // Changes the route, the roster or the group size.
 fn Model.random_edit(edit self, edit rng: random.Rng) -> Step {
   (name, km, other) =
     (@random_name(edit rng), @random_km(edit rng), random_member(edit rng, "r{rng.below(8)}"))
   match rng.below(10) {
     0..=1 => @add_stop(rng.below(50), rng.below(4) > 0)
-    2 => @remove_stop(km)
+    2 => @remove_stop(if rng.below(3) == 0 { @km_before_halt() } else { km })
     3..=4 => @set_pump(km, rng.below(3) > 0)
     5 => @enroll(other)
     6 => @drop(name)
@@ -572,7 +584,7 @@ fn Model.random_edit(edit self, edit rng: random.Rng) -> Step {
 fn Model.random_correction(edit self, edit rng: random.Rng) -> Step {
   km = match rng.below(4) {
     0 => @km
-    1 => @kms.last_where(other => other < @km) else @km
+    1 => @km_before_halt()
     2 if @stage is :riding(to, _) => to
     else => @random_km(edit rng)
   }
@@ -710,6 +722,7 @@ const steps_to_try: List<Text> = [
   "UNSTOP OK at a halt",
   "UNSTOP OK on a leg",
   "UNSTOP stop-in-use on a leg",
+  "UNSTOP stop-in-use for a bike's fuel",
   "KM OK between tours",
   "KM OK at a halt",
   "KM OK at a halt, costing fuel",

@@ -126,6 +126,7 @@ proof fn readings_are_kept(past: [Event], tour: Tour, name: Name) {
     rider.last_reading is some(reading)
       and last_recorded(past, name) == (reading.at.name, reading.fuel)
       and tour.route.has_place(reading.at)
+      and not reading.was_stop_removed
   }
 
   if past.last() is some(last) { readings_are_kept(past[..past.size - 1], last.before, name) }

@@ -48,6 +48,7 @@ spec fn moved(place: Place, before: Route, name: Name, km: Km) -> Place {
 
 pub spec fn setup_follows(command: Command, before: Tour, after: Tour) -> Bool {
   route_follows(command, before.route, after.route)
+    and (if command is :remove_stop(name) { before.can_remove(name) })
     and after.group_size
       == (if command is :set_group_size(size) { size } else { before.group_size })
     and (if command is :add_rider(name, _, _) { after.riders.has(name) })

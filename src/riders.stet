@@ -1,6 +1,6 @@
 // What the club knows about one rider.
 import ./route { Correction, Place }
-import ./values { Km, Note }
+import ./values { Km, Name, Note }
 
 // `range` is how far a full tank goes, and `reserve` is the part of that which no plan may use.
 pub data Bike { range: Km, reserve: Km } where reserve < range
@@ -19,7 +19,12 @@ pub type Attendance = missing | present | excused(reason: Note) | withdrawn(reas
 pub data Sighting { place: Text, time: Moment }
 
 // A REFUEL or a GAUGE, which said how far a bike could go from a stop.
-pub data Reading { at: Place, fuel: Km }
+pub data Reading {
+  at: Place,
+  fuel: Km,
+  // Only in a tour that an older version saved, since the stop can't be removed while it's needed.
+  was_stop_removed: Bool = false,
+}
 
 pub data Rider {
   bike: Bike,
@@ -59,6 +64,12 @@ pub fn Rider.record(edit self, take reading: Reading) {
 
   @fuel = reading.fuel
   @last_reading = reading
+}
+
+// The stop on the route that the bike's known fuel is counted from.
+pub fn Rider.counted_from(self) -> Name? {
+  reading = try @last_reading
+  if @fuel is none or reading.was_stop_removed { none } else { reading.at.name }
 }
 
 // Only the bike, the skill and the last sighting are kept from one tour to the next.

@@ -139,7 +139,41 @@ pub spec fn is_on_route(tour: Tour) -> Bool {
   }
 }
 
-pub Tour is Bytes
+pub Tour is Bytes {
+  is_saved = true
+  version = 2
+
+  // A reading's stop was removed if it's off the route, or has been added again past the halt.
+  // That's settled here, since a later STOP or KM could put another in its place.
+  fn upgrade(take saved: TourV1) -> Tour {
+    if saved.phase.latest_halt() is some(halt) {
+      for _, edit rider in saved.riders {
+        edit reading = rider.last_reading else continue
+        reading.was_stop_removed =
+          reading.at.km > halt.km or saved.route.stops.all(stop => stop.place() != reading.at)
+      }
+    }
+
+    Tour {
+      route: saved.route,
+      riders: saved.riders,
+      group_size: saved.group_size,
+      phase: saved.phase,
+      teams: saved.teams,
+    }
+  }
+}
+
+// A tour from when UNSTOP could remove the stop that a bike's fuel was counted from.
+data TourV1 {
+  route: Route = Route(),
+  riders: Map<Name, Rider> = Map(),
+  group_size: GroupSize = 6,
+  phase: Phase = :idle,
+  teams: Teams = Teams(),
+}
+
+pub TourV1 is Bytes
 
 pub fn Tour.new() -> Tour {
   claim rides_safely(result) and is_on_route(result)
@@ -151,11 +185,24 @@ pub fn Tour.new() -> Tour {
 
 pub fn Tour.add_stop(edit self, stop: Stop) { @route.add(stop) }
 
+// During a tour, the convoy needs its halt, its leg's ends and each stop that fuel is counted from.
+pub spec fn Tour.can_remove(self, name: Name) -> Bool {
+  @route.has_stop(name)
+    and if @phase.latest_halt() is some(halt) {
+      halt.name != name
+        and not (@phase is :riding(leg) and leg.to.name == name)
+        and every _, rider in @riders { rider.counted_from() != name }
+    }
+}
+
 pub fn Tour.remove_stop(edit self, name: Name) {
+  claim succeeds == (old self).can_remove(name)
+
+  is_counted_from = @riders.any((_, rider) => rider.counted_from() == name)
   is_in_use = match @phase {
     :idle => false
-    :halted(at) => at.name == name
-    :riding(leg) => leg.from.name == name or leg.to.name == name
+    :halted(at) => at.name == name or is_counted_from
+    :riding(leg) => leg.from.name == name or leg.to.name == name or is_counted_from
   }
 
   if is_in_use { fail Refusal.stop_in_use(name) }

@@ -591,12 +591,6 @@ test "a stop behind the leg can't be corrected so that a bike is short for it" {
     == "short ayu fuel 224 reserve 30\nERR out-of-range 1 bike can't cover the 195 km to poso"
 }
 
-test "fuel is still counted from a stop that was removed, even if another takes its name" {
-  var tour = pair_at_parigi()
-  send_all(edit tour, ["UNSTOP palu", "STOP palu 400 fuel", "KM palu 410", "KM parigi 88"])
-  expect fuel_shown(edit tour) == ["212", "92"]
-}
-
 // ## Removing a stop
 
 test "the stop that a bike's fuel is counted from can be corrected, but not removed" {
@@ -608,6 +602,14 @@ test "the stop that a bike's fuel is counted from can be corrected, but not remo
   send_all(edit tour, ["UNSTOP toboli", "KM palu 0"])
   expect send(edit tour, "DEPART")
     == "short budi fuel 95 reserve 20\nERR out-of-range 1 bike can't cover the 135 km to poso"
+}
+
+test "a stop is free once the fuel that was recorded there is unknown" {
+  var tour = pair_at_parigi()
+  send_all(edit tour, ["REFUEL ayu"])
+  expect outcome(edit tour, "UNSTOP palu") == "stop-in-use"
+  change = each("ABSENT budi", "SEEN budi hotel", "BIKE budi 180 20", "KM parigi 181")
+  send_all(edit tour, [change, "UNSTOP palu"])
 }
 
 // ## Saved tours
@@ -623,13 +625,13 @@ const older_tour: List<Text> = [
   "646961456369747261",
 ]
 
-fn open_older_tour() -> Tour {
-  saved = codec.from_hex(older_tour.join("")) else panic("that isn't hex")
+fn open_saved(hex: [Text]) -> Tour {
+  saved = codec.from_hex(hex.join("")) else panic("that isn't hex")
   bytes.try_decode<Tour>(saved) else panic("the tour can't be read")
 }
 
 test "a tour that was saved in an older layout carries on from what it recorded" {
-  var tour = open_older_tour()
+  var tour = open_saved(older_tour)
   expect send(edit tour, "TEAMS") == "OK"
   send_all(edit tour, ["SEEN budi wrong road", "ROLLCALL parigi", "HERE ayu budi citra"])
   expect send(edit tour, "STATUS") == """
@@ -649,7 +651,7 @@ test "a tour that was saved in an older layout carries on from what it recorded"
 }
 
 test "fuel that was saved without its reading loses all that a correction may have cost it" {
-  var tour = open_older_tour()
+  var tour = open_saved(older_tour)
   send_all(edit tour, ["KM parigi 80", "ROLLCALL parigi", "HERE ayu budi", "REFUEL budi"])
   for (line, left) in [
     ("KM parigi 80", "220"),
@@ -661,4 +663,31 @@ test "fuel that was saved without its reading loses all that a correction may ha
     send_all(edit tour, [line])
     expect fuel_shown(edit tour) == [left, "180"]
   }
+}
+
+// A tour in the layout of saved/0006, halted at parigi. Ayu filled up at palu, which has been
+// removed, and budi's gauge read 115 at toboli. A KM that was undone has cost each of them 10 km.
+const tour_without_palu: List<Text> = [
+  "857c23048de19a2bb678e80681cea3a303df30918cb9b846746f626f6c690018414670617269676901185544706f",
+  "736f0118dc81e15860644361797589160d231a1035e576ea820cb877d208e22df000c0a13ac06c0218cd0182d8c6",
+  "2afa004670617269676982d8c62afa0046746f626f6c6982623c0ef6181e192c0182ad42e57682df30b9b8447061",
+  "6c7500192c01446275646989160d231a1035e576ea820cb877d208e22df000c05c6bc06c0218550182d8c62afa00",
+  "4670617269676982d8c62afa0046746f626f6c6982623c0ef61418b482ad42e57682df30b9b846746f626f6c6918",
+  "411873c1f6fc82df30b9b8467061726967691855",
+]
+
+test "saved fuel is still counted from a stop that was removed, even if another takes its name" {
+  var tour = open_saved(tour_without_palu)
+  expect fuel_shown(edit tour) == ["205", "85"]
+  send_all(edit tour, ["STOP palu 400 fuel", "KM palu 410", "KM parigi 98"])
+  expect fuel_shown(edit tour) == ["202", "82"]
+}
+
+test "saved fuel keeps its stop in use, unless that was already removed" {
+  var tour = open_saved(tour_without_palu)
+  expect outcome(edit tour, "UNSTOP toboli") == "stop-in-use"
+  send_all(edit tour, ["STOP palu {each(0, 5)} fuel"])
+  tour = bytes.try_decode<Tour>(bytes.encode(tour)) else panic("the tour can't be read")
+  send_all(edit tour, ["UNSTOP palu", "REFUEL ayu budi", "DEPART", "ROLLCALL poso", "ABSENT budi"])
+  expect outcome(edit tour, "UNSTOP parigi") == "stop-in-use"
 }
