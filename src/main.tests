@@ -387,6 +387,37 @@ test "a stop is in use for as long as fuel is counted from it, even after a rest
   })
 }
 
+test "a mistyped correction on a leg can be put right, even after a restart" {
+  with_server(() => {
+    set_out("before")
+    send_all("before", ["KM parigi 150", "ROLLCALL toboli", "HERE ayu budi citra"])
+    expect send("before", "DEPART") == "leg toboli parigi 85 fuel\ngroup 1 ayu citra budi\nOK"
+    send_all("before", ["KM toboli 86"])
+    expect send("before", "STATUS")
+      .ends_with("present ayu fuel 214\npresent budi fuel 94\npresent citra fuel 174\nOK")
+
+    power_loss()
+    start([])
+    sign_in("after")
+    send_all("after", ["KM toboli 68"])
+    expect send("after", "STATUS") == """
+      leg toboli parigi 82 fuel
+      group 1 ayu citra budi
+      present ayu fuel 232
+      present budi fuel 112
+      present citra fuel 192
+      OK
+      """
+
+    send_all("after", ["KM toboli 54"])
+    expect send("after", "STATUS")
+      .ends_with("present ayu fuel 246\npresent budi fuel 126\npresent citra fuel 206\nOK")
+    expect send("after", "KM parigi 161")
+      == "short budi fuel 126 reserve 20\nERR out-of-range 1 bike can't cover the 107 km to parigi"
+    send_all("after", ["KM parigi 160"])
+  })
+}
+
 fn gather_club(connection: Str) {
   sign_in(connection)
   for request in club_of_eight { expect send(connection, request) == "OK" }

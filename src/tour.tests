@@ -591,6 +591,21 @@ test "a stop behind the leg can't be corrected so that a bike is short for it" {
     == "short ayu fuel 224 reserve 30\nERR out-of-range 1 bike can't cover the 195 km to poso"
 }
 
+test "undoing a correction at a halt gives the fuel back, unless it became unknown" {
+  var tour = on_first_leg()
+  send_all(edit tour, ["ROLLCALL parigi", "HERE ayu budi citra", "GAUGE citra 200"])
+  for (line, left) in [
+    ("KM parigi 150", "150 30 200"),
+    ("KM parigi 85", "215 95 200"),
+    ("KM palu 10", "225 105 200"),
+    ("KM parigi 191", "119 unknown 200"),
+    ("KM parigi 85", "225 unknown 200"),
+  ] {
+    send_all(edit tour, [line])
+    expect fuel_shown(edit tour).join(" ") == left
+  }
+}
+
 // ## Removing a stop
 
 test "the stop that a bike's fuel is counted from can be corrected, but not removed" {
