@@ -4,22 +4,27 @@ import ./groups
 import ./meaning { phase_follows, riders_follow, setup_follows }
 import ./protocol { Command }
 import ./riders { Sighting }
+import ./route { Place }
 import ./tour { Tour, is_on_route, leaves_nobody_behind, rides_safely }
 import ./values { Km, Name }
 
 // A command that succeeded, and the tour that it was run on.
 pub spec data Event { command: Command, time: Moment, before: Tour }
 
-// Whether these events lead from a new tour to this one, as `commands.run` is proved to run them.
-// state.stet proves the last two conditions of every change that's saved.
+// Whether the event leaves this tour, as `commands.run` is proved to run it. state.stet proves the
+// last two conditions of every change that's saved.
+pub spec fn Event.leaves(self, tour: Tour) -> Bool {
+  riders_follow(@command, @time, @before, tour)
+    and phase_follows(@command, @before, tour)
+    and setup_follows(@command, @before, tour)
+    and is_on_route(@before)
+    and leaves_nobody_behind(@before, tour)
+}
+
+// Whether these events lead from a new tour to this one.
 pub spec fn leads_to(past: [Event], tour: Tour) -> Bool {
   last = past.last() else return tour == Tour()
-  leads_to(past[..past.size - 1], last.before)
-    and riders_follow(last.command, last.time, last.before, tour)
-    and phase_follows(last.command, last.before, tour)
-    and setup_follows(last.command, last.before, tour)
-    and is_on_route(last.before)
-    and leaves_nobody_behind(last.before, tour)
+  leads_to(past[..past.size - 1], last.before) and last.leaves(tour)
 }
 
 pub spec fn would_depart(tour: Tour, name: Name) -> Bool {
@@ -108,12 +113,57 @@ pub proof fn route_changes_strand_nobody(past: [Event], tour: Tour, name: Name) 
   readings_are_kept(past, tour, name)
 }
 
-// Whether a bike has no more fuel than its last reading, less the distance since.
+pub proof fn fuel_matches_the_route(past: [Event], tour: Tour, name: Name) {
+  require leads_to(past, tour), is_on_route(tour)
+
+  // **Known fuel is the last refill or reading, less the route's distance since.** So it doesn't
+  // matter which corrections were made on the way, or in what order.
+  claim if tour.phase.latest_halt() is some(halt) and tour.riders.get(name)?.fuel is some(left) {
+    last_recorded(past, name) is some((stop, fuel))
+      and tour.route.stop(stop) returns start
+      and start.km <= halt.km
+      and left == fuel - (halt.km - start.km)
+  }
+
+  readings_are_kept(past, tour, name)
+}
+
+pub proof fn corrections_can_be_undone(
+  past: [Event],
+  slip: Event,
+  undo: Event,
+  stop: Place,
+  tour: Tour,
+) {
+  require leads_to(past, slip.before), rides_safely(slip.before)
+  require slip.before.route.has_place(stop)
+  require slip.command is :set_km(named, _) and named == stop.name
+  require slip.leaves(undo.before), undo.command == :set_km(stop.name, stop.km)
+
+  // **Undoing a KM at once succeeds, and restores every bike's fuel that's still known.**
+  claim undo.before.can_correct(stop.name, stop.km)
+  claim if undo.leaves(tour) {
+    every name, rider in undo.before.riders {
+      rider.fuel is none or tour.riders.get(name)?.fuel == slip.before.riders.get(name)?.fuel
+    }
+  }
+
+  prove every name: Name { is_counted_from_reading(slip.before, name) } by {
+    readings_are_kept(past, slip.before, name)
+  }
+}
+
+// Whether a bike's known fuel is a reading from a stop on the way here, less the distance since.
 spec fn is_counted_from_reading(tour: Tour, name: Name) -> Bool {
   halt = tour.phase.latest_halt() else return true
   rider = tour.riders.get(name) else return true
   left = rider.fuel else return true
-  rider.last_reading is some(reading) and left <= reading.fuel - (halt.km - reading.at.km)
+  rider.last_reading is some(reading)
+    and not reading.was_stop_removed
+    and tour.route.has_place(reading.at)
+    and reading.at.km <= halt.km
+    and reading.fuel <= rider.bike.range
+    and left == reading.fuel - (halt.km - reading.at.km)
 }
 
 proof fn readings_are_kept(past: [Event], tour: Tour, name: Name) {
@@ -125,8 +175,6 @@ proof fn readings_are_kept(past: [Event], tour: Tour, name: Name) {
       and rider.fuel is not none {
     rider.last_reading is some(reading)
       and last_recorded(past, name) == (reading.at.name, reading.fuel)
-      and tour.route.has_place(reading.at)
-      and not reading.was_stop_removed
   }
 
   if past.last() is some(last) { readings_are_kept(past[..past.size - 1], last.before, name) }
