@@ -1,14 +1,13 @@
 # Notes
 
 ## Open questions about the spec
-- **Should `KM` be able to make the current leg longer than a bike can ride?** The ticket says that it works for either end of the leg, but rule 4 forbids such a leg. The rule wins, so that correction is `ERR out-of-range`. It can be made once the next roll call is open.
-- **Should `KM` give fuel back when a ride turns out to have been shorter?** Rule 4 lets only a refill or a reading add range, so it doesn't, even when it undoes a mistyped `KM`. `GAUGE` does.
+None.
 
 ## Rules that must always hold
 1. **Nobody is left behind.** The convoy doesn't depart, and the tour doesn't end, until every rider is present or explicitly accounted for. Only the captain's word does that.
 2. **Everyone who rides on is in exactly one group,** and nobody else is in any, with teams or without.
 3. **Every group is small, and has a qualified rider at the front and another at the rear,** with teams or without.
-4. **Nobody is sent further than their fuel goes.** No leg is longer than any continuing bike's remaining range, less its reserve. Only a refill or a reading adds to that range.
+4. **Nobody is sent further than their fuel goes.** No leg is longer than any continuing bike's remaining range, less its reserve. Only a refill, a reading or a `KM` that shortens the ride since then adds to that range.
 5. **We stop for fuel only when we have to.** A leg ends at the finish if every bike can get there, and otherwise at the furthest pump that they all can reach.
 6. **A missing rider is listed with the last place they were seen.** A sighting is never made up or erased.
 7. **What the server has confirmed isn't lost,** even if the power fails.
@@ -22,6 +21,7 @@
 15. **A correction by `KM` never adds, removes or reorders stops,** and changes no stop but the one that it names.
 16. **`STATUS` never disagrees with `ROUTE`** about where the halt is or how long the leg is.
 17. **However the route is changed, no leg ends further from a bike's last `REFUEL` or `GAUGE` than that fuel goes,** less its reserve, by what `ROUTE` shows.
+18. **Undoing a `KM` at once always succeeds,** and restores every bike's fuel that's still known.
 
 ## Other rules
 - A group has six riders at most, unless the captain sets another size from 2 to 20. One rider can't be both its front and its rear, so a lone rider can't depart, and with `GROUPSIZE 2` neither can an odd number.
@@ -34,9 +34,8 @@
 - The convoy never goes back beyond the stop that it left. To undo a roll call at the wrong stop, account for everyone, `FINISH`, and start again at the right one.
 - A new tour calls everyone on the roster, including those who withdrew from the last. Sightings are kept from tour to tour.
 - The sighting that was reported last is the one in a `missing` line. Answering a roll call and departing both count as being seen at that stop.
-- While the convoy is riding, the roster, the teams, the group size, attendance and fuel can't change, even by `SEEN`, except that `KM` may lower fuel. The route can change, and if the leg's end is left without fuel, `STATUS` and the reply to each change warn of it. `STATUS` then measures the gap from the last pump before it, or from the leg's start.
+- While the convoy is riding, the roster, the teams, the group size, attendance and fuel can't change, even by `SEEN`, except that `KM` counts fuel again. The route can change, and if the leg's end is left without fuel, `STATUS` and the reply to each change warn of it. `STATUS` then measures the gap from the last pump before it, or from the leg's start.
 - The stop where the convoy is halted, and the two ends of its leg, can't be removed. A rider's `SEEN` on a leg frees the stop of their last reading only at the next roll call, when their fuel becomes unknown.
-- If `KM` shows that a bike has come further since its last `REFUEL` or `GAUGE` than was counted, its fuel drops to match, or becomes unknown if that's below zero. Fuel that was recorded at this halt, or at the start of this leg, stands.
 - `KM` is refused as `out-of-range` only if it has no other fault. Its `short` lines give each bike's fuel at the leg's start, as the correction would have left it.
 - No two stops share a name or a km, and no two riders share a name. A reserve is less than its bike's range.
 - Groups are formed afresh at each departure, and depend only on who is present, their skills, their order on the roster, the teams and the group size. If no two teammates are present, their sizes differ by one at most.
@@ -49,5 +48,5 @@
 - The limits are 500 riders, 500 stops, 100,000 km, 32 bytes for a name, 200 for a place or a reason, and 4,096 for a line.
 - In a tour that was saved before rules 9 to 11, the marks and fuel stand as they were recorded, and the rules apply to what's sent from then on. A sighting from before then doesn't count as a `HERE`, so it has no `earlier` line, and the next `HERE` makes it one, even at the same roll call.
 - Fuel that was saved before there was a `KM` may have been recorded at any stop so far. Until that bike's next `REFUEL` or `GAUGE`, it drops by as much as `KM` moves the latest halt forward, or an earlier stop back.
-- Fuel that was saved before rule 17 may be counted from a stop that had been removed. Until that bike's next `REFUEL` or `GAUGE`, the stop counts at the km that it last had. Such fuel, and fuel with no recorded stop, keeps no stop in use, even one that's added again, and rule 17 doesn't cover it.
+- Rules 17 and 18 don't cover fuel that was saved before them. If its stop had been removed, that counts at the km that it last had. Until the bike's next `REFUEL` or `GAUGE`, such fuel never rises and keeps no stop in use, even one that's added again. The same goes for fuel with no recorded stop. Other saved fuel stands until the next `KM` of any stop, which counts it afresh.
 - A connection is closed after a failed sign-in, a line that's too long or takes over a minute to arrive, or 30 minutes of silence. Once a captain has signed in, a typo doesn't close it.

@@ -89,7 +89,7 @@ The server only knows what it's told. A detour that nobody reports, or turning b
 
 During a tour, `UNSTOP` is `ERR stop-in-use` for the stop of any bike's last `REFUEL` or `GAUGE`, while that bike's fuel is known, even if its rider hasn't answered yet. Use `KM` to correct it.
 
-If a correction shows that a bike has come further since its last `REFUEL` or `GAUGE` than was counted, its fuel drops to match. It never rises, so after undoing a mistyped `KM`, check `STATUS` and use `GAUGE`.
+After a correction, a bike's fuel is its last `REFUEL` or `GAUGE`, less the corrected distance from there to the latest halt, whether that's more than before or less. So to undo a mistyped `KM`, send the right one. But fuel that would be below zero becomes unknown, and stays so until the next `REFUEL` or `GAUGE`.
 
 On a leg, a correction is refused if it would leave any bike short for that leg. Halt where you safely can, open the roll call, and send it again:
 
@@ -117,7 +117,7 @@ A team keeps its riders in one group. Teams are saved, and last from tour to tou
 NOTES.md has the finer rules and the limits.
 
 ## What's proved
-These are about what the captain has recorded. The server can't know of a wrong reading or an unreported detour. Whether a bike can reach a stop is judged by its recorded fuel, which `KM` can leave too low.
+These are about what the captain has recorded. The server can't know of a wrong reading or an unreported detour.
 
 The proofs cover what a command does to the tour, on a server that began with no data. Reading requests, wording replies and opening an older version's data are only tested. A command that isn't refused can still fail to be saved.
 
@@ -139,11 +139,12 @@ The proofs cover what a command does to the tour, on a server that began with no
 
 **Fuel**
 - No leg is longer than any continuing bike's remaining range less its reserve, and no bike departs with unknown fuel.
-- Only `REFUEL` and `GAUGE` add fuel, and only to the present riders that they name. `REFUEL` needs a pump. `BIKE`, `ABSENT`, `EXCUSE` and `WITHDRAW` forget that rider's fuel. So does `SEEN`, but on a leg it waits for the next roll call. Once a rider is added, only `BIKE` changes their range or reserve, and only `SKILL` their skill.
+- Apart from `KM`, only `REFUEL` and `GAUGE` add fuel, and only to the present riders that they name. `REFUEL` needs a pump. `BIKE`, `ABSENT`, `EXCUSE` and `WITHDRAW` forget that rider's fuel. So does `SEEN`, but on a leg it waits for the next roll call. Once a rider is added, only `BIKE` changes their range or reserve, and only `SKILL` their skill.
 - A roll call opens at the stop that was named. There a bike has the fuel that it left with, less the distance ridden. That's unknown if it would be below zero, if its rider was reported by `SEEN` on the leg, if the convoy is back at the stop that it left, and at the start of a tour.
 - No bike departs on fuel that was recorded before its rider's last `SEEN`, or before the convoy returned to the stop that it left.
 - No leg ends further from a bike's last `REFUEL` or `GAUGE` than that fuel goes, less its reserve. That's by the kms that the route has now, however it has been changed.
-- `KM` lowers a bike's fuel only to match its last `REFUEL` or `GAUGE`, less the corrected distance since. If that's below zero, the fuel becomes unknown. Undoing the correction gives nothing back.
+- During a tour, a bike's known fuel is exactly its last `REFUEL` or `GAUGE`, less the route's distance from there to the latest halt. `KM` makes it unknown only if that's below zero, and never makes unknown fuel known.
+- Undoing a `KM` at once is never refused, and restores every bike's fuel that's still known.
 - At departure, a leg ends at a pump or the finish, and at the furthest one that every bike can reach.
 - The search for a later gap finds the first one that a bike can't cross on a full tank, and finds none if there's none. If a leg has no such warning, every bike on it can get from pump to pump until the finish, starting with a full tank. The warnings' words, and which replies have them, are only tested.
 
@@ -152,7 +153,7 @@ The proofs cover what a command does to the tour, on a server that began with no
 - The stops are in order, and no two share a name or a km. Only `STOP`, `UNSTOP`, `PUMP` and `KM` change the route, each just at the stop that it names.
 - The halt and the two ends of a leg stay on the route, at the km that the route gives them. Showing those in `STATUS` and `ROUTE` is only tested.
 - During a tour, the stop of a bike's last `REFUEL` or `GAUGE` stays on the route while its fuel is known. `UNSTOP` is refused only for such a stop, the halt, the leg's ends or an unknown stop.
-- `KM` sets the km of the stop that it names, and never adds, removes or reorders stops. It keeps the same roll call, or the same leg and groups, and everyone's attendance and sightings. It's refused just when the stop is unknown, would reach or pass another, or would leave a bike's recorded fuel short for the current leg. That can happen to a bike that really has enough, even when you're undoing a mistyped `KM`.
+- `KM` sets the km of the stop that it names, and never adds, removes or reorders stops. It keeps the same roll call, or the same leg and groups, and everyone's attendance and sightings. It's refused just when the stop is unknown, would reach or pass another, or would leave a bike's recorded fuel short for the current leg.
 
 **The server**
 - A connection can't read or change the saved tour until the library has accepted a captain's token on it.
@@ -160,7 +161,7 @@ The proofs cover what a command does to the tour, on a server that began with no
 - Some rules are proved of every change that's saved, whichever code makes it: a new halt calls everyone who hasn't withdrawn, no roll call closes with a rider missing, each continuing rider has one small, well-led group, no team is split, and no leg outruns a bike's recorded fuel. How marks and fuel come to be recorded is proved only of the commands above.
 - No index or conversion in the server's own code can be out of range.
 
-The proofs take the libraries' word that the store syncs a change before it hands back the reply, that it discards one that fails, and that tokens are checked properly. They don't rule out running out of memory, or a panic inside a library or at the server's own two checks on teams.
+The proofs take the libraries' word that the store syncs a change before it hands back the reply, that it discards one that fails, and that tokens are checked properly. They don't rule out running out of memory, or a panic inside a library or at the server's own checks, two on teams and one on corrected fuel.
 
 ## What's checked as it runs
 - The form of names and notes, the range of each distance, that a reserve is less than its range, and that no bike has more fuel than its tank holds. These are checked when the saved tour is read too, as are the order of the stops and that the teams name nobody twice, but not the place in a sighting.
@@ -171,5 +172,5 @@ The proofs take the libraries' word that the store syncs a change before it hand
 - That a list of riders with one wrong name changes nothing, nor does giving a stop the km that it has, and that the other commands are accepted when they should be.
 - That confirmed changes survive a crash or a power failure, that nobody sees a change before it's saved, and that captains who act at once don't lose each other's changes.
 - That a stranger's reply doesn't depend on the tour, that a blank note is refused, that a reply doesn't wait for later requests, and the limits on a line's length and on silence.
-- That a tour in an older layout opens with no teams and carries on, and how much `KM` takes from the fuel that it recorded.
+- That a tour in an older layout opens with no teams and carries on, and how `KM` and `UNSTOP` treat the fuel that it recorded.
 - A tour of 500 riders, 250 teams and 500 stops, on the built server.

@@ -21,7 +21,10 @@ pub fn run(edit tour: Tour, command: Command, now: Moment) -> Text {
     :add_stop(stop) => tour.add_stop(stop)
     :remove_stop(name) => tour.remove_stop(name)
     :set_pump(name, has_fuel) => tour.set_pump(name, has_fuel)
-    :set_km(name, km) => tour.set_km(name, km)
+    :set_km(name, km) => {
+      tour.set_km(name, km)
+      prove riders_follow(:set_km(name, km), now, old tour, tour)
+    }
     :add_rider(name, bike, skill) => tour.add_rider(name, bike, skill)
     :drop_rider(name) => tour.drop_rider(name)
     :set_bike(name, bike) => tour.set_bike(name, bike)

@@ -286,16 +286,16 @@ fn Model.set_pump(edit self, km: Int, has_fuel: Bool) -> Step {
 }
 
 fn Model.move_stop(edit self, from: Int, to: Int) {
-  (name, has_fuel, halt) = (@name_at(from), @pumps.has(from), @km)
+  (name, has_fuel) = (@name_at(from), @pumps.has(from))
   @take_off_route(from)
   @put_on_route(name, to, has_fuel)
   if @stage is :idle { return }
   if @km == from { @km = to }
   if @stage is :riding(end, groups) and end == from { @stage = :riding(to, groups) }
   for edit member in @members {
-    dry = member.runs_dry_at else continue
+    if member.runs_dry_at is none { continue }
     (stop, fuel) = member.reading else panic("known fuel was read somewhere")
-    corrected = min(@road_book[stop] + fuel, @km + dry - halt)
+    corrected = @road_book[stop] + fuel
     member.runs_dry_at = if corrected < @km { none } else { corrected }
   }
 }
@@ -320,9 +320,10 @@ fn Model.correct_km(edit self, from: Int, to: Int) -> Step {
   }
 
   step = @step(line, code)
-  costs_fuel = moved.total_fuel() < @total_fuel()
+  gain = moved.total_fuel() - @total_fuel()
   self = moved
-  if costs_fuel { Step { ..step, case: "{step.case}, costing fuel" } } else { step }
+  if gain == 0 { return step }
+  Step { ..step, case: "{step.case}, {if gain < 0 { "costing" } else { "adding" }} fuel" }
 }
 
 fn Model.enroll(edit self, member: Member) -> Step {
@@ -726,8 +727,10 @@ const steps_to_try: List<Text> = [
   "KM OK between tours",
   "KM OK at a halt",
   "KM OK at a halt, costing fuel",
+  "KM OK at a halt, adding fuel",
   "KM OK on a leg",
   "KM OK on a leg, costing fuel",
+  "KM OK on a leg, adding fuel",
   "KM no-such-stop at a halt",
   "KM out-of-order on a leg",
   "KM out-of-range on a leg",

@@ -1,10 +1,10 @@
 // Rules about a whole series of commands. meaning.stet says what each command does to the record,
 // and these prove that the record never drifts from what the captain has said.
 import ./groups
-import ./meaning { phase_follows, riders_follow, setup_follows }
+import ./meaning { moved, phase_follows, riders_follow, setup_follows }
 import ./protocol { Command }
 import ./riders { Sighting }
-import ./route { Place }
+import ./route { Place, Route, moves_one_stop }
 import ./tour { Tour, is_on_route, leaves_nobody_behind, rides_safely }
 import ./values { Km, Name }
 
@@ -128,29 +128,54 @@ pub proof fn fuel_matches_the_route(past: [Event], tour: Tour, name: Name) {
   readings_are_kept(past, tour, name)
 }
 
-pub proof fn corrections_can_be_undone(
-  past: [Event],
-  slip: Event,
-  undo: Event,
-  stop: Place,
-  tour: Tour,
-) {
-  require leads_to(past, slip.before), rides_safely(slip.before)
-  require slip.before.route.has_place(stop)
-  require slip.command is :set_km(named, _) and named == stop.name
-  require slip.leaves(undo.before), undo.command == :set_km(stop.name, stop.km)
+// Whether `slip` was a KM of this stop, and this is the next command, which gives its old km.
+pub spec fn Event.undoes(self, slip: Event, stop: Place) -> Bool {
+  slip.command is :set_km(named, _)
+    and named == stop.name
+    and slip.before.route.has_place(stop)
+    and slip.leaves(@before)
+    and @command == :set_km(stop.name, stop.km)
+}
 
-  // **Undoing a KM at once succeeds, and restores every bike's fuel that's still known.**
+pub proof fn undoing_succeeds(past: [Event], slip: Event, undo: Event, stop: Place) {
+  require leads_to(past, slip.before), undo.undoes(slip, stop)
+  require rides_safely(slip.before), rides_safely(undo.before)
+
+  // **Undoing a KM at once is never refused.**
   claim undo.before.can_correct(stop.name, stop.km)
-  claim if undo.leaves(tour) {
-    every name, rider in undo.before.riders {
-      rider.fuel is none or tour.riders.get(name)?.fuel == slip.before.riders.get(name)?.fuel
-    }
+
+  if slip.command is :set_km(_, km) {
+    undoing_puts_places_back(slip.before.route, undo.before.route, stop, km)
   }
 
   prove every name: Name { is_counted_from_reading(slip.before, name) } by {
     readings_are_kept(past, slip.before, name)
   }
+}
+
+pub proof fn undoing_restores_fuel(
+  past: [Event],
+  slip: Event,
+  undo: Event,
+  stop: Place,
+  tour: Tour,
+  name: Name,
+) {
+  require leads_to(past, slip.before), undo.undoes(slip, stop), undo.leaves(tour)
+
+  // **It restores every bike's fuel that's still known.**
+  claim if undo.before.riders.get(name)?.fuel is not none {
+    tour.riders.get(name)?.fuel == slip.before.riders.get(name)?.fuel
+  }
+
+  if slip.command is :set_km(_, km) {
+    undoing_puts_places_back(slip.before.route, undo.before.route, stop, km)
+  }
+
+  readings_are_kept(past, slip.before, name)
+  event_keeps_the_count(slip, undo.before, name)
+  event_keeps_the_count(undo, tour, name)
+  prove tour.phase.latest_halt() == slip.before.phase.latest_halt()
 }
 
 // Whether a bike's known fuel is a reading from a stop on the way here, less the distance since.
@@ -177,7 +202,58 @@ proof fn readings_are_kept(past: [Event], tour: Tour, name: Name) {
       and last_recorded(past, name) == (reading.at.name, reading.fuel)
   }
 
-  if past.last() is some(last) { readings_are_kept(past[..past.size - 1], last.before, name) }
+  if past.last() is some(last) {
+    readings_are_kept(past[..past.size - 1], last.before, name)
+    event_keeps_the_count(last, tour, name)
+  }
+}
+
+proof fn event_keeps_the_count(event: Event, tour: Tour, name: Name) {
+  require event.leaves(tour), is_counted_from_reading(event.before, name)
+
+  claim is_counted_from_reading(tour, name) by { cases event.command }
+
+  if event.command is :set_km(stop, km)
+      and event.before.phase.latest_halt() is some(halt)
+      and event.before.riders.get(name) is some(rider)
+      and rider.fuel is not none
+      and rider.last_reading is some(reading) {
+    correction_keeps_the_order(event.before.route, tour.route, stop, km, reading.at, halt)
+  }
+}
+
+proof fn correction_keeps_the_order(
+  before: Route,
+  after: Route,
+  stop: Name,
+  km: Km,
+  first: Place,
+  second: Place,
+) {
+  require before.has_distinct_names(), moves_one_stop(before, after, stop, km)
+  require before.has_place(first), before.has_place(second), first.km <= second.km
+
+  claim after.has_place(moved(first, before, stop, km))
+  claim moved(first, before, stop, km).km <= moved(second, before, stop, km).km
+}
+
+proof fn undoing_puts_places_back(before: Route, after: Route, stop: Place, km: Km) {
+  require before.has_distinct_names(),
+    before.has_place(stop),
+    moves_one_stop(before, after, stop.name, km)
+
+  claim before.stop(stop.name) returns was and was.place() == stop
+  claim after.stop(stop.name) returns now and now.km == km
+  claim after.can_move(stop.name, stop.km)
+  claim every place: Place {
+    if before.has_place(place) {
+      moved(moved(place, before, stop.name, km), after, stop.name, stop.km) == place
+    }
+  }
+
+  claim every place: Place {
+    if before.has_place(place) and place.name == stop.name { place == stop }
+  }
 }
 
 // ## The place before a HERE

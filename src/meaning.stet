@@ -42,7 +42,7 @@ pub spec fn phase_follows(command: Command, before: Tour, after: Tour) -> Bool {
 }
 
 // Where a place is after `KM name km`. One that's no longer on the route stays where it was.
-spec fn moved(place: Place, before: Route, name: Name, km: Km) -> Place {
+pub spec fn moved(place: Place, before: Route, name: Name, km: Km) -> Place {
   if before.stop(name) returns stop and stop.place() == place { Place { name, km } } else { place }
 }
 
@@ -121,7 +121,7 @@ spec fn fuel_follows(
     :refuel(names) if names.has(name) =>
       rider.attendance is :present and is_at_pump(before) and rider.fuel == rider.bike.range
     :set_fuel(named, km) if named == name => rider.attendance is :present and rider.fuel == km
-    :set_bike(named, _) if named == name => rider.fuel is none
+    :add_rider(named, _, _) | :set_bike(named, _) if named == name => rider.fuel is none
     :mark(names, attendance) if names.has(name) and attendance is not :present => rider.fuel is none
     :record_sighting(named, _) if named == name and before.phase is not :riding(_) =>
       rider.fuel is none
@@ -137,9 +137,12 @@ spec fn fuel_follows(
           }
     :set_km(stop, km)
       if before.phase.latest_halt() is some(halt)
-        and was?.fuel is some(counted) => if rider.last_reading is some(reading) {
-          left = reading.fuel - (moved(halt, before.route, stop, km).km - reading.at.km)
-          if rider.fuel is some(now) { now == min(counted, left) } else { left < 0 }
+        and was?.fuel is some(counted) => if was?.last_reading is some(reading) {
+          ridden =
+            moved(halt, before.route, stop, km).km - moved(reading.at, before.route, stop, km).km
+          left = reading.fuel - ridden
+          recounted = if reading.was_stop_removed { min(counted, left) } else { left }
+          if rider.fuel is some(now) { now == recounted } else { left < 0 }
         } else {
           if rider.fuel is some(now) { now <= counted }
         }

@@ -98,17 +98,37 @@ pub fn Rider.called_after(self, distance: Km) -> Rider {
   }
 }
 
-// Counts the fuel again after a correction. `halt` is the convoy's latest, as it was before that.
-// A shorter ride gives nothing back, since only a refill or a reading adds to a bike's range.
-pub fn Rider.recounted(self, halt: Place, correction: Correction) -> Rider {
-  counted = @fuel else return self
-  reading = @last_reading
-    else return Rider { ..self, fuel: Km.of(counted - correction.most_added_before(halt)) }
-  at = reading.at.corrected(correction)
-  ridden = halt.corrected(correction).km - at.km
-  Rider {
-    ..self,
-    fuel: Km.of(min(counted, reading.fuel - ridden)),
-    last_reading: Reading { ..reading, at },
+// The bike's fuel after a correction. `halt` is the convoy's latest, as it was before that. Saved
+// fuel whose stop is unknown or was removed only drops, since the route can't vouch for more.
+pub fn Rider.corrected_fuel(self, halt: Place, correction: Correction) -> Size? {
+  counted = try @fuel
+  reading = @last_reading else return Size.of(counted - correction.most_added_before(halt))
+  left = reading.fuel - (halt.corrected(correction).km - reading.at.corrected(correction).km)
+  Size.of(if reading.was_stop_removed { min(counted, left) } else { left })
+}
+
+fn Rider.corrected_reading(self, correction: Correction) -> Reading? {
+  reading = try @last_reading
+  Reading { ..reading, at: reading.at.corrected(correction) }
+}
+
+// Whether the fuel and its reading have followed a correction, and nothing else has changed.
+pub spec fn Rider.is_recount_of(self, was: Rider, halt: Place, correction: Correction) -> Bool {
+  @fuel == was.corrected_fuel(halt, correction)
+    and Rider { ..self, fuel: none }
+      == Rider { ..was, fuel: none, last_reading: was.corrected_reading(correction) }
+}
+
+pub fn Rider.recount(edit self, halt: Place, correction: Correction) {
+  if @corrected_fuel(halt, correction) is some(left) {
+    if left > @bike.range {
+      panic("a reading fits its tank, and its stop isn't past the halt")
+    }
+
+    @fuel = left
+  } else {
+    @fuel = none
   }
+
+  @last_reading = @corrected_reading(correction)
 }

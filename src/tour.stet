@@ -60,7 +60,7 @@ pub type Tour {
 
   // **A leg is planned from what the captain gave,** and nothing else adds fuel, shrinks a reserve,
   // qualifies a rider or enlarges the groups.
-  claim every method except [refuel, set_fuel] { adds_no_fuel(old @riders, @riders) }
+  claim every method except [refuel, set_fuel, set_km] { adds_no_fuel(old @riders, @riders) }
   claim every method except [set_bike] { keeps_bikes(old @riders, @riders) }
   claim every method except [set_skill] { keeps_skills(old @riders, @riders) }
   claim every method except [set_group_size] { @group_size == old @group_size }
@@ -219,7 +219,8 @@ pub spec fn Tour.can_correct(self, name: Name, km: Km) -> Bool {
       distance = leg.to.corrected(correction).km - leg.from.corrected(correction).km
       every _, rider in @riders {
         rider.attendance is not :present
-          or fuel.can_ride(rider.recounted(leg.from, correction), distance)
+          or (rider.corrected_fuel(leg.from, correction) is some(left)
+            and left - distance >= rider.bike.reserve)
       }
     }
 }
@@ -237,8 +238,12 @@ pub fn Tour.set_km(edit self, name: Name, km: Km) {
   claim if succeeds {
     made = Correction { stop: (old @route).stop(name).place(), km }
     @phase == (old @phase).corrected(made) and every rider_name, was in old @riders {
-      @riders.get(rider_name)
-        == if (old @phase).latest_halt() is some(halt) { was.recounted(halt, made) } else { was }
+      @riders.get(rider_name) is some(rider)
+        and if (old @phase).latest_halt() is some(halt) {
+          rider.is_recount_of(was, halt, made)
+        } else {
+          rider == was
+        }
     }
   }
 
@@ -255,11 +260,15 @@ pub fn Tour.set_km(edit self, name: Name, km: Km) {
   if @phase.latest_halt() is some(halt) {
     for _, edit rider in corrected.riders {
       invariant every rider_name, was in @riders {
-        corrected.riders.get(rider_name)
-          == if _rest.has(rider_name) { was } else { was.recounted(halt, correction) }
+        corrected.riders.get(rider_name) is some(now)
+          and if _rest.has(rider_name) {
+            now == was
+          } else {
+            now.is_recount_of(was, halt, correction)
+          }
       }
 
-      rider = rider.recounted(halt, correction)
+      rider.recount(halt, correction)
     }
   }
 

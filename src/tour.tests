@@ -560,11 +560,17 @@ test "fuel that was recorded at the halt stands when the halt is corrected" {
   expect fuel_shown(edit tour) == ["212", "180"]
 }
 
-test "a correction adds no fuel, and doesn't count a kilometre twice" {
+test "a series of corrections doesn't count a kilometre twice, either way" {
   var tour = pair_at_parigi()
-  for line in ["KM parigi 70", "KM parigi 85", "KM palu 3", "KM parigi 88", "KM toboli 4"] {
+  for (line, left) in [
+    ("KM parigi 70", "230 110"),
+    ("KM parigi 85", "215 95"),
+    ("KM palu 3", "218 98"),
+    ("KM parigi 88", "215 95"),
+    ("KM toboli 4", "215 95"),
+  ] {
     send_all(edit tour, [line])
-    expect fuel_shown(edit tour) == ["215", "95"]
+    expect fuel_shown(edit tour).join(" ") == left
   }
 }
 
@@ -705,4 +711,32 @@ test "saved fuel keeps its stop in use, unless that was already removed" {
   tour = bytes.try_decode<Tour>(bytes.encode(tour)) else panic("the tour can't be read")
   send_all(edit tour, ["UNSTOP palu", "REFUEL ayu budi", "DEPART", "ROLLCALL poso", "ABSENT budi"])
   expect outcome(edit tour, "UNSTOP parigi") == "stop-in-use"
+}
+
+test "a correction gives saved fuel back, unless its stop was removed" {
+  var tour = open_saved(tour_without_palu)
+  send_all(edit tour, ["KM parigi 84"])
+  expect fuel_shown(edit tour) == ["205", "96"]
+  send_all(edit tour, ["STOP palu {each(0, 5)} fuel", "KM palu 0", "KM palu 20"])
+  expect fuel_shown(edit tour) == ["205", "96"]
+
+  send_all(edit tour, ["REFUEL ayu budi", "DEPART", "ROLLCALL poso", "HERE ayu", "KM poso 184"])
+  expect fuel_shown(edit tour) == ["200"]
+}
+
+// Another in that layout. Both riders filled up at palu, at km 60, and rode 25 km to parigi. Then
+// came `UNSTOP palu`, `UNSTOP toboli`, `KM parigi 50` and `STOP palu 60 fuel`.
+const tour_with_palu_ahead: List<Text> = [
+  "857c23048de19a2bb678e80681cea3a303df30918cb9b8467061726967690118324470616c7501183c44706f736f",
+  "0118dc81e15860644361797589160d231a1035e576ea820cb877d208e22df000c0a13ac06c021913010182d8c62a",
+  "fa004670617269676982d8c62afa004470616c7582623c0ef6181e192c0182ad42e57682df30b9b84470616c7518",
+  "3c192c01446275646989160d231a1035e576ea820cb877d208e22df000c05c6bc06c02189b0182d8c62afa004670",
+  "617269676982d8c62afa004470616c7582623c0ef61418b482ad42e57682df30b9b84470616c75183c18b4c1f6fc",
+  "82df30b9b8467061726967691832",
+]
+
+test "saved fuel isn't counted from a stop that was added again past the halt" {
+  var tour = open_saved(tour_with_palu_ahead)
+  send_all(edit tour, ["KM parigi 49", "UNSTOP palu"])
+  expect fuel_shown(edit tour) == ["275", "155"]
 }

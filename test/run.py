@@ -152,6 +152,9 @@ with Server() as server:
     for_everyone(captain, "HERE")
     captain.ok(f"KM {STOPS[3]} 649")
     assert captain.ok("STATUS")[1:] == [f"present {rider} fuel 200" for rider in RIDERS]
+    captain.ok(f"KM {STOPS[3]} 600")
+    assert captain.ok("STATUS")[1:] == [f"present {rider} fuel 249" for rider in RIDERS]
+    assert captain.send(f"UNSTOP {STOPS[2]}")[-1].startswith("ERR stop-in-use")
     for rider in RIDERS:
         captain.ok(f"GAUGE {rider} 50")
     *short, refusal = captain.send("PLAN")
