@@ -265,14 +265,48 @@ test "the captain is warned if the pump ahead runs dry during the ride" {
   expect send(edit tour, "PUMP parigi fuel") == "OK"
 }
 
+const parigi_is_dry = "warning parigi has no fuel, so halt sooner if you can and plan again"
+
+fn warnings(edit tour: Tour) -> List<Text> {
+  status = send(edit tour, "STATUS")
+  status.lines().filter(line => line.starts_with("warning ")).map(line => Text(line))
+}
+
 test "a pump that runs dry during the ride doesn't hide the gap that it leaves" {
   var tour = ready_at_palu()
   send_all(edit tour, ["PUMP toboli fuel", "BIKE budi 160 20", "REFUEL budi"])
   expect send(edit tour, "DEPART") == "leg palu parigi 85 fuel\ngroup 1 ayu citra budi\nOK"
   send_all(edit tour, ["PUMP parigi dry"])
-  expect send(edit tour, "STATUS").lines().filter(line => line.starts_with("warning ")) == [
-    "warning parigi has no fuel, so halt sooner if you can and plan again",
-    "warning budi can't cover the 155 km from toboli to poso on a full tank",
+  expect warnings(edit tour)
+    == [parigi_is_dry, "warning budi can't cover the 155 km from toboli to poso on a full tank"]
+}
+
+test "a bike that left a dry stop is judged by the fuel that it left with" {
+  var tour = on_first_leg()
+  send_all(edit tour, ["ROLLCALL toboli", "HERE ayu budi citra", "DEPART", "PUMP parigi dry"])
+  expect warnings(edit tour)
+    == [parigi_is_dry, "warning budi can't cover the 155 km from toboli to poso with fuel 115"]
+  send_all(edit tour, ["KM poso 160"])
+  expect warnings(edit tour) == [parigi_is_dry]
+  send_all(edit tour, ["KM poso 161"])
+  expect warnings(edit tour)
+    == [parigi_is_dry, "warning budi can't cover the 96 km from toboli to poso with fuel 115"]
+}
+
+test "a bike that left a pump without filling up isn't taken to be full" {
+  var tour = on_first_leg()
+  send_all(edit tour, [
+    "ROLLCALL palu",
+    "HERE ayu budi citra",
+    "REFUEL ayu budi",
+    "GAUGE citra 249",
+  ])
+  expect send(edit tour, "DEPART") == "leg palu parigi 85 fuel\ngroup 1 ayu citra budi\nOK"
+  send_all(edit tour, ["PUMP parigi dry"])
+  expect warnings(edit tour) == [
+    parigi_is_dry,
+    "warning budi can't cover the 220 km from palu to poso on a full tank",
+    "warning citra can't cover the 220 km from palu to poso with fuel 249",
   ]
 }
 
