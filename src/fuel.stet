@@ -75,10 +75,20 @@ spec fn can_hop_to(stops: [Stop], from: Km, bike: Bike, stop: Stop) -> Bool {
   }
 }
 
-// Whether a bike that leaves `from` with a full tank can get from pump to pump until the finish.
-pub spec fn can_finish(stops: [Stop], from: Km, bike: Bike) -> Bool {
+// Whether a bike gets to this stop on the fuel that it has at `from`, or on a full tank from a pump
+// on the way.
+spec fn can_reach(stops: [Stop], from: Km, rider: Rider, stop: Stop) -> Bool {
+  can_ride(rider, stop.km - from) or any pump in stops {
+    pump.has_fuel
+      and from < pump.km < stop.km
+      and stop.km - pump.km + rider.bike.reserve <= rider.bike.range
+  }
+}
+
+// Whether a bike that leaves `from` on its recorded fuel gets from pump to pump until the finish.
+pub spec fn can_finish(stops: [Stop], from: Km, rider: Rider) -> Bool {
   every stop in stops {
-    if can_end_leg(stops, from, stop) { can_hop_to(stops, from, bike, stop) }
+    if can_end_leg(stops, from, stop) { can_reach(stops, from, rider, stop) }
   }
 }
 

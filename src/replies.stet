@@ -4,7 +4,7 @@ import ./crews { Crew }
 import ./fuel
 import ./refusal { Refusal }
 import ./riders { Rider, Sighting }
-import ./route { Stop }
+import ./route { Place, Route, Stop }
 import ./tour { Leg, Tour }
 import ./values { Name }
 
@@ -158,21 +158,28 @@ pub fn dry_stop_warning(current: Tour) -> List<Text> {
 // The captain hears of a gap while there's still time to find a jerrycan or another bike. The
 // search begins where the leg does, since its end may no longer have fuel.
 fn gap_warnings(current: Tour, leg: Leg) -> List<Text> {
-  // Silence means that every bike can finish on the pumps that really have fuel.
-  claim if result.is_empty() {
-    every _, rider in current.present_riders() {
-      fuel.can_finish(current.route.stops, leg.from.km, rider.bike)
-    }
-  }
+  current.present_riders()
+    .filter_map((name, rider) => gap_warning(current.route, leg.from, name, rider))
+}
 
-  current.present_riders().filter_map((name, rider) => {
-    gap = try fuel.first_gap_beyond_range(current.route, leg.from, rider.bike)
-    distance = gap.to.km - gap.from.km
-    "warning {name} can't cover the {distance} km from {gap.from.name} to {gap.to.name} on a full tank"
-  })
+fn gap_warning(road: Route, from: Place, name: Name, rider: Rider) -> Text? {
+  claim (result is none) == fuel.can_finish(road.stops, from.km, rider)
+  claim if result is some(line) { line.starts_with("warning {name} can't cover the ") }
+
+  gap = try fuel.first_gap_beyond_range(road, from, rider.bike)
+  distance = gap.to.km - gap.from.km
+  "warning {name} can't cover the {distance} km from {gap.from.name} to {gap.to.name} on a full tank"
 }
 
 pub fn status_lines(current: Tour) -> List<Text> {
+  // **Everyone on a leg is warned by name, unless their bike can finish.**
+  claim if current.phase is :riding(leg) {
+    every name, rider in current.present_riders() {
+      fuel.can_finish(current.route.stops, leg.from.km, rider)
+        or (gap_warning(current.route, leg.from, name, rider) is some(line) and result.has(line))
+    }
+  }
+
   match current.phase {
     :idle => ["idle"]
     :halted(at) => ["halted {at.name} {at.km}"] + attendance_lines(current.riders)
