@@ -22,6 +22,7 @@ None.
 16. **`STATUS` never disagrees with `ROUTE`** about where the halt is or how long the leg is.
 17. **However the route is changed, no leg ends further from a bike's last `REFUEL` or `GAUGE` than that fuel goes,** less its reserve, by what `ROUTE` shows.
 18. **Undoing a `KM` at once always succeeds,** and restores every bike's fuel that's still known.
+19. **If `STATUS` on a leg has no warning that names a rider on it, their bike can finish.** It reaches the next pump or the finish on its recorded fuel, and crosses each later gap on a full tank.
 
 ## Other rules
 - A group has six riders at most, unless the captain sets another size from 2 to 20. One rider can't be both its front and its rear, so a lone rider can't depart, and with `GROUPSIZE 2` neither can an odd number.
@@ -34,7 +35,7 @@ None.
 - The convoy never goes back beyond the stop that it left. To undo a roll call at the wrong stop, account for everyone, `FINISH`, and start again at the right one.
 - A new tour calls everyone on the roster, including those who withdrew from the last. Sightings are kept from tour to tour.
 - The sighting that was reported last is the one in a `missing` line. Answering a roll call and departing both count as being seen at that stop.
-- While the convoy is riding, the roster, the teams, the group size, attendance and fuel can't change, even by `SEEN`, except that `KM` counts fuel again. The route can change, and if the leg's end is left without fuel, `STATUS` and the reply to each change warn of it. `STATUS` then measures the gap from the last pump before it, or from the leg's start.
+- While the convoy is riding, the roster, the teams, the group size, attendance and fuel can't change, even by `SEEN`, except that `KM` counts fuel again. The route can change, and if the leg's end is left without fuel, `STATUS` and the reply to each change warn of it.
 - The stop where the convoy is halted, and the two ends of its leg, can't be removed. A rider's `SEEN` on a leg frees the stop of their last reading only at the next roll call, when their fuel becomes unknown.
 - `KM` is refused as `out-of-range` only if it has no other fault. Its `short` lines give each bike's fuel at the leg's start, as the correction would have left it.
 - No two stops share a name or a km, and no two riders share a name. A reserve is less than its bike's range.

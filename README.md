@@ -84,6 +84,12 @@ A `HERE` may be a mistake. So if a missing rider's latest sighting is a `HERE` o
 
 The server only knows what it's told. A detour that nobody reports, or turning back to a stop partway along the leg, still needs `GAUGE`.
 
+### Warnings
+`PLAN`, `DEPART` and `STATUS` on a leg warn of the first gap between pumps that each bike can't cross with its reserve left over. The stretch from the leg's start to the next pump, or the finish, is judged by the bike's fuel at the leg's start, and later ones by a full tank. So send `STATUS` after a pump turns out dry:
+
+    warning parigi has no fuel, so halt sooner if you can and plan again
+    warning budi can't cover the 155 km from toboli to poso with fuel 115
+
 ### Correcting a stop
 `KM` works between tours, at a halt and on a leg. A roll call stays open, and a leg keeps its stops and its groups. A km at or past a neighbouring stop is `ERR out-of-order`.
 
@@ -146,7 +152,7 @@ The proofs cover what a command does to the tour, on a server that began with no
 - During a tour, a bike's known fuel is exactly its last `REFUEL` or `GAUGE`, less the route's distance from there to the latest halt. `KM` makes it unknown only if that's below zero, and never makes unknown fuel known.
 - Undoing a `KM` at once is never refused, and restores every bike's fuel that's still known.
 - At departure, a leg ends at a pump or the finish, and at the furthest one that every bike can reach.
-- The search for a later gap finds the first one that a bike can't cross on a full tank, and finds none if there's none. If a leg has no such warning, every bike on it can get from pump to pump until the finish, starting with a full tank. The warnings' words, and which replies have them, are only tested.
+- On a leg, `STATUS` has a warning that names each rider on it whose bike can't get from pump to pump until the finish, starting on its recorded fuel. The search finds the first gap that a bike can't cross, and finds none if there's none. The rest of a warning's words, and that `PLAN` and `DEPART` give it too, are only tested.
 
 **Leaving, and the route**
 - `DEPART` is refused only if no roll call is open, someone is missing, nobody is present, no pump or finish ahead is known to be in every bike's reach, too few riders are qualified, or no way of putting everyone in small, well-led groups gives each team its own. `KEEP` is refused just when `DEPART` would be.

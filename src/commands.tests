@@ -130,16 +130,19 @@ fn Model.dry_warning(self) -> List<Text> {
   ["warning {@name_at(to)} has no fuel, so halt sooner if you can and plan again"]
 }
 
-// Sets out with a full tank and rides a kilometre at a time, filling up only where there's a pump.
+// Sets out with the fuel that it has and rides a kilometre at a time, filling up at each pump.
 fn Model.gap_warning(self, member: Member) -> Text? {
-  var filled_at = @km
+  var left_at = @km, dry = member.runs_dry_at else panic("nobody departs with unknown fuel")
   for km in @km + 1..=try @kms.last() {
     if not @can_end_at(km) { continue }
-    if km + member.reserve > filled_at + member.range {
-      return "warning {member.name} can't cover the {km - filled_at} km from {@name_at(filled_at)} to {@name_at(km)} on a full tank"
+    if km + member.reserve > dry {
+      fuel = dry - left_at
+      tank: Text = if fuel == member.range { "on a full tank" } else { "with fuel {fuel}" }
+      return "warning {member.name} can't cover the {km - left_at} km from {@name_at(left_at)} to {@name_at(km)} {tank}"
     }
 
-    filled_at = km
+    left_at = km
+    dry = km + member.range
   }
 
   none
@@ -675,6 +678,9 @@ test "random tours agree with the model" {
       if step.code == "OK" and not model.teams.is_empty() { tried.increment("{verb} with teams") }
       if reply.contains("\nearlier ") { tried.increment("{verb} gives an earlier place") }
       if reply.contains(" on a full tank") { tried.increment("{verb} warns of a gap") }
+      if model.is_riding() and send(edit tour, "STATUS").contains(" with fuel ") {
+        tried.increment("STATUS warns of a tank that isn't full")
+      }
     }
   }
 
@@ -716,6 +722,7 @@ const steps_to_try: List<Text> = [
   "FINISH missing",
   "FINISH gives an earlier place",
   "DEPART warns of a gap",
+  "STATUS warns of a tank that isn't full",
   "PUMP warns of a dry stop",
   "STOP warns of a dry stop",
   "STOP OK at a halt",

@@ -1,6 +1,6 @@
 // Chooses how far the convoy rides before it has to stop for fuel.
 import ./refusal { Refusal }
-import ./riders { Bike, Rider }
+import ./riders { Rider }
 import ./route { Place, Route, Stop }
 import ./values { Km, Name }
 
@@ -67,14 +67,6 @@ pub fn check_in_range(from: Place, to: Place, convoy: Map<Name, Rider>) {
 // A stretch of the route with no pump along it.
 pub data Gap { from: Place, to: Place }
 
-// Whether a bike that fills up at `from`, and at every pump after it, has the range for the last
-// stretch to this stop.
-spec fn can_hop_to(stops: [Stop], from: Km, bike: Bike, stop: Stop) -> Bool {
-  stop.km - from + bike.reserve <= bike.range or any pump in stops {
-    pump.has_fuel and pump.km < stop.km and stop.km - pump.km + bike.reserve <= bike.range
-  }
-}
-
 // Whether a bike gets to this stop on the fuel that it has at `from`, or on a full tank from a pump
 // on the way.
 spec fn can_reach(stops: [Stop], from: Km, rider: Rider, stop: Stop) -> Bool {
@@ -92,14 +84,19 @@ pub spec fn can_finish(stops: [Stop], from: Km, rider: Rider) -> Bool {
   }
 }
 
-// Returns the first gap after `from` that the bike can't cross even on a full tank.
-pub fn first_gap_beyond_range(route: Route, from: Place, bike: Bike) -> Gap? {
+// Returns the first gap that the bike can't cross. It leaves `from` on its recorded fuel, and each
+// later pump with a full tank.
+pub fn first_gap_beyond_range(route: Route, from: Place, rider: Rider) -> Gap? {
   // **No false alarm.** The gap is too long for the bike, and there's no pump inside it.
   claim if result is some(gap) {
     (gap.from == from or route.has_place(gap.from))
       and route.has_place(gap.to)
       and from.km <= gap.from.km
-      and gap.to.km - gap.from.km + bike.reserve > bike.range
+      and if gap.from.km == from.km {
+        not can_ride(rider, gap.to.km - from.km)
+      } else {
+        gap.to.km - gap.from.km + rider.bike.reserve > rider.bike.range
+      }
       and every stop in route.stops { not (stop.has_fuel and gap.from.km < stop.km < gap.to.km) }
   }
 
@@ -115,7 +112,7 @@ pub fn first_gap_beyond_range(route: Route, from: Place, bike: Bike) -> Gap? {
   claim every stop in route.stops {
     if can_end_leg(route.stops, from.km, stop)
         and not (result is some(gap) and gap.from.km < stop.km) {
-      can_hop_to(route.stops, from.km, bike, stop)
+      can_reach(route.stops, from.km, rider, stop)
     }
   }
 
@@ -127,12 +124,16 @@ pub fn first_gap_beyond_range(route: Route, from: Place, bike: Bike) -> Gap? {
 
   for at, stop in ends {
     invariant previous == if at == 0 { from } else { ends[at - 1].place() }
-    invariant every done in ends[..at] { can_hop_to(route.stops, from.km, bike, done) }
+    invariant every done in ends[..at] { can_reach(route.stops, from.km, rider, done) }
 
-    if stop.km - previous.km > bike.range - bike.reserve {
-      return Gap { from: previous, to: stop.place() }
+    distance = stop.km - previous.km
+    can_cross = if at == 0 {
+      has_fuel_for(rider, distance)
+    } else {
+      distance <= rider.bike.range - rider.bike.reserve
     }
 
+    if not can_cross { return Gap { from: previous, to: stop.place() } }
     previous = stop.place()
   }
 

@@ -166,9 +166,11 @@ fn gap_warning(road: Route, from: Place, name: Name, rider: Rider) -> Text? {
   claim (result is none) == fuel.can_finish(road.stops, from.km, rider)
   claim if result is some(line) { line.starts_with("warning {name} can't cover the ") }
 
-  gap = try fuel.first_gap_beyond_range(road, from, rider.bike)
+  gap = try fuel.first_gap_beyond_range(road, from, rider)
   distance = gap.to.km - gap.from.km
-  "warning {name} can't cover the {distance} km from {gap.from.name} to {gap.to.name} on a full tank"
+  is_full = gap.from != from or rider.fuel == rider.bike.range
+  tank: Text = if is_full { "on a full tank" } else { "with {fuel_words(rider)}" }
+  "warning {name} can't cover the {distance} km from {gap.from.name} to {gap.to.name} {tank}"
 }
 
 pub fn status_lines(current: Tour) -> List<Text> {

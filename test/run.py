@@ -147,6 +147,17 @@ with Server() as server:
     for_everyone(captain, "REFUEL")
     check_teams(captain)
 
+    captain.ok(f"GAUGE {RIDERS[0]} 449")
+    captain.ok("DEPART")
+    captain.ok(f"PUMP {STOPS[3]} dry")
+    gap = f" can't cover the 401 km from {STOPS[2]} to {STOPS[4]} "
+    tanks = [line.split(gap)[1] for line in captain.ok("STATUS") if gap in line]
+    assert tanks == ["with fuel 449"] + ["on a full tank"] * 499
+    captain.ok(f"PUMP {STOPS[3]} fuel")
+    captain.ok(f"ROLLCALL {STOPS[2]}")
+    for verb in ["HERE", "REFUEL"]:
+        for_everyone(captain, verb)
+
     captain.ok("DEPART")
     captain.ok(f"ROLLCALL {STOPS[3]}")
     for_everyone(captain, "HERE")
