@@ -345,6 +345,16 @@ test "a present rider who is seen at any place has to answer again" {
   expect send(edit tour, "DEPART") == "leg parigi poso 135 finish\ngroup 1 ayu citra budi\nOK"
 }
 
+test "a blank Braille cell or an annotation mark doesn't erase a sighting" {
+  var tour = on_first_leg()
+  send_all(edit tour, ["SEEN budi Kebun Kopi", "ROLLCALL parigi", "HERE ayu citra"])
+  blank = each("\u{2800}", "\u{fff9}", "\u{fffa} \u{fffb}\u{3164}")
+  expect outcome(edit tour, "{each("SEEN", "EXCUSE", "WITHDRAW")} budi {blank}") == "bad-value"
+  expect send(edit tour, "MISSING")
+    == "missing budi seen 1970-01-01T00:00:00.000Z at Kebun Kopi\nOK"
+  send_all(edit tour, ["SEEN budi \u{2800}warung", "SEEN budi \u{2800} warung"])
+}
+
 test "a sighting leaves an excused or withdrawn rider accounted for" {
   var tour = on_first_leg()
   mark = each("EXCUSE citra flat tyre", "WITHDRAW citra flat tyre")
