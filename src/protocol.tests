@@ -47,15 +47,28 @@ fn chars_with(property: Str) -> List<Char> {
   ranges = unicode.property_ranges(property) else panic("Unicode has no such property")
   var chars = List<Char>()
   for range in ranges.chunks(2) {
-    for code in range[0]..=range[1] { chars.push(Char(u32(code))) }
+    for code in range[0]..=range[1] {
+      if Char.of(u32(code)) is some(c) { chars.push(c) }
+    }
   }
 
   chars
 }
 
+// A format character draws nothing, unless it's part of some script or a sign that spans a number.
+// A Braille cell has a dot for each bit of its code's low byte.
+fn inkless_chars() -> List<Char> {
+  signs = chars_with("Prepended_Concatenation_Mark")
+  common = Set.of(chars_with("Script=Common"))
+  chars_with("White_Space")
+    + chars_with("Default_Ignorable_Code_Point")
+    + chars_with("Format").filter(c => common.has(c) and not signs.has(c))
+    + chars_with("Script=Braille").filter(cell => Int(cell) % 256 == 0)
+}
+
 test "a place or a reason is accepted only if there's something in it to see" {
   start = "{each("SEEN", "EXCUSE", "WITHDRAW")} budi"
-  for blank in chars_with("White_Space") + chars_with("Default_Ignorable_Code_Point") {
+  for blank in inkless_chars() {
     expect parse("{start} {blank}") fails _
     expect parse("{start} {blank} \u{a0}{blank}\u{200b}") fails _
     if not blank.is_unsafe_to_print() {
@@ -63,6 +76,14 @@ test "a place or a reason is accepted only if there's something in it to see" {
         expect parse("{start} {blank}{mark}{blank}") is :command(_)
       }
     }
+  }
+}
+
+test "any other character that's safe to print will do as a place" {
+  inkless = Set.of(inkless_chars())
+  for c in chars_with("Assigned") {
+    if inkless.has(c) or c.is_unsafe_to_print() { continue }
+    expect parse("SEEN budi {c}") is :command(_)
   }
 }
 
