@@ -1,5 +1,4 @@
 // Parses a line into a request. README.md describes the commands.
-import unicode
 import ./groups { GroupSize }
 import ./refusal { Refusal }
 import ./riders { Attendance, Bike, Skill }
@@ -132,7 +131,7 @@ fn parse_team(words: [Str]) -> Team {
 
 fn parse_note(words: [Str]) -> Note {
   text = words.join(" ")
-  if text.char_list().all(c => c.is_space() or unicode.is_default_ignorable(c)) {
+  if text.char_list().all(values.is_blank) {
     fail Refusal.bad_value("a place or a reason that isn't blank")
   }
 

@@ -784,3 +784,23 @@ test "saved fuel isn't counted from a stop that was added again past the halt" {
   send_all(edit tour, ["KM parigi 49", "UNSTOP palu"])
   expect fuel_shown(edit tour) == ["275", "155"]
 }
+
+// Another in that layout, with a place and two reasons that would now be refused.
+const tour_with_odd_notes: List<Text> = [
+  "857c23048de19a2bb678e80681cea3a103df30918cb9b84470616c75010081e15860664361797589160d231a1035",
+  "e576ea820cb877d208e22df000c0d9ecc0f3b4e00082d8c62afa0043e2a080e082623c0ef6181e192c01e0446275",
+  "646989160d231a1035e576ea820cb877d208e22df000c0d9ecc110e143efbfb9e000e0e082623c0ef61418b4e045",
+  "636974726189160d231a1035e576ea820cb877d208e22df000c0d9ecc19661486275646920696c6ce000e0e08262",
+  "3c0ef6181e190401e0c1f6fc82df30b9b84470616c7500",
+]
+
+test "saved places and reasons stand, even if they would now be refused" {
+  var tour = open_saved(tour_with_odd_notes)
+  expect send(edit tour, "STATUS") == """
+    halted palu 0
+    missing ayu seen 1970-01-01T00:00:00.000Z at \u{2800}
+    excused budi \u{fff9}
+    withdrawn citra budi ill
+    OK
+    """
+}

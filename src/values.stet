@@ -1,5 +1,6 @@
 // Names, notes and distances. Each one's range is part of its type, so it's checked once, where
 // it's read from a request or from the disk.
+import unicode
 
 pub const max_km = 100_000
 pub const max_name_size = 32
@@ -19,4 +20,10 @@ pub type Note = Text where is_note(it)
 
 fn is_note(text: Str) -> Bool {
   1 <= text.size <= max_note_size and text.char_list().all(c => not c.is_unsafe_to_print())
+}
+
+// Whether a character shows nothing. That includes the empty Braille cell and the annotation marks.
+// Note doesn't rule out a blank text, since an older version may have saved one.
+pub fn is_blank(c: Char) -> Bool {
+  c.is_space() or unicode.is_default_ignorable(c) or c is '\u{2800}' | '\u{fff9}'..='\u{fffb}'
 }
