@@ -355,6 +355,26 @@ test "a blank Braille cell or an annotation mark doesn't erase a sighting" {
   send_all(edit tour, ["SEEN budi \u{2800}warung", "SEEN budi \u{2800} warung"])
 }
 
+test "a second rider's name isn't taken for a place or a reason" {
+  var tour = on_first_leg()
+  expect outcome(edit tour, "EXCUSE citra budi flat tyre") == "no-roll-call"
+  expect outcome(edit tour, "SEEN dewi budi tyre shop") == "no-such-rider"
+  send_all(edit tour, ["ROLLCALL parigi", "HERE ayu budi citra"])
+  for line in ["SEEN citra budi tyre shop", "EXCUSE citra BUDI flat tyre", "WITHDRAW citra ayu"] {
+    reply = send(edit tour, line)
+    expect reply.starts_with("ERR bad-value ") and reply.contains("send one line for each rider")
+  }
+
+  expect fuel_shown(edit tour) == ["215", "95", "175"]
+  expect send(edit tour, "SEEN citra bengkel Budi Motor")
+    == "missing citra seen 1970-01-01T00:00:00.000Z at bengkel Budi Motor\nOK"
+  send_all(edit tour, [
+    "SEEN citra Citra Hotel",
+    "SEEN citra Dewi Motor",
+    "SEEN citra Budi's house",
+  ])
+}
+
 test "a sighting leaves an excused or withdrawn rider accounted for" {
   var tour = on_first_leg()
   mark = each("EXCUSE citra flat tyre", "WITHDRAW citra flat tyre")
