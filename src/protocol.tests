@@ -1,5 +1,5 @@
 import unicode
-import ./helpers { outcome, send, tour_after }
+import ./helpers { club_after, outcome, send, send_all, tour_after }
 
 test "a malformed request is told what's wrong" {
   var tour = tour_after([])
@@ -84,6 +84,20 @@ test "any other character that's safe to print will do as a place" {
   for c in chars_with("Assigned") {
     if inkless.has(c) or c.is_unsafe_to_print() { continue }
     expect parse("SEEN budi {c}") is :command(_)
+  }
+}
+
+test "a line that begins with two riders is refused, or does what a line for each would" {
+  start =
+    club_after(each(["PLAN"], ["EXCUSE budi late"], ["WITHDRAW budi ill"], ["DEPART"], ["FINISH"]))
+  second = each("budi", "BuDI", "\u{200b}budi", "\u{2800} budi")
+  rest = each("", " 100", " 200 20", " tyre shop", "\tlate", "\u{a0}late")
+  for verb in Verb.all {
+    if verb is :team { continue }  // It's about the riders together.
+    var together = copy start, apart = copy start
+    if outcome(edit together, "{verb.name} citra {second}{rest}") != "OK" { continue }
+    send_all(edit apart, ["{verb.name} citra{rest}", "{verb.name} budi{rest}"])
+    expect together == apart
   }
 }
 
