@@ -45,7 +45,8 @@ None.
 - An `ERR unled` has no `needs` line for a group of free riders, so it may have only `spare` lines.
 - A team that's named again by `TEAM` becomes the newest. `KEEP` leaves every rider who isn't present without a team.
 - `TEAM` is refused for its form, such as a repeated name, before `riding`, and for that before an unknown name. `UNTEAM` may repeat a name.
-- A place or a reason has to have something visible in it. Spaces, Unicode's default-ignorable characters, U+2800 and U+FFF9 to U+FFFB are blank. A blank one that's already saved stands. `EXCUSE` and `WITHDRAW` take one rider, so a second name is read as the reason.
+- A place or a reason has to have something visible in it. Spaces, Unicode's default-ignorable characters, U+2800 and U+FFF9 to U+FFFB are blank. A blank one that's already saved stands.
+- The first word of a place or a reason is its first run of characters that aren't blank. Punctuation is part of it, so `budi,` and `Budi's` don't name a rider.
 - The limits are 500 riders, 500 stops, 100,000 km, 32 bytes for a name, 200 for a place or a reason, and 4,096 for a line.
 - In a tour that was saved before rules 9 to 11, the marks and fuel stand as they were recorded, and the rules apply to what's sent from then on. A sighting from before then doesn't count as a `HERE`, so it has no `earlier` line, and the next `HERE` makes it one, even at the same roll call.
 - Fuel that was saved before there was a `KM` may have been recorded at any stop so far. Until that bike's next `REFUEL` or `GAUGE`, it drops by as much as `KM` moves the latest halt forward, or an earlier stop back.

@@ -77,6 +77,8 @@ Distances and fuel are in whole kilometres. A name is the letters a to z, in eit
 | `MISSING` | Lists the riders who haven't answered this roll call, and where each was last seen |
 | `STATUS`, `ROUTE`, `ROSTER`, `HELP` | Show the halt or leg with everyone's attendance and fuel, the stops, the riders, and these forms |
 
+`SEEN`, `EXCUSE` and `WITHDRAW` take one rider, so send one line for each. They're `ERR bad-value` if the first word of the place or reason names another rider on the roster, in either case, and there's no other fault. Only that word is checked, so a place such as Budi Motor needs a word before it, as in `SEEN citra bengkel Budi Motor`.
+
 A `HERE` may be a mistake. So if a missing rider's latest sighting is a `HERE` of this tour, every reply that lists them also gives their last sighting that wasn't a `HERE` at that same roll call, if they have one:
 
     missing citra seen 2027-01-07T03:10:44.087Z at parigi
@@ -177,6 +179,6 @@ The proofs take the libraries' word that the store syncs a change before it hand
 - Rules 3 to 5 for teams. Random convoys are judged by a slow model that tries every way to fill the ends.
 - That a list of riders with one wrong name changes nothing, nor does giving a stop the km that it has, and that the other commands are accepted when they should be.
 - That confirmed changes survive a crash or a power failure, that nobody sees a change before it's saved, and that captains who act at once don't lose each other's changes.
-- That a stranger's reply doesn't depend on the tour, that a blank note is refused, that a reply doesn't wait for later requests, and the limits on a line's length and on silence.
+- That a stranger's reply doesn't depend on the tour, that a place or a reason is refused if it's blank or begins with another rider's name, that a reply doesn't wait for later requests, and the limits on a line's length and on silence.
 - That a tour in an older layout opens with no teams and carries on, and how `KM` and `UNSTOP` treat the fuel that it recorded.
 - A tour of 500 riders, 250 teams and 500 stops, on the built server.

@@ -423,7 +423,11 @@ fn Model.mark(edit self, names: [Text], answer: Answer) -> Step {
 }
 
 fn Model.see(edit self, name: Str, place: Str) -> Step {
-  code = verdict([(not @has_member(name), "no-such-rider")])
+  word = place.cut(' ').0.lower_ascii()
+  code = verdict([
+    (not @has_member(name), "no-such-rider"),
+    (word != name and @has_member(word), "bad-value"),
+  ])
   step = @step("SEEN {name} {place}", code)
   if code != "OK" { return step }
   report = @seen_at(place)
@@ -625,7 +629,7 @@ fn Model.random_step(edit self, edit rng: random.Rng, planned: Stage?) -> Step {
   name = @random_name(edit rng)
   var names: List<Text> = [name]
   while rng.below(2) == 0 { names.push(@random_name(edit rng)) }
-  match rng.below(29) {
+  match rng.below(30) {
     0 => @mark(names, :unheard)
     1 => @mark([name], :excused)
     2 => @mark([name], :withdrawn)
@@ -634,6 +638,7 @@ fn Model.random_step(edit self, edit rng: random.Rng, planned: Stage?) -> Step {
     15..=22 => @refuel(names)
     23..=26 => @gauge(name, rng.below(25))
     27 => @call_the_roll(@random_km(edit rng))
+    28 => @see(name, "R{rng.below(8)} Motor")
     else => @finish()
   }
 }
@@ -712,6 +717,9 @@ const steps_to_try: List<Text> = [
   "SEEN OK on a leg",
   "SEEN OK at a halt",
   "SEEN OK for a present rider",
+  "SEEN bad-value between tours",
+  "SEEN bad-value at a halt",
+  "SEEN bad-value on a leg",
   "ROLLCALL OK past the leg's end",
   "ROLLCALL OK past an empty tank",
   "ROLLCALL OK after turning back",

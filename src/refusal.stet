@@ -7,6 +7,7 @@ pub type Refusal =
   | unknown_command
   | usage(form: Text)
   | bad_value(expected: Text)
+  | second_rider(Name)
   | stop_exists(Name)
   | no_such_stop(Name)
   | out_of_order(neighbour: Name, km: Km)

@@ -21,6 +21,7 @@ pub fn refused(refusal: Refusal) -> Text {
     :unknown_command => error("unknown-command", "try HELP")
     :usage(form) => error("usage", form)
     :bad_value(expected) => error("bad-value", "expected {expected}")
+    :second_rider(name) => error("bad-value", "{name} is a rider, so send one line for each rider")
     :stop_exists(name) => error("stop-exists", "{name} already has that name or km")
     :no_such_stop(name) => error("no-such-stop", "{name} isn't on the route")
     :out_of_order(neighbour, km) =>

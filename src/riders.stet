@@ -16,6 +16,13 @@ pub table Skill | can_lead: Bool | can_sweep: Bool {
 // An excuse lasts for one halt, and a withdrawal for the rest of the tour.
 pub type Attendance = missing | present | excused(reason: Note) | withdrawn(reason: Note)
 
+pub fn Attendance.reason(self) -> Note? {
+  match self {
+    :excused(reason) | :withdrawn(reason) => reason
+    :missing | :present => none
+  }
+}
+
 pub data Sighting { place: Text, time: Moment }
 
 // A REFUEL or a GAUGE, which said how far a bike could go from a stop.

@@ -522,8 +522,21 @@ pub fn Tour.open_roll_call(edit self, stop_name: Name) {
   }
 }
 
+// A place or a reason that begins with another rider's name was probably meant for them both.
+pub fn Tour.second_rider(self, name: Name, note: Note) -> Name? {
+  other = try values.leading_name(note)
+  if other != name and @riders.has(other) { other } else { none }
+}
+
+fn Tour.check_one_rider(self, name: Name, note: Note) {
+  if @second_rider(name, note) is some(other) { fail Refusal.second_rider(other) }
+}
+
 pub fn Tour.mark(edit self, name: Name, attendance: Attendance, now: Moment) {
-  claim succeeds == (old @phase is :halted(_) and (old @riders).has(name))
+  claim succeeds
+    == (old @phase is :halted(_)
+      and (old @riders).has(name)
+      and if attendance.reason() is some(reason) { (old self).second_rider(name, reason) is none })
   claim if succeeds {
     @riders.get(name) is some(rider) and rider.attendance == attendance
   }
@@ -542,6 +555,7 @@ pub fn Tour.mark(edit self, name: Name, attendance: Attendance, now: Moment) {
 
   at = @halt()
   @check_on_roster(name)
+  if attendance.reason() is some(reason) { @check_one_rider(name, reason) }
   edit rider = @riders[name]
   rider.attendance = attendance
   if attendance is :present {
@@ -555,7 +569,7 @@ pub fn Tour.mark(edit self, name: Name, attendance: Attendance, now: Moment) {
 // in doubt, and one who was present at a halt has to answer again. Returns whether it made them
 // missing.
 pub fn Tour.record_sighting(edit self, name: Name, place: Note, now: Moment) -> Bool {
-  claim succeeds == (old @riders).has(name)
+  claim succeeds == ((old @riders).has(name) and (old self).second_rider(name, place) is none)
   claim differs_only_at(old @riders, @riders, name)
   claim if succeeds {
     result == (@phase is :halted(_) and (old @riders)[name].attendance is :present)
@@ -574,6 +588,7 @@ pub fn Tour.record_sighting(edit self, name: Name, place: Note, now: Moment) -> 
   }
 
   @check_on_roster(name)
+  @check_one_rider(name, place)
   edit rider = @riders[name]
   rider.see(Sighting { place, time: now })
   if @phase is :riding(_) { rider.may_have_detoured = true } else { rider.fuel = none }

@@ -27,3 +27,9 @@ fn is_note(text: Str) -> Bool {
 pub fn is_blank(c: Char) -> Bool {
   c.is_space() or unicode.is_default_ignorable(c) or c is '\u{2800}' | '\u{fff9}'..='\u{fffb}'
 }
+
+// The note's first word, if it could be a name. Any blank ends a word, as a space does.
+pub fn leading_name(note: Note) -> Name? {
+  word = try unicode.split_where(note, is_blank).first_where(part => not part.is_empty())
+  Name.of(word.lower_ascii())
+}
