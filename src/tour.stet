@@ -191,7 +191,11 @@ pub spec fn Tour.can_remove(self, name: Name) -> Bool {
     and if @phase.latest_halt() is some(halt) {
       halt.name != name
         and not (@phase is :riding(leg) and leg.to.name == name)
-        and every _, rider in @riders { rider.counted_from() != name }
+        and every _, rider in @riders {
+          if rider.fuel is not none and rider.last_reading is some(reading) {
+            reading.at.name != name or reading.was_stop_removed
+          }
+        }
     }
 }
 
