@@ -1,7 +1,7 @@
 # Notes
 
 ## Open questions about the spec
-None.
+- **Should a name with punctuation after it count as a second rider?** `SEEN citra budi, tyre shop` is accepted, since `budi,` isn't a name, so budi stays present. Ignoring punctuation would catch that, but would also refuse `Budi's house`.
 
 ## Rules that must always hold
 1. **Nobody is left behind.** The convoy doesn't depart, and the tour doesn't end, until every rider is present or explicitly accounted for. Only the captain's word does that.
@@ -46,9 +46,9 @@ None.
 - A team that's named again by `TEAM` becomes the newest. `KEEP` leaves every rider who isn't present without a team.
 - `TEAM` is refused for its form, such as a repeated name, before `riding`, and for that before an unknown name. `UNTEAM` may repeat a name.
 - A place or a reason has to have something visible in it. Spaces, Unicode's default-ignorable characters, U+2800 and U+FFF9 to U+FFFB are blank. A blank one that's already saved stands.
-- The first word of a place or a reason is its first run of characters that aren't blank. Punctuation is part of it, so `budi,` and `Budi's` don't name a rider.
+- The first word of a place or a reason is its first run of characters that aren't blank. Punctuation is part of it.
 - The limits are 500 riders, 500 stops, 100,000 km, 32 bytes for a name, 200 for a place or a reason, and 4,096 for a line.
 - In a tour that was saved before rules 9 to 11, the marks and fuel stand as they were recorded, and the rules apply to what's sent from then on. A sighting from before then doesn't count as a `HERE`, so it has no `earlier` line, and the next `HERE` makes it one, even at the same roll call.
 - Fuel that was saved before there was a `KM` may have been recorded at any stop so far. Until that bike's next `REFUEL` or `GAUGE`, it drops by as much as `KM` moves the latest halt forward, or an earlier stop back.
-- Rules 17 and 18 don't cover fuel that was saved before them. If its stop had been removed, that counts at the km that it last had. Until the bike's next `REFUEL` or `GAUGE`, such fuel never rises and keeps no stop in use, even one that's added again. The same goes for fuel with no recorded stop. Other saved fuel stands until the next `KM` of any stop, which counts it afresh.
+- Rules 17 and 18 don't cover fuel that was saved before them. If its stop wasn't recorded or had been removed, it never rises and keeps no stop in use, even one that's added again, until the bike's next `REFUEL` or `GAUGE`. A removed stop counts at the km that it last had. Other saved fuel stands until the next `KM` of any stop, which counts it afresh.
 - A connection is closed after a failed sign-in, a line that's too long or takes over a minute to arrive, or 30 minutes of silence. Once a captain has signed in, a typo doesn't close it.

@@ -8,7 +8,7 @@ A TCP server that takes a motorbike club through roll calls and departures. The 
     export TOKEN=$(openssl rand -hex 16); echo $TOKEN
     CAPTAINS=ayu:$TOKEN tmp/main --listen 127.0.0.1:7000 --data data
 
-`CAPTAINS` is a list of `name:token` pairs, with commas between them. A token can't contain a space. The tour is saved in the `--data` folder. Connections aren't encrypted, so reach the server through a VPN or an SSH tunnel.
+`CAPTAINS` is a list of `name:token` pairs, with commas between them. A token can't contain a space. The tour is saved in the `--data` folder. Copy that before an upgrade, since an older build may not open it afterwards. Connections aren't encrypted, so reach the server through a VPN or an SSH tunnel.
 
 Connect with `nc 127.0.0.1 7000`, and send `AUTH` and your token. Below, `>` marks what you send, and a plain `OK` in reply is left out.
 
