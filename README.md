@@ -67,7 +67,7 @@ Distances and fuel are in whole kilometres. A name is the letters a to z, in eit
 | `ROLLCALL stop` | Opens the roll call where the convoy has halted. The first one starts the tour. One at the stop that the convoy left makes everyone's fuel unknown |
 | `HERE rider...`, `ABSENT rider...` | Marks riders as present, or as missing again |
 | `EXCUSE rider reason` | Accounts for a rider who won't ride this leg. They're called again at the next halt |
-| `WITHDRAW rider reason` | Accounts for a rider for the rest of the tour. `HERE` brings them back |
+| `WITHDRAW rider reason` | Accounts for a rider for the rest of the tour. `HERE`, `EXCUSE` and `ABSENT` each end the withdrawal |
 | `SEEN rider place` | Records where a rider was last seen, at any time. Their fuel becomes unknown: at once at a halt, and from the next roll call on a leg. At a halt, a present rider becomes missing again, whatever the place, and the reply has their `missing` line |
 | `REFUEL rider...` | Records full tanks from this stop's pump |
 | `GAUGE rider km` | Records how far a bike can go now, reserve included. Use it after a part fill, a jerrycan or a detour |
@@ -77,7 +77,7 @@ Distances and fuel are in whole kilometres. A name is the letters a to z, in eit
 | `MISSING` | Lists the riders who haven't answered this roll call, and where each was last seen |
 | `STATUS`, `ROUTE`, `ROSTER`, `HELP` | Show the halt or leg with everyone's attendance and fuel, the stops, the riders, and these forms |
 
-`SEEN`, `EXCUSE` and `WITHDRAW` take one rider, so send one line for each. They're `ERR bad-value` if the first word of the place or reason names another rider on the roster, in either case, and there's no other fault. Only that word is checked, so a place such as Budi Motor needs a word before it, as in `SEEN citra bengkel Budi Motor`.
+`SEEN`, `EXCUSE` and `WITHDRAW` take one rider, so send one line for each. They're `ERR bad-value` if the first word of the place or reason names another rider on the roster, in either case, and there's no other fault. Only that word is checked, so a place such as Budi Motor needs a word before it, as in `SEEN citra bengkel Budi Motor`. A name with punctuation after it isn't taken for a second rider, so `SEEN citra budi, tyre shop` is accepted, and records nothing about budi.
 
 A `HERE` may be a mistake. So if a missing rider's latest sighting is a `HERE` of this tour, every reply that lists them also gives their last sighting that wasn't a `HERE` at that same roll call, if they have one:
 
@@ -91,6 +91,13 @@ The server only knows what it's told. A detour that nobody reports, or turning b
 
     warning parigi has no fuel, so halt sooner if you can and plan again
     warning budi can't cover the 155 km from toboli to poso with fuel 115
+
+### A roll call at the wrong stop
+A roll call can't be moved or canceled, so end the tour and start it again:
+1. Account for everyone by `EXCUSE`, as in `EXCUSE citra wrong stop`. **Don't use `HERE` for this,** since it replaces a missing rider's real sighting with the wrong stop.
+2. Send `FINISH`, and then `ROLLCALL` at the right stop.
+
+The route, the roster, the teams and each rider's last sighting are kept. But it's a new tour, so send each `WITHDRAW` again, and a `REFUEL` or a `GAUGE` for every bike that rides on.
 
 ### Correcting a stop
 `KM` works between tours, at a halt and on a leg. A roll call stays open, and a leg keeps its stops and its groups. A km at or past a neighbouring stop is `ERR out-of-order`.
