@@ -1,12 +1,8 @@
-import ./riders { Bike, Skill }
+import ./helpers { convoy_of }
+import ./riders { Skill }
 
-// The riders are named r0, r1 and so on.
 fn crew_of(skills: [Skill]) -> Crew {
-  var convoy = Map<Name, Rider>()
-  for at, skill in skills {
-    convoy[Name("r{at}")] = Rider { bike: Bike { range: 200, reserve: 20 }, skill }
-  }
-
+  convoy = convoy_of(skills)
   Crew(convoy.keys(), convoy)
 }
 

@@ -1,14 +1,5 @@
-import ./riders { Bike, Skill }
-
-// The riders are named r0, r1 and so on.
-fn convoy_of(skills: [Skill]) -> Map<Name, Rider> {
-  var convoy = Map<Name, Rider>()
-  for at, skill in skills {
-    convoy[Name("r{at}")] = Rider { bike: Bike { range: 200, reserve: 20 }, skill }
-  }
-
-  convoy
-}
+import ./helpers { convoy_of }
+import ./riders { Skill }
 
 test "a rider who can take either end takes the one that needs them" {
   groups = form(convoy_of([:both, :front, :plain, :front, :plain, :rear, :plain]), 4)

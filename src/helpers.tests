@@ -1,8 +1,13 @@
-// Sends requests to a Tour as talk.stet does, but with no network and no disk.
+// What the tests share: ways to send requests, and the clubs that they begin with.
 import ./commands
 import ./protocol
 import ./replies
+import ./riders { Bike, Rider, Skill }
 import ./tour { Tour }
+import ./values { Name }
+
+// ## Requests
+// These go to a Tour as they do in talk.stet, but with no network and no disk.
 
 // Returns the reply without its last newline. A refused request's draft is discarded.
 pub fn send(edit tour: Tour, line: Str, now: Moment = Moment.epoch()) -> Text {
@@ -44,8 +49,27 @@ pub fn tour_after(lines: [Str]) -> Tour {
   tour
 }
 
+// ## Clubs
+
+pub const road_to_poso: List<Str> = [
+  "STOP palu 0 fuel",
+  "STOP toboli 65 dry",
+  "STOP parigi 85 fuel",
+  "STOP poso 220 fuel",
+]
+
+// These enter that route, with a front rider and a rear rider.
+pub const club_of_two: List<Str> =
+  road_to_poso + ["RIDER ayu 300 30 front", "RIDER budi 180 20 rear"]
+
+// These leave three riders fueled and ready to depart, and `first_leg` is the reply when they do.
+pub const club_of_three: List<Str> = club_of_two
+  + ["RIDER citra 260 30", "ROLLCALL palu", "HERE ayu budi citra", "REFUEL ayu budi citra"]
+
+pub const first_leg = "leg palu parigi 85 fuel\ngroup 1 ayu citra budi\nOK"
+
 // These leave eight riders fueled and ready to depart, in two groups.
-pub const club_of_eight: List<Text> = [
+pub const club_of_eight: List<Str> = [
   "STOP palu 0 fuel",
   "STOP parigi 85 fuel",
   "STOP poso 220 fuel",
@@ -63,9 +87,14 @@ pub const club_of_eight: List<Text> = [
   "REFUEL ayu budi citra dewi eko fajar gita hadi",
 ]
 
-pub fn club_after(lines: [Str]) -> Tour {
-  var tour = Tour()
-  for line in club_of_eight { send_all(edit tour, [line]) }
-  send_all(edit tour, lines)
-  tour
+pub fn club_after(lines: [Str]) -> Tour { tour_after(club_of_eight + lines) }
+
+// The riders are named r0, r1 and so on.
+pub fn convoy_of(skills: [Skill]) -> Map<Name, Rider> {
+  var convoy = Map<Name, Rider>()
+  for at, skill in skills {
+    convoy[Name("r{at}")] = Rider { bike: Bike { range: 200, reserve: 20 }, skill }
+  }
+
+  convoy
 }

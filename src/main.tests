@@ -4,7 +4,7 @@ import time
 import server/scenarios {
   checkpoint, power_loss, send_sigterm, set_disk_fault, start, wait, write_bytes,
 }
-import ./helpers { club_of_eight }
+import ./helpers { club_of_eight, club_of_three, first_leg }
 
 with scenarios
 
@@ -21,6 +21,64 @@ fn send(connection: Str, request: Str) -> Text {
 }
 
 fn sign_in(connection: Str) { expect send(connection, "AUTH {token}") == "OK" }
+
+// Sends requests that all have to get a plain OK.
+fn send_all(connection: Str, requests: [Str]) {
+  for request in requests { expect send(connection, request) == "OK" }
+}
+
+// Sends each request from a captain of its own, at the same time.
+fn send_together(requests: [Str]) -> List<Text> {
+  for at in 0..requests.size { sign_in("captain-{at}") }
+  simulate(only: [], () => tasks.map_index(requests.size, at => send("captain-{at}", requests[at])))
+}
+
+// Races two requests, once with each of them sent first. The replies are in the arguments' order.
+fn race(one: Str, other: Str) -> (Text, Text) {
+  requests: List<Str> = [one, other]
+  first = each(0, 1)
+  replies = send_together([requests[first], requests[1 - first]])
+  (replies[first], replies[1 - first])
+}
+
+// Cuts the power, starts the server again, and signs in on a new connection.
+fn reconnect_after_power_loss(connection: Str) {
+  power_loss()
+  start([])
+  sign_in(connection)
+}
+
+const departure = "leg palu poso 220 fuel\ngroup 1 ayu citra budi\nOK"
+
+// Leaves three riders fueled and ready for that departure. Budi has only 10 km to spare.
+fn prepare(connection: Str) {
+  sign_in(connection)
+  send_all(connection, [
+    "STOP palu 0 fuel",
+    "STOP poso 220 fuel",
+    "STOP tentena 275 dry",
+    "RIDER ayu 300 30 front",
+    "RIDER budi 250 20 rear",
+    "RIDER citra 260 30",
+    "ROLLCALL palu",
+    "HERE ayu budi citra",
+    "REFUEL ayu budi citra",
+  ])
+}
+
+// Leaves three riders on their way from palu to parigi, with full tanks.
+fn set_out(connection: Str) {
+  sign_in(connection)
+  send_all(connection, club_of_three)
+  expect send(connection, "DEPART") == first_leg
+}
+
+fn gather_club(connection: Str) {
+  sign_in(connection)
+  send_all(connection, club_of_eight)
+}
+
+// ## Connections
 
 test "a client without a captain's token is closed, and its later lines aren't run" {
   with_server(() => {
@@ -45,9 +103,7 @@ test "a stranger is told the same, whether or not there's a tour and a captain i
     without_tour = write_bytes("first stranger", lines, 10s)
 
     prepare("captain")
-    for request in ["ABSENT citra", "SEEN citra Kebun Kopi"] {
-      expect send("captain", request) == "OK"
-    }
+    send_all("captain", ["ABSENT citra", "SEEN citra Kebun Kopi"])
 
     with_tour = write_bytes("second stranger", lines, 10s)
     expect with_tour.bytes() == without_tour.bytes()
@@ -66,9 +122,7 @@ test "a confirmed stop survives a power failure" {
   with_server(() => {
     sign_in("before")
     expect send("before", "STOP palu 0 fuel") == "OK"
-    power_loss()
-    start([])
-    sign_in("after")
+    reconnect_after_power_loss("after")
     expect send("after", "ROUTE") == "stop palu 0 fuel\nOK"
   })
 }
@@ -76,9 +130,7 @@ test "a confirmed stop survives a power failure" {
 test "a list of arrivals with one wrong name records none of them" {
   with_server(() => {
     sign_in("captain")
-    for request in ["STOP palu 0 fuel", "RIDER ayu 300 30", "ROLLCALL palu"] {
-      expect send("captain", request) == "OK"
-    }
+    send_all("captain", ["STOP palu 0 fuel", "RIDER ayu 300 30", "ROLLCALL palu"])
 
     expect send("captain", "HERE ayu bdui") == "ERR no-such-rider bdui isn't on the roster"
     expect send("captain", "MISSING") == "missing ayu never seen\nOK"
@@ -88,9 +140,7 @@ test "a list of arrivals with one wrong name records none of them" {
 test "a sighting keeps the time at which it was reported" {
   with_server(() => {
     sign_in("captain")
-    for request in ["STOP palu 0 fuel", "RIDER ayu 300 30", "ROLLCALL palu"] {
-      expect send("captain", request) == "OK"
-    }
+    send_all("captain", ["STOP palu 0 fuel", "RIDER ayu 300 30", "ROLLCALL palu"])
 
     wait(1m)
     reported = Clock.now()
@@ -132,38 +182,12 @@ test "a shutdown doesn't wait for an idle client" {
   })
 }
 
-// ## Races and failures
-
-const departure = "leg palu poso 220 fuel\ngroup 1 ayu citra budi\nOK"
-
-// Leaves three riders fueled and ready to depart.
-fn prepare(connection: Str) {
-  sign_in(connection)
-  for request in [
-    "STOP palu 0 fuel",
-    "STOP poso 220 fuel",
-    "STOP tentena 275 dry",
-    "RIDER ayu 300 30 front",
-    "RIDER budi 250 20 rear",
-    "RIDER citra 260 30",
-    "ROLLCALL palu",
-    "HERE ayu budi citra",
-    "REFUEL ayu budi citra",
-  ] {
-    expect send(connection, request) == "OK"
-  }
-}
-
-// Sends each request from a captain of its own, at the same time.
-fn send_together(requests: [Str]) -> List<Text> {
-  for at in 0..requests.size { sign_in("captain-{at}") }
-  simulate(only: [], () => tasks.map_index(requests.size, at => send("captain-{at}", requests[at])))
-}
+// ## Roll calls and departures, in races and across restarts
 
 test "a list that's refused partway leaves no trace, even after a restart" {
   with_server(() => {
     prepare("before")
-    for request in ["GAUGE ayu 100", "EXCUSE citra late"] { expect send("before", request) == "OK" }
+    send_all("before", ["GAUGE ayu 100", "EXCUSE citra late"])
     status = send("before", "STATUS")
     (request, refusal) = each(
       ("HERE citra bdui", "ERR no-such-rider bdui isn't on the roster"),
@@ -173,9 +197,7 @@ test "a list that's refused partway leaves no trace, even after a restart" {
     expect send("before", request) == refusal
     expect send("before", "STATUS") == status
 
-    power_loss()
-    start([])
-    sign_in("after")
+    reconnect_after_power_loss("after")
     expect send("after", "STATUS") == status
   })
 }
@@ -211,10 +233,7 @@ test "bad news that races with a departure either stops it or is refused" {
 test "a sighting that races with a departure either stops it or is made on the leg" {
   with_server(() => {
     prepare("setup")
-    requests: List<Str> = ["DEPART", "SEEN citra hotel"]
-    first = each(0, 1)
-    replies = send_together([requests[first], requests[1 - first]])
-    (to_departure, to_sighting) = (replies[first], replies[1 - first])
+    (to_departure, to_sighting) = race("DEPART", "SEEN citra hotel")
     if to_sighting == "OK" {
       expect to_departure == departure
     } else {
@@ -241,35 +260,12 @@ test "a tour carries on after a power failure in the middle of a leg" {
     expect send("before", "SEEN citra Kebun Kopi") == "OK"
     status = send("before", "STATUS")
 
-    power_loss()
-    start([])
-    sign_in("after")
+    reconnect_after_power_loss("after")
     expect send("after", "STATUS") == status
-    for request in ["ROLLCALL poso", "HERE ayu budi"] { expect send("after", request) == "OK" }
+    send_all("after", ["ROLLCALL poso", "HERE ayu budi"])
     expect send("after", "MISSING").ends_with(" at Kebun Kopi\nOK")
     expect send("after", "STATUS").contains("present budi fuel 30\n")
   })
-}
-
-// Leaves three riders on their way from palu to parigi, with full tanks.
-fn set_out(connection: Str) {
-  sign_in(connection)
-  for request in [
-    "STOP palu 0 fuel",
-    "STOP toboli 65 dry",
-    "STOP parigi 85 fuel",
-    "STOP poso 220 fuel",
-    "RIDER ayu 300 30 front",
-    "RIDER budi 180 20 rear",
-    "RIDER citra 260 30",
-    "ROLLCALL palu",
-    "HERE ayu budi citra",
-    "REFUEL ayu budi citra",
-  ] {
-    expect send(connection, request) == "OK"
-  }
-
-  expect send(connection, "DEPART") == "leg palu parigi 85 fuel\ngroup 1 ayu citra budi\nOK"
 }
 
 test "a rider who is seen on a leg has unknown fuel at the next halt, even after a restart" {
@@ -279,12 +275,8 @@ test "a rider who is seen on a leg has unknown fuel at the next halt, even after
     expect send("before", "SEEN citra wrong road") == "OK"
     expect send("before", "STATUS") == status and status.contains("present citra fuel 260\n")
 
-    power_loss()
-    start([])
-    sign_in("after")
-    for request in ["ROLLCALL parigi", "HERE ayu budi citra"] {
-      expect send("after", request) == "OK"
-    }
+    reconnect_after_power_loss("after")
+    send_all("after", ["ROLLCALL parigi", "HERE ayu budi citra"])
 
     expect send("after", "STATUS") == """
       halted parigi 85
@@ -299,20 +291,14 @@ test "a rider who is seen on a leg has unknown fuel at the next halt, even after
 test "the place before a mistaken HERE survives a restart, until the next sighting" {
   with_server(() => {
     set_out("before")
-    for request in ["SEEN citra Kebun Kopi", "ROLLCALL parigi"] {
-      expect send("before", request) == "OK"
-    }
+    send_all("before", ["SEEN citra Kebun Kopi", "ROLLCALL parigi"])
 
     sighting = send("before", "MISSING").lines()[2].trim_prefix("missing citra ")
     expect sighting.ends_with(" at Kebun Kopi")
     wait(1m)
-    for request in ["HERE ayu budi citra", "HERE citra", "ABSENT citra"] {
-      expect send("before", request) == "OK"
-    }
+    send_all("before", ["HERE ayu budi citra", "HERE citra", "ABSENT citra"])
 
-    power_loss()
-    start([])
-    sign_in("after")
+    reconnect_after_power_loss("after")
     listed = send("after", "MISSING")
     expect listed.lines()[0].words().list() is ["missing", "citra", "seen", _, "at", "parigi"]
     expect listed.lines()[1..] == ["earlier citra {sighting}", "OK"]
@@ -325,20 +311,18 @@ test "the place before a mistaken HERE survives a restart, until the next sighti
   })
 }
 
+// ## Corrections
+
 test "corrections survive a power failure, and so does what the fuel is counted from" {
   with_server(() => {
     set_out("before")
-    for request in ["KM toboli 62", "KM parigi 80", "KM poso 100000"] {
-      expect send("before", request) == "OK"
-    }
+    send_all("before", ["KM toboli 62", "KM parigi 80", "KM poso 100000"])
 
-    power_loss()
-    start([])
-    sign_in("after")
+    reconnect_after_power_loss("after")
     expect send("after", "ROUTE")
       == "stop palu 0 fuel\nstop toboli 62 dry\nstop parigi 80 fuel\nstop poso 100000 fuel\nOK"
     expect send("after", "STATUS").starts_with("leg palu parigi 80 fuel\ngroup 1 ayu citra budi\n")
-    for request in ["ROLLCALL parigi", "HERE ayu"] { expect send("after", request) == "OK" }
+    send_all("after", ["ROLLCALL parigi", "HERE ayu"])
     expect send("after", "STATUS").starts_with("halted parigi 80\npresent ayu fuel 220\n")
     expect send("after", "KM parigi 90") == "OK"
     expect send("after", "STATUS").starts_with("halted parigi 90\npresent ayu fuel 210\n")
@@ -348,9 +332,7 @@ test "corrections survive a power failure, and so does what the fuel is counted 
 test "a correction that races with a roll call leaves the same fuel, whichever is first" {
   with_server(() => {
     set_out("setup")
-    requests: List<Str> = ["ROLLCALL parigi", "KM parigi 90"]
-    first = each(0, 1)
-    expect send_together([requests[first], requests[1 - first]]) == ["OK", "OK"]
+    expect race("ROLLCALL parigi", "KM parigi 90") == ("OK", "OK")
     expect send("setup", "HERE ayu") == "OK"
     expect send("setup", "STATUS").starts_with("halted parigi 90\npresent ayu fuel 210\n")
   })
@@ -366,20 +348,13 @@ test "two captains can't move neighbouring stops past each other at once" {
   })
 }
 
-// Sends requests that all have to get a plain OK.
-fn send_all(connection: Str, requests: [Str]) {
-  for request in requests { expect send(connection, request) == "OK" }
-}
-
 test "a stop is in use for as long as fuel is counted from it, even after a restart" {
   with_server(() => {
     set_out("before")
     send_all("before", ["ROLLCALL parigi", "HERE ayu budi citra", "REFUEL ayu budi"])
     expect send("before", "DEPART") == "leg parigi poso 135 finish\ngroup 1 ayu citra budi\nOK"
 
-    power_loss()
-    start([])
-    sign_in("after")
+    reconnect_after_power_loss("after")
     expect send("after", "UNSTOP palu").starts_with("ERR stop-in-use ")
     send_all("after", ["ROLLCALL poso", "HERE ayu budi citra", "GAUGE citra 40", "UNSTOP palu"])
     expect send("after", "UNSTOP parigi").starts_with("ERR stop-in-use ")
@@ -396,9 +371,7 @@ test "a mistyped correction on a leg can be put right, even after a restart" {
     expect send("before", "STATUS")
       .ends_with("present ayu fuel 214\npresent budi fuel 94\npresent citra fuel 174\nOK")
 
-    power_loss()
-    start([])
-    sign_in("after")
+    reconnect_after_power_loss("after")
     send_all("after", ["KM toboli 68"])
     expect send("after", "STATUS") == """
       leg toboli parigi 82 fuel
@@ -418,21 +391,14 @@ test "a mistyped correction on a leg can be put right, even after a restart" {
   })
 }
 
-fn gather_club(connection: Str) {
-  sign_in(connection)
-  for request in club_of_eight { expect send(connection, request) == "OK" }
-}
+// ## Teams
 
 test "teams survive a power failure, and then depart together" {
   with_server(() => {
     gather_club("before")
-    for request in ["TEAM citra gita fajar budi", "TEAM ayu hadi dewi"] {
-      expect send("before", request) == "OK"
-    }
+    send_all("before", ["TEAM citra gita fajar budi", "TEAM ayu hadi dewi"])
 
-    power_loss()
-    start([])
-    sign_in("after")
+    reconnect_after_power_loss("after")
     expect send("after", "DEPART") == """
       leg palu poso 220 finish
       group 1 citra gita fajar budi
@@ -451,14 +417,12 @@ test "teams survive a power failure, and then depart together" {
 test "a team that races with a departure either rides together or is refused" {
   with_server(() => {
     gather_club("setup")
-    requests: List<Str> = ["DEPART", "TEAM fajar hadi"]
-    first = each(0, 1)
-    replies = send_together([requests[first], requests[1 - first]])
-    if replies[1 - first] == "OK" {
-      expect replies[first].contains("group 1 ayu fajar hadi budi\n")
+    (to_departure, to_team) = race("DEPART", "TEAM fajar hadi")
+    if to_team == "OK" {
+      expect to_departure.contains("group 1 ayu fajar hadi budi\n")
     } else {
-      expect replies[1 - first].starts_with("ERR riding ") and send("setup", "TEAMS") == "OK"
-      expect replies[first].contains("group 1 ayu fajar gita budi\n")
+      expect to_team.starts_with("ERR riding ") and send("setup", "TEAMS") == "OK"
+      expect to_departure.contains("group 1 ayu fajar gita budi\n")
     }
   })
 }
@@ -470,6 +434,8 @@ test "when two captains put one rider in a team at once, only one of the teams i
     expect send("setup", "TEAMS") is "team ayu budi\nOK" | "team ayu dewi\nOK"
   })
 }
+
+// ## A slow or failing disk
 
 test "a departure that can't be saved doesn't happen" {
   with_server(() => {

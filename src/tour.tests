@@ -1,20 +1,20 @@
 import bytes
 import codec
-import ./helpers { outcome, send, send_all, tour_after }
+import ./helpers {
+  club_of_three, club_of_two, first_leg, outcome, road_to_poso, send, send_all, tour_after,
+}
 
 // Three riders, with a roll call open at the first stop.
 fn at_palu() -> Tour {
-  tour_after([
-    "STOP palu 0 fuel",
-    "STOP toboli 65 dry",
-    "STOP parigi 85 fuel",
-    "STOP poso 220 fuel",
-    "STOP tentena 275 dry",
-    "RIDER ayu 300 30 both",
-    "RIDER budi 180 20 both",
-    "RIDER citra 260 30",
-    "ROLLCALL palu",
-  ])
+  tour_after(
+    road_to_poso + [
+      "STOP tentena 275 dry",
+      "RIDER ayu 300 30 both",
+      "RIDER budi 180 20 both",
+      "RIDER citra 260 30",
+      "ROLLCALL palu",
+    ]
+  )
 }
 
 // ## The roll call
@@ -136,7 +136,7 @@ fn ready_at_palu() -> Tour {
 
 test "the plan has the next necessary fuel stop and the groups" {
   var tour = ready_at_palu()
-  expect send(edit tour, "PLAN") == "leg palu parigi 85 fuel\ngroup 1 ayu citra budi\nOK"
+  expect send(edit tour, "PLAN") == first_leg
 }
 
 test "only the bikes that are present count" {
@@ -177,7 +177,7 @@ test "there's no plan if nobody rides on" {
 
 test "a tour from start to finish" {
   var tour = ready_at_palu()
-  expect send(edit tour, "DEPART") == "leg palu parigi 85 fuel\ngroup 1 ayu citra budi\nOK"
+  expect send(edit tour, "DEPART") == first_leg
 
   send_all(edit tour, ["SEEN citra Kebun Kopi", "ROLLCALL parigi", "HERE ayu"])
   expect send(edit tour, "DEPART") == """
@@ -275,7 +275,7 @@ fn warnings(edit tour: Tour) -> List<Text> {
 test "a pump that runs dry during the ride doesn't hide the gap that it leaves" {
   var tour = ready_at_palu()
   send_all(edit tour, ["PUMP toboli fuel", "BIKE budi 160 20", "REFUEL budi"])
-  expect send(edit tour, "DEPART") == "leg palu parigi 85 fuel\ngroup 1 ayu citra budi\nOK"
+  expect send(edit tour, "DEPART") == first_leg
   send_all(edit tour, ["PUMP parigi dry"])
   expect warnings(edit tour)
     == [parigi_is_dry, "warning budi can't cover the 155 km from toboli to poso on a full tank"]
@@ -301,7 +301,7 @@ test "a bike that left a pump without filling up isn't taken to be full" {
     "REFUEL ayu budi",
     "GAUGE citra 249",
   ])
-  expect send(edit tour, "DEPART") == "leg palu parigi 85 fuel\ngroup 1 ayu citra budi\nOK"
+  expect send(edit tour, "DEPART") == first_leg
   send_all(edit tour, ["PUMP parigi dry"])
   expect warnings(edit tour) == [
     parigi_is_dry,
@@ -314,19 +314,8 @@ test "a bike that left a pump without filling up isn't taken to be full" {
 
 // Three riders who have left palu for parigi with full tanks.
 fn on_first_leg() -> Tour {
-  var tour = tour_after([
-    "STOP palu 0 fuel",
-    "STOP toboli 65 dry",
-    "STOP parigi 85 fuel",
-    "STOP poso 220 fuel",
-    "RIDER ayu 300 30 front",
-    "RIDER budi 180 20 rear",
-    "RIDER citra 260 30",
-    "ROLLCALL palu",
-    "HERE ayu budi citra",
-    "REFUEL ayu budi citra",
-  ])
-  expect send(edit tour, "DEPART") == "leg palu parigi 85 fuel\ngroup 1 ayu citra budi\nOK"
+  var tour = tour_after(club_of_three)
+  expect send(edit tour, "DEPART") == first_leg
   tour
 }
 
@@ -411,7 +400,7 @@ test "a convoy that turns back needs new readings, and then counts from those" {
     """
 
   send_all(edit tour, ["REFUEL ayu budi citra"])
-  expect send(edit tour, "DEPART") == "leg palu parigi 85 fuel\ngroup 1 ayu citra budi\nOK"
+  expect send(edit tour, "DEPART") == first_leg
   send_all(edit tour, ["ROLLCALL toboli", "HERE ayu budi citra"])
   expect send(edit tour, "STATUS") == """
     halted toboli 65
@@ -492,16 +481,7 @@ test "a second roll call at one stop isn't taken for the first" {
 
 // ## Correcting a stop's km
 
-fn road_book() -> Tour {
-  tour_after([
-    "STOP palu 0 fuel",
-    "STOP toboli 65 dry",
-    "STOP parigi 85 fuel",
-    "STOP poso 220 fuel",
-    "RIDER ayu 300 30 front",
-    "RIDER budi 180 20 rear",
-  ])
-}
+fn road_book() -> Tour { tour_after(club_of_two) }
 
 // Two riders fill up at palu, and then the captain sends these lines.
 fn pair_after(lines: [Str]) -> Tour {
