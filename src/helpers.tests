@@ -49,6 +49,15 @@ pub fn tour_after(lines: [Str]) -> Tour {
   tour
 }
 
+// Each present rider's fuel, as STATUS gives it.
+pub fn fuel_shown(edit tour: Tour) -> List<Text> {
+  status = send(edit tour, "STATUS")
+  status.lines().filter_map(line => match line.words().list() {
+    ["present", _, "fuel", km] => Text(km)
+    else => none
+  })
+}
+
 // ## Clubs
 
 pub const road_to_poso: List<Str> = [

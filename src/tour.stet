@@ -1,4 +1,6 @@
 // The tour, and every way that it can change. Other modules can't write its fields.
+part tour/phase, tour/saved
+
 import bytes { Bytes }
 import ./changes {
   accounts_for_nobody, adds_no_fuel, differs_only_at, keeps_bikes, keeps_sightings, keeps_skills,
@@ -13,12 +15,6 @@ import ./teams { Team, Teams, left_without }
 import ./values { Km, Name, Note }
 
 pub const max_riders = 500
-
-// One ride from a halt to the next necessary stop.
-pub data Leg { from: Place, to: Place, groups: List<Group> }
-
-// A roll call is open for as long as the convoy is halted.
-pub type Phase = idle | halted(at: Place) | riding(Leg)
 
 pub type Tour {
   pub readonly route: Route = Route(),
@@ -79,18 +75,6 @@ spec fn nobody_is_missing(roster: Map<Name, Rider>) -> Bool {
   every _, rider in roster { rider.attendance is not :missing }
 }
 
-// Whether it's the same halt, or the same leg in the same groups, though a km may be corrected.
-pub spec fn is_same_stage(before: Phase, after: Phase) -> Bool {
-  match before {
-    :idle => after is :idle
-    :halted(was) => after is :halted(at) and at.name == was.name
-    :riding(was) => after is :riding(leg)
-      and leg.from.name == was.from.name
-      and leg.to.name == was.to.name
-      and leg.groups == was.groups
-  }
-}
-
 pub spec fn leaves_nobody_behind(before: Tour, after: Tour) -> Bool {
   keeps_roster = every name, _ in before.riders { after.riders.has(name) }
   stays = is_same_stage(before.phase, after.phase)
@@ -138,42 +122,6 @@ pub spec fn is_on_route(tour: Tour) -> Bool {
     :riding(leg) => tour.route.has_place(leg.from) and tour.route.has_place(leg.to)
   }
 }
-
-pub Tour is Bytes {
-  is_saved = true
-  version = 2
-
-  // A reading's stop was removed if it's off the route, or has been added again past the halt.
-  // That's settled here, since a later STOP or KM could put another in its place.
-  fn upgrade(take saved: TourV1) -> Tour {
-    if saved.phase.latest_halt() is some(halt) {
-      for _, edit rider in saved.riders {
-        edit reading = rider.last_reading else continue
-        reading.was_stop_removed =
-          reading.at.km > halt.km or saved.route.stops.all(stop => stop.place() != reading.at)
-      }
-    }
-
-    Tour {
-      route: saved.route,
-      riders: saved.riders,
-      group_size: saved.group_size,
-      phase: saved.phase,
-      teams: saved.teams,
-    }
-  }
-}
-
-// A tour from when UNSTOP could remove the stop that a bike's fuel was counted from.
-data TourV1 {
-  route: Route = Route(),
-  riders: Map<Name, Rider> = Map(),
-  group_size: GroupSize = 6,
-  phase: Phase = :idle,
-  teams: Teams = Teams(),
-}
-
-pub TourV1 is Bytes
 
 pub fn Tour.new() -> Tour {
   claim rides_safely(result) and is_on_route(result)
@@ -281,24 +229,6 @@ pub fn Tour.set_km(edit self, name: Name, km: Km) {
   }
 
   self = corrected
-}
-
-// Where the convoy is halted, or the stop that it left.
-pub fn Phase.latest_halt(self) -> Place? {
-  match self {
-    :idle => none
-    :halted(at) => at
-    :riding(leg) => leg.from
-  }
-}
-
-fn Phase.corrected(self, correction: Correction) -> Phase {
-  match self {
-    :idle => :idle
-    :halted(at) => :halted(at.corrected(correction))
-    :riding(leg) =>
-      :riding(Leg { ..leg, from: leg.from.corrected(correction), to: leg.to.corrected(correction) })
-  }
 }
 
 // ## The roster
