@@ -77,6 +77,13 @@ pub const club_of_three: List<Str> = club_of_two
 
 pub const first_leg = "leg palu parigi 85 fuel\ngroup 1 ayu citra budi\nOK"
 
+// Three riders who have left palu for parigi with full tanks.
+pub fn on_first_leg() -> Tour {
+  var tour = tour_after(club_of_three)
+  expect send(edit tour, "DEPART") == first_leg
+  tour
+}
+
 // These leave eight riders fueled and ready to depart, in two groups.
 pub const club_of_eight: List<Str> = [
   "STOP palu 0 fuel",

@@ -1,5 +1,5 @@
 // The tour, and every way that it can change. Other modules can't write its fields.
-part tour/phase, tour/saved
+part tour/phase, tour/stops, tour/roster, tour/saved
 
 import bytes { Bytes }
 import ./changes {
@@ -127,206 +127,6 @@ pub fn Tour.new() -> Tour {
   claim rides_safely(result) and is_on_route(result)
 
   Tour {}
-}
-
-// ## The route
-
-pub fn Tour.add_stop(edit self, stop: Stop) { @route.add(stop) }
-
-// During a tour, the convoy needs its halt, its leg's ends and each stop that fuel is counted from.
-pub spec fn Tour.can_remove(self, name: Name) -> Bool {
-  @route.has_stop(name)
-    and if @phase.latest_halt() is some(halt) {
-      halt.name != name
-        and not (@phase is :riding(leg) and leg.to.name == name)
-        and every _, rider in @riders {
-          if rider.fuel is not none and rider.last_reading is some(reading) {
-            reading.at.name != name or reading.was_stop_removed
-          }
-        }
-    }
-}
-
-pub fn Tour.remove_stop(edit self, name: Name) {
-  claim succeeds == (old self).can_remove(name)
-
-  is_counted_from = @riders.any((_, rider) => rider.counted_from() == name)
-  is_in_use = match @phase {
-    :idle => false
-    :halted(at) => at.name == name or is_counted_from
-    :riding(leg) => leg.from.name == name or leg.to.name == name or is_counted_from
-  }
-
-  if is_in_use { fail Refusal.stop_in_use(name) }
-  @route.remove(name)
-}
-
-pub fn Tour.set_pump(edit self, name: Name, has_fuel: Bool) { @route.set_pump(name, has_fuel) }
-
-// Whether the stops would stay in order, and every bike on a leg would still have the fuel for it.
-pub spec fn Tour.can_correct(self, name: Name, km: Km) -> Bool {
-  @route.can_move(name, km)
-    and if @phase is :riding(leg) and @route.stop(name) returns stop {
-      correction = Correction { stop: stop.place(), km }
-      distance = leg.to.corrected(correction).km - leg.from.corrected(correction).km
-      every _, rider in @riders {
-        rider.attendance is not :present
-          or (rider.corrected_fuel(leg.from, correction) is some(left)
-            and left - distance >= rider.bike.reserve)
-      }
-    }
-}
-
-// Corrects a stop's km, on the route, wherever the convoy is using it and in the fuel that was
-// counted from it.
-pub fn Tour.set_km(edit self, name: Name, km: Km) {
-  claim succeeds == (old self).can_correct(name, km)
-  claim is_same_stage(old @phase, @phase)
-  claim if succeeds and (old @route).has_distinct_names() {
-    moves_one_stop(old @route, @route, name, km)
-  }
-
-  // The halt, the leg and each bike's fuel follow the stop.
-  claim if succeeds {
-    made = Correction { stop: (old @route).stop(name).place(), km }
-    @phase == (old @phase).corrected(made) and every rider_name, was in old @riders {
-      @riders.get(rider_name) is some(rider)
-        and if (old @phase).latest_halt() is some(halt) {
-          rider.is_recount_of(was, halt, made)
-        } else {
-          rider == was
-        }
-    }
-  }
-
-  // Nothing about a rider changes but their fuel, and what that's counted from.
-  claim every rider_name, was in old @riders {
-    @riders.get(rider_name) is some(rider)
-      and rider == Rider { ..was, fuel: rider.fuel, last_reading: rider.last_reading }
-  }
-
-  correction = Correction { stop: @route.stop(name).place(), km }
-  var corrected = copy self
-  corrected.route.set_km(name, km)
-  corrected.phase = @phase.corrected(correction)
-  if @phase.latest_halt() is some(halt) {
-    for _, edit rider in corrected.riders {
-      invariant every rider_name, was in @riders {
-        corrected.riders.get(rider_name) is some(now)
-          and if _rest.has(rider_name) {
-            now == was
-          } else {
-            now.is_recount_of(was, halt, correction)
-          }
-      }
-
-      rider.recount(halt, correction)
-    }
-  }
-
-  if corrected.phase is :riding(leg) {
-    fuel.check_in_range(leg.from, leg.to, corrected.present_riders())
-  }
-
-  self = corrected
-}
-
-// ## The roster
-
-fn Tour.check_on_roster(self, name: Name) {
-  if not @riders.has(name) { fail Refusal.no_such_rider(name) }
-}
-
-// A leg was planned for the roster as it was at the departure.
-fn Tour.check_not_riding(self) {
-  if @phase is :riding(_) { fail Refusal.riding }
-}
-
-pub fn Tour.add_rider(edit self, name: Name, bike: Bike, skill: Skill) {
-  claim succeeds
-    == (@phase is not :riding(_) and not (old @riders).has(name) and old @riders.size < max_riders)
-  claim if succeeds {
-    @riders.get(name) is some(rider) and rider.bike == bike and rider.skill == skill
-  }
-
-  claim differs_only_at(old @riders, @riders, name)
-
-  @check_not_riding()
-  if @riders.has(name) { fail Refusal.rider_exists(name) }
-  if @riders.size >= max_riders { fail Refusal.roster_full }
-  @riders[name] = Rider { bike, skill }
-}
-
-pub fn Tour.drop_rider(edit self, name: Name) {
-  claim succeeds == (@phase is :idle and (old @riders).has(name))
-  claim if succeeds { not @riders.has(name) }
-  claim if succeeds { @teams.all == left_without(old @teams.all, [name]) }
-  claim differs_only_at(old @riders, @riders, name)
-
-  @check_on_roster(name)
-  if @phase is not :idle { fail Refusal.tour_under_way }
-  @riders.retain((other, _) => other != name)  // This keeps the others in order.
-  @teams.remove([name])
-}
-
-pub fn Tour.set_bike(edit self, name: Name, bike: Bike) {
-  claim succeeds == (@phase is not :riding(_) and (old @riders).has(name))
-  claim if succeeds {
-    @riders[name] == Rider { ..(old @riders)[name], bike, fuel: none }
-  }
-
-  claim differs_only_at(old @riders, @riders, name)
-
-  @check_not_riding()
-  @check_on_roster(name)
-  @riders[name].fuel = none  // This may be another bike, with another tank.
-  @riders[name].bike = bike
-}
-
-pub fn Tour.set_skill(edit self, name: Name, skill: Skill) {
-  claim succeeds == (@phase is not :riding(_) and (old @riders).has(name))
-  claim if succeeds { @riders[name] == Rider { ..(old @riders)[name], skill } }
-  claim differs_only_at(old @riders, @riders, name)
-
-  @check_not_riding()
-  @check_on_roster(name)
-  @riders[name].skill = skill
-}
-
-pub fn Tour.set_group_size(edit self, size: GroupSize) {
-  claim succeeds == (@phase is not :riding(_))
-  claim if succeeds { @group_size == size }
-
-  @check_not_riding()
-  @group_size = size
-}
-
-// ## Teams
-
-pub fn Tour.add_team(edit self, team: Team) {
-  claim succeeds == (@phase is not :riding(_) and every name in team { @riders.has(name) })
-  claim if succeeds { @teams.all == left_without(old @teams.all, team) + [team] }
-
-  @check_not_riding()
-  for name in team { @check_on_roster(name) }
-  @teams.add(team)
-}
-
-pub fn Tour.leave_teams(edit self, names: [Name]) {
-  claim succeeds == (@phase is not :riding(_) and every name in names { @riders.has(name) })
-  claim if succeeds { @teams.all == left_without(old @teams.all, names) }
-
-  @check_not_riding()
-  for name in names { @check_on_roster(name) }
-  @teams.remove(names)
-}
-
-// Replaces all the teams with the groups that would ride if the convoy left now.
-pub fn Tour.keep_groups(edit self) {
-  claim succeeds == (old self).is_ready()
-  claim if succeeds { teams.are_groups(@teams.all, (old self).plan().groups) }
-
-  @teams = Teams.of_groups(@plan().groups)
 }
 
 // ## The roll call
