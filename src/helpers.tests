@@ -84,6 +84,26 @@ pub fn on_first_leg() -> Tour {
   tour
 }
 
+// Three riders, with a roll call open at the first stop. This route goes on to a dry finish, and
+// two of the riders can take either end.
+pub fn at_palu() -> Tour {
+  tour_after(
+    road_to_poso + [
+      "STOP tentena 275 dry",
+      "RIDER ayu 300 30 both",
+      "RIDER budi 180 20 both",
+      "RIDER citra 260 30",
+      "ROLLCALL palu",
+    ]
+  )
+}
+
+pub fn ready_at_palu() -> Tour {
+  var tour = at_palu()
+  send_all(edit tour, ["HERE ayu budi citra", "REFUEL ayu budi citra"])
+  tour
+}
+
 // These leave eight riders fueled and ready to depart, in two groups.
 pub const club_of_eight: List<Str> = [
   "STOP palu 0 fuel",

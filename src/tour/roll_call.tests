@@ -1,18 +1,12 @@
-import ./helpers {
-  first_leg, fuel_shown, on_first_leg, outcome, road_to_poso, send, send_all, tour_after,
+import ../helpers {
+  at_palu, first_leg, fuel_shown, on_first_leg, outcome, send, send_all, tour_after,
 }
 
-// Three riders, with a roll call open at the first stop.
-fn at_palu() -> Tour {
-  tour_after(
-    road_to_poso + [
-      "STOP tentena 275 dry",
-      "RIDER ayu 300 30 both",
-      "RIDER budi 180 20 both",
-      "RIDER citra 260 30",
-      "ROLLCALL palu",
-    ]
-  )
+// Sends requests that all have to succeed, that many minutes after 1970 began.
+fn send_at(edit tour: Tour, minute: Int, lines: [Str]) {
+  for line in lines {
+    expect send(edit tour, line, Moment.epoch() + 1m * minute).ends_with("OK")
+  }
 }
 
 // ## The roll call
@@ -124,190 +118,6 @@ test "a new tour doesn't trust the last one's readings" {
   expect send(edit tour, "STATUS").contains("present ayu fuel unknown")
 }
 
-// ## Planning
-
-fn ready_at_palu() -> Tour {
-  var tour = at_palu()
-  send_all(edit tour, ["HERE ayu budi citra", "REFUEL ayu budi citra"])
-  tour
-}
-
-test "the plan has the next necessary fuel stop and the groups" {
-  var tour = ready_at_palu()
-  expect send(edit tour, "PLAN") == first_leg
-}
-
-test "only the bikes that are present count" {
-  var tour = ready_at_palu()
-  send_all(edit tour, ["SKILL citra rear", each("EXCUSE budi workshop", "WITHDRAW budi ill")])
-  expect send(edit tour, "PLAN") == "leg palu poso 220 fuel\ngroup 1 ayu citra\nOK"
-
-  send_all(edit tour, ["BIKE ayu 305 30", "BIKE citra 305 30", "REFUEL ayu citra"])
-  expect send(edit tour, "PLAN") == "leg palu tentena 275 finish\ngroup 1 ayu citra\nOK"
-}
-
-test "a plan or a departure that's refused says what stands in the way" {
-  var tour = ready_at_palu()
-  (change, refusal) = each(
-    ("RIDER dewi 200 20", "missing dewi never seen\nERR missing 1 rider not accounted for"),
-    ("BIKE budi 200 20", "unknown budi\nERR fuel-unknown use REFUEL or GAUGE"),
-    (
-      "GAUGE budi 104",
-      "short budi fuel 104 reserve 20\nERR out-of-range 1 bike can't cover the 85 km to parigi",
-    ),
-    (
-      "SKILL budi plain",
-      "ERR unqualified need 1 front and 1 rear, have 0 front, 0 rear and 1 both",
-    ),
-    ("GROUPSIZE 2", "ERR unqualified need 2 front and 2 rear, have 0 front, 0 rear and 2 both"),
-  )
-  send_all(edit tour, [change])
-  expect send(edit tour, each("PLAN", "DEPART", "KEEP")) == refusal
-}
-
-test "there's no plan if nobody rides on" {
-  var tour = at_palu()
-  send_all(edit tour, ["EXCUSE ayu rain", "EXCUSE budi rain", "WITHDRAW citra rain"])
-  expect outcome(edit tour, "PLAN") == "nobody-present"
-}
-
-// ## Riding
-
-test "a tour from start to finish" {
-  var tour = ready_at_palu()
-  expect send(edit tour, "DEPART") == first_leg
-
-  send_all(edit tour, ["SEEN citra Kebun Kopi", "ROLLCALL parigi", "HERE ayu"])
-  expect send(edit tour, "DEPART") == """
-    missing budi seen 1970-01-01T00:00:00.000Z at palu
-    missing citra seen 1970-01-01T00:00:00.000Z at Kebun Kopi
-    ERR missing 2 riders not accounted for
-    """
-
-  send_all(edit tour, ["HERE budi", "WITHDRAW citra broken chain"])
-  expect send(edit tour, "DEPART").starts_with("short budi fuel 95 reserve 20\nERR out-of-range")
-  send_all(edit tour, ["REFUEL budi"])
-  expect send(edit tour, "DEPART") == "leg parigi poso 135 fuel\ngroup 1 ayu budi\nOK"
-
-  send_all(edit tour, ["ROLLCALL poso", "HERE ayu budi", "REFUEL ayu budi"])
-  expect send(edit tour, "DEPART") == "leg poso tentena 55 finish\ngroup 1 ayu budi\nOK"
-
-  send_all(edit tour, ["ROLLCALL tentena", "HERE ayu budi"])
-  expect outcome(edit tour, "DEPART") == "end-of-route"
-  send_all(edit tour, ["FINISH"])
-}
-
-test "an excused rider is called again at the next halt, with unknown fuel" {
-  var tour = ready_at_palu()
-  send_all(edit tour, ["EXCUSE citra workshop", "DEPART", "ROLLCALL parigi", "HERE ayu budi"])
-  expect tour.missing_riders().keys() == ["citra"]
-  send_all(edit tour, ["HERE citra", "REFUEL budi"])
-  expect outcome(edit tour, "DEPART") == "fuel-unknown"
-}
-
-test "fuel is counted to wherever the convoy really halts" {
-  (stop, left) = each(("palu", "unknown"), ("toboli", "115"), ("parigi", "95"), ("poso", "unknown"))
-  var tour = ready_at_palu()
-  send_all(edit tour, ["DEPART", "ROLLCALL {stop}", "HERE budi"])
-  expect send(edit tour, "STATUS").contains("present budi fuel {left}\n")
-}
-
-test "the convoy can't be put behind the stop that it left" {
-  var tour = ready_at_palu()
-  send_all(edit tour, ["DEPART", "ROLLCALL toboli", "HERE ayu budi citra", "DEPART"])
-  expect outcome(edit tour, "ROLLCALL palu") == "behind"
-}
-
-test "what a leg was planned for can't change while it's ridden" {
-  var tour = ready_at_palu()
-  send_all(edit tour, ["DEPART"])
-  for line in ["RIDER dewi 200 20", "BIKE budi 50 20", "SKILL budi plain", "GROUPSIZE 2"] {
-    expect outcome(edit tour, line) == "riding"
-  }
-
-  for line in ["DEPART", "FINISH", "GAUGE budi 1", "REFUEL budi", "WITHDRAW budi ill"] {
-    expect outcome(edit tour, line) == "no-roll-call"
-  }
-
-  for line in ["UNSTOP palu", "UNSTOP parigi"] { expect outcome(edit tour, line) == "stop-in-use" }
-  expect send(edit tour, "STATUS").starts_with("leg palu parigi 85 fuel\ngroup 1 ayu citra budi\n")
-}
-
-// ## Warnings
-
-test "the captain is warned of a later gap that a full tank won't cross" {
-  var tour = ready_at_palu()
-  send_all(edit tour, ["BIKE budi 155 20", "BIKE citra 164 30", "REFUEL budi citra"])
-  expect send(edit tour, each("PLAN", "DEPART")) == """
-    leg palu parigi 85 fuel
-    group 1 ayu citra budi
-    warning citra can't cover the 135 km from parigi to poso on a full tank
-    OK
-    """
-}
-
-test "the last stretch to the finish counts as a gap, and an absent bike doesn't count" {
-  var tour = ready_at_palu()
-  send_all(edit tour, ["STOP pendolo 460 dry", "EXCUSE citra workshop"])
-  expect send(edit tour, "PLAN").lines()[2..]
-    == ["warning budi can't cover the 240 km from poso to pendolo on a full tank", "OK"]
-}
-
-test "the captain is warned if the pump ahead runs dry during the ride" {
-  var tour = ready_at_palu()
-  send_all(edit tour, ["DEPART"])
-  warning = "warning parigi has no fuel, so halt sooner if you can and plan again"
-  expect send(edit tour, "PUMP parigi dry") == "{warning}\nOK"
-  expect send(edit tour, "STATUS").lines()[..3]
-    == ["leg palu parigi 85 dry", "group 1 ayu citra budi", warning]
-  expect send(edit tour, "PUMP parigi fuel") == "OK"
-}
-
-const parigi_is_dry = "warning parigi has no fuel, so halt sooner if you can and plan again"
-
-fn warnings(edit tour: Tour) -> List<Text> {
-  status = send(edit tour, "STATUS")
-  status.lines().filter(line => line.starts_with("warning ")).map(line => Text(line))
-}
-
-test "a pump that runs dry during the ride doesn't hide the gap that it leaves" {
-  var tour = ready_at_palu()
-  send_all(edit tour, ["PUMP toboli fuel", "BIKE budi 160 20", "REFUEL budi"])
-  expect send(edit tour, "DEPART") == first_leg
-  send_all(edit tour, ["PUMP parigi dry"])
-  expect warnings(edit tour)
-    == [parigi_is_dry, "warning budi can't cover the 155 km from toboli to poso on a full tank"]
-}
-
-test "a bike that left a dry stop is judged by the fuel that it left with" {
-  var tour = on_first_leg()
-  send_all(edit tour, ["ROLLCALL toboli", "HERE ayu budi citra", "DEPART", "PUMP parigi dry"])
-  expect warnings(edit tour)
-    == [parigi_is_dry, "warning budi can't cover the 155 km from toboli to poso with fuel 115"]
-  send_all(edit tour, ["KM poso 160"])
-  expect warnings(edit tour) == [parigi_is_dry]
-  send_all(edit tour, ["KM poso 161"])
-  expect warnings(edit tour)
-    == [parigi_is_dry, "warning budi can't cover the 96 km from toboli to poso with fuel 115"]
-}
-
-test "a bike that left a pump without filling up isn't taken to be full" {
-  var tour = on_first_leg()
-  send_all(edit tour, [
-    "ROLLCALL palu",
-    "HERE ayu budi citra",
-    "REFUEL ayu budi",
-    "GAUGE citra 249",
-  ])
-  expect send(edit tour, "DEPART") == first_leg
-  send_all(edit tour, ["PUMP parigi dry"])
-  expect warnings(edit tour) == [
-    parigi_is_dry,
-    "warning budi can't cover the 220 km from palu to poso on a full tank",
-    "warning citra can't cover the 220 km from palu to poso with fuel 249",
-  ]
-}
-
 // ## Sightings and turning back
 
 test "a present rider who is seen at any place has to answer again" {
@@ -402,12 +212,7 @@ test "a convoy that turns back needs new readings, and then counts from those" {
     """
 }
 
-// Sends requests that all have to succeed, that many minutes after 1970 began.
-fn send_at(edit tour: Tour, minute: Int, lines: [Str]) {
-  for line in lines {
-    expect send(edit tour, line, Moment.epoch() + 1m * minute).ends_with("OK")
-  }
-}
+// ## The place before a HERE
 
 test "a mistaken HERE doesn't lose the place before it, in any reply that lists the rider" {
   var tour = on_first_leg()
