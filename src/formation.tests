@@ -1,5 +1,5 @@
 import random
-import ./helpers { club_after, code_of, send, send_all, tour_after }
+import ./helpers { club_after, code_of, on_first_leg, send, send_all, tour_after }
 import ./team_rules { Convoy }
 import ./tour { Tour }
 
@@ -69,6 +69,18 @@ test "two teams never share a group, however large it may be" {
 test "a group of free riders can be left unled by a team that lacks nothing" {
   var tour = club_after(["TEAM ayu eko citra budi"])
   expect lines_of(edit tour, "PLAN") == ["spare eko both", "spare citra front", "unled"]
+}
+
+test "an unled convoy's refusal has no lines if no team lacks an end or has a rider to spare" {
+  var tour = on_first_leg()
+  send_all(edit tour, ["ROLLCALL parigi", "HERE ayu budi citra", "REFUEL budi"])
+  send_all(edit tour, ["SKILL ayu both", "SKILL budi both", "SKILL citra front"])
+  send_all(edit tour, ["RIDER dewi 300 30 front", "HERE dewi", "REFUEL dewi", "GROUPSIZE 2"])
+  expect send(edit tour, "PLAN")
+    == "leg parigi poso 135 finish\ngroup 1 citra ayu\ngroup 2 dewi budi\nOK"
+  send_all(edit tour, ["TEAM ayu budi"])
+  expect send(edit tour, "PLAN")
+    == "ERR unled the free riders can't fill every open end, so use UNTEAM or TEAM"
 }
 
 test "too few qualified riders is said before a crowded team, and that before an unled one" {

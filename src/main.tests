@@ -162,6 +162,17 @@ test "a line that's too long closes the connection" {
   })
 }
 
+test "a line may have 4,096 bytes before its ending, and no more" {
+  with_server(() => {
+    set_out("captain")
+    expect send("captain", "ROUTE".pad_end(4_096) + each("", "\r"))
+      == "stop palu 0 fuel\nstop toboli 65 dry\nstop parigi 85 fuel\nstop poso 220 fuel\nOK"
+    reply = write_bytes("captain", "{"ROUTE".pad_end(4_097)}\n", 10s)
+    expect reply.bytes() == "ERR too-long the line is too long\n"
+    expect reply.is_closed()
+  })
+}
+
 test "a silent captain is kept for 30 minutes, and then closed" {
   with_server(() => {
     sign_in("captain")

@@ -1,4 +1,3 @@
-// The warnings in a reply.
 import ./helpers { first_leg, on_first_leg, ready_at_palu, send, send_all }
 
 const parigi_is_dry = "warning parigi has no fuel, so halt sooner if you can and plan again"
@@ -7,6 +6,30 @@ fn warnings(edit tour: Tour) -> List<Text> {
   status = send(edit tour, "STATUS")
   status.lines().filter(line => line.starts_with("warning ")).map(line => Text(line))
 }
+
+// ## Refusals
+
+test "a request that comes at the wrong time is told why" {
+  var tour = on_first_leg()
+  for (line, reply) in [
+    ("SKILL citra both", "ERR riding that has to wait for the next roll call"),
+    ("DROP citra", "ERR tour-under-way use WITHDRAW until the tour is finished"),
+    ("ROLLCALL toboli", "OK"),
+    ("ROLLCALL parigi", "ERR roll-call-open one is already open at toboli"),
+    ("REFUEL budi", "ERR not-present mark budi with HERE first"),
+    ("HERE ayu budi citra", "OK"),
+    ("REFUEL budi", "ERR no-pump toboli has no fuel, so use GAUGE for a jerrycan"),
+    ("GAUGE budi 181", "ERR over-range a full tank takes budi only 180 km"),
+  ] {
+    expect send(edit tour, line) == reply
+  }
+
+  send_all(edit tour, ["DEPART"])
+  expect send(edit tour, "ROLLCALL palu")
+    == "ERR behind that stop comes before toboli, which the convoy has left"
+}
+
+// ## Warnings
 
 test "the captain is warned of a later gap that a full tank won't cross" {
   var tour = ready_at_palu()

@@ -77,6 +77,33 @@ test "nothing is recorded without a roll call" {
   expect outcome(edit tour, "ROLLCALL palu") == "no-such-stop"
 }
 
+test "excusing everyone is a way out of a roll call at the wrong stop, and keeps the sightings" {
+  var tour = on_first_leg()
+  send_at(edit tour, 1, ["SEEN citra Kebun Kopi", "ROLLCALL poso"])
+  for name in ["ayu", "budi", "citra"] { send_at(edit tour, 2, ["EXCUSE {name} wrong stop"]) }
+  send_at(edit tour, 3, ["FINISH", "ROLLCALL parigi", "HERE ayu budi"])
+  expect send(edit tour, "STATUS") == """
+    halted parigi 85
+    present ayu fuel unknown
+    present budi fuel unknown
+    missing citra seen 1970-01-01T00:01:00.000Z at Kebun Kopi
+    OK
+    """
+}
+
+test "EXCUSE and ABSENT each end a withdrawal" {
+  var tour = on_first_leg()
+  refusal = """
+    missing citra seen 1970-01-01T00:00:00.000Z at palu
+    ERR missing 1 rider not accounted for
+    """
+  send_all(edit tour, ["ROLLCALL parigi", "HERE ayu budi", "REFUEL budi", "WITHDRAW citra ill"])
+  send_all(edit tour, ["EXCUSE citra resting", "DEPART", "ROLLCALL poso", "HERE ayu budi"])
+  expect send(edit tour, "FINISH") == refusal
+  send_all(edit tour, ["WITHDRAW citra ill", "ABSENT citra"])
+  expect send(edit tour, "FINISH") == refusal
+}
+
 // ## Fuel
 
 test "a bike's fuel is unknown until it's filled or read" {
@@ -163,6 +190,14 @@ test "a second rider's name isn't taken for a place or a reason" {
     "SEEN citra Dewi Motor",
     "SEEN citra Budi's house",
   ])
+}
+
+test "a name with punctuation after it isn't a second rider" {
+  var tour = on_first_leg()
+  send_all(edit tour, ["ROLLCALL parigi", "HERE ayu budi citra"])
+  expect send(edit tour, "SEEN citra budi, tyre shop")
+    == "missing citra seen 1970-01-01T00:00:00.000Z at budi, tyre shop\nOK"
+  expect send(edit tour, "STATUS").contains("present budi fuel 95\n")
 }
 
 test "a sighting leaves an excused or withdrawn rider accounted for" {

@@ -168,6 +168,14 @@ test "undoing a correction at a halt gives the fuel back, unless it became unkno
   }
 }
 
+test "a correction that leaves a tank exactly empty can be undone" {
+  var tour = on_first_leg()
+  send_all(edit tour, ["ROLLCALL parigi", "HERE ayu budi citra", "KM parigi 180"])
+  expect fuel_shown(edit tour) == ["120", "0", "80"]
+  send_all(edit tour, ["KM parigi 85"])
+  expect fuel_shown(edit tour) == ["215", "95", "175"]
+}
+
 // ## Removing a stop
 
 test "the stop that a bike's fuel is counted from can be corrected, but not removed" {
@@ -187,4 +195,12 @@ test "a stop is free once the fuel that was recorded there is unknown" {
   expect outcome(edit tour, "UNSTOP palu") == "stop-in-use"
   change = each("ABSENT budi", "SEEN budi hotel", "BIKE budi 180 20", "KM parigi 181")
   send_all(edit tour, [change, "UNSTOP palu"])
+}
+
+test "a sighting on a leg frees the stop of the rider's last reading only at the next roll call" {
+  var tour = on_first_leg()
+  send_all(edit tour, ["ROLLCALL parigi", "HERE ayu budi citra", "REFUEL ayu budi", "DEPART"])
+  send_all(edit tour, ["SEEN citra wrong road"])
+  expect send(edit tour, "UNSTOP palu") == "ERR stop-in-use the convoy is using palu"
+  send_all(edit tour, ["ROLLCALL poso", "UNSTOP palu"])
 }
