@@ -23,11 +23,12 @@ data Member {
 // checked.
 type Stage = idle | halted | riding(to: Int, groups: List<Text>)
 
+data Waypoint { name: Text, km: Int, has_fuel: Bool }
+
+fn km_of(route: [Waypoint], name: Str) -> Int? { route.first_where(stop => stop.name == name)?.km }
+
 type Model {
-  kms: List<Int> = [],
-  names: Map<Int, Text> = Map(),      // The name of the stop at each of those.
-  road_book: Map<Text, Int> = Map(),  // The km of each stop.
-  pumps: Set<Int> = Set(),
+  route: List<Waypoint> = [],  // This is in order of km.
   members: List<Member> = [],
   group_size: Int = 6,
   teams: List<List<Text>> = [],
@@ -41,13 +42,21 @@ type Model {
 
 // ## What the server should say
 
-fn Model.name_at(self, km: Int) -> Text { @names.get(km) else "nowhere" }
+fn Model.stop_at(self, km: Int) -> edit Waypoint? { @route.first_where(stop => stop.km == km) }
+
+fn Model.has_stop_at(self, km: Int) -> Bool { @stop_at(km) is not none }
+
+fn Model.has_pump_at(self, km: Int) -> Bool { @stop_at(km)?.has_fuel == true }
+
+fn Model.name_at(self, km: Int) -> Text { @stop_at(km)?.name else "nowhere" }
+
+fn Model.finish_km(self) -> Int? { @route.last()?.km }
 
 fn Model.continuing(self) -> List<Member> { @members.filter(member => member.answer is :here) }
 
 // Rides on a kilometre at a time, until some bike would have to use its reserve.
 fn Model.last_safe_stop(self) -> Int? {
-  finish = try @kms.last()
+  finish = try @finish_km()
   var found: Int? = none
   for km in @km + 1..=finish {
     if @continuing().any(one => one.runs_dry_at is some(dry) and km + one.reserve > dry) { break }
@@ -73,7 +82,7 @@ fn Model.departure_code(self) -> Text {
   verdict([
     (@members.any(member => member.answer is :unheard), "missing"),
     (@continuing().is_empty(), "nobody-present"),
-    (@kms.last() == @km, "end-of-route"),
+    (@finish_km() == @km, "end-of-route"),
     (@continuing().any(member => member.runs_dry_at is none), "fuel-unknown"),
     (@last_safe_stop() is none, "out-of-range"),
     (Convoy { ..convoy, teams: [] }.is_unled(), "unqualified"),
@@ -122,7 +131,7 @@ fn Model.check_refusal(self, reply: Str) {
   expect reply == "{@everyone_missing().join("\n")}\nERR missing {count} not accounted for"
 }
 
-fn Model.can_end_at(self, km: Int) -> Bool { @pumps.has(km) or @kms.last() == km }
+fn Model.can_end_at(self, km: Int) -> Bool { @has_pump_at(km) or @finish_km() == km }
 
 fn Model.dry_warning(self) -> List<Text> {
   :riding(to, _) = @stage else return []
@@ -133,7 +142,7 @@ fn Model.dry_warning(self) -> List<Text> {
 // Sets out with the fuel that it has and rides a kilometre at a time, filling up at each pump.
 fn Model.gap_warning(self, member: Member) -> Text? {
   var left_at = @km, dry = member.runs_dry_at else panic("nobody departs with unknown fuel")
-  for km in @km + 1..=try @kms.last() {
+  for km in @km + 1..=try @finish_km() {
     if not @can_end_at(km) { continue }
     if km + member.reserve > dry {
       fuel = dry - left_at
@@ -149,7 +158,7 @@ fn Model.gap_warning(self, member: Member) -> Text? {
 }
 
 fn Model.leg_lines(self, to: Int, groups: List<Text>) -> List<Text> {
-  reason = if @kms.last() == to { "finish" } else if @pumps.has(to) { "fuel" } else { "dry" }
+  reason = if @finish_km() == to { "finish" } else if @has_pump_at(to) { "fuel" } else { "dry" }
   gaps = @continuing().filter_map(member => @gap_warning(member))
   ["leg {@name_at(@km)} {@name_at(to)} {to - @km} {reason}"] + groups + @dry_warning() + gaps
 }
@@ -195,7 +204,7 @@ fn Model.check_plan(self, reply: Str) -> Stage? {
 
 fn Model.check_queries(self, edit tour: Tour) {
   expect details(send(edit tour, "ROUTE"))
-    == @kms.map(km => "stop {@name_at(km)} {km} {pump_word(@pumps.has(km))}")
+    == @route.map(stop => "stop {stop.name} {stop.km} {pump_word(stop.has_fuel)}")
   expect details(send(edit tour, "ROSTER"))
     == @members.map(one => "rider {one.name} {one.range} {one.reserve} {one.skill}")
   expect details(send(edit tour, "TEAMS")) == @team_lines()
@@ -238,34 +247,23 @@ fn Model.step(self, line: Str, code: Str) -> Step {
 
 fn Model.is_riding(self) -> Bool { @stage is :riding(_, _) }
 
-fn Model.put_on_route(edit self, name: Str, km: Int, has_fuel: Bool) {
-  @kms.insert(@kms.count(other => other < km), km)
-  @names[km] = name
-  @road_book[name] = km
-  if has_fuel { @pumps.add(km) }
-}
-
-fn Model.take_off_route(edit self, km: Int) {
-  @kms.retain(other => other != km)
-  @road_book.swap_remove(@name_at(km))
-  @names.swap_remove(km)
-  @pumps.swap_remove(km)
-}
-
 // A new stop takes the name of one that was removed, if there is one.
 fn Model.add_stop(edit self, km: Int, has_fuel: Bool) -> Step {
   var number = 0
-  while @road_book.has("s{number}") { number += 1 }
-  name: Text = @names.get(km) else "s{number}"
-  code = verdict([(@kms.has(km), "stop-exists")])
-  if code == "OK" { @put_on_route(name, km, has_fuel) }
+  while km_of(@route, "s{number}") is not none { number += 1 }
+  name: Text = @stop_at(km)?.name else "s{number}"
+  code = verdict([(@has_stop_at(km), "stop-exists")])
+  if code == "OK" {
+    @route.insert(@route.count(stop => stop.km < km), Waypoint { name, km, has_fuel })
+  }
+
   @step("STOP {name} {km} {pump_word(has_fuel)}", code)
 }
 
 fn Model.remove_stop(edit self, km: Int) -> Step {
   line = "UNSTOP {@name_at(km)}"
   code = verdict([
-    (not @kms.has(km), "no-such-stop"),
+    (not @has_stop_at(km), "no-such-stop"),
     (@stage is not :idle and km == @km, "stop-in-use"),
     (@stage is :riding(to, _) and km == to, "stop-in-use"),
   ])
@@ -275,30 +273,27 @@ fn Model.remove_stop(edit self, km: Int) -> Step {
     return Step { line, code: "stop-in-use", case: "for a bike's fuel" }
   }
 
-  @take_off_route(km)
+  @route.retain(stop => stop.km != km)
   @step(line, code)
 }
 
 fn Model.set_pump(edit self, km: Int, has_fuel: Bool) -> Step {
-  code = verdict([(not @kms.has(km), "no-such-stop")])
-  if code == "OK" {
-    if has_fuel { @pumps.add(km) } else { @pumps.swap_remove(km) }
-  }
-
+  code = verdict([(not @has_stop_at(km), "no-such-stop")])
+  if edit @stop_at(km) is some(stop) { stop.has_fuel = has_fuel }
   @step("PUMP {@name_at(km)} {pump_word(has_fuel)}", code)
 }
 
 fn Model.move_stop(edit self, from: Int, to: Int) {
-  (name, has_fuel) = (@name_at(from), @pumps.has(from))
-  @take_off_route(from)
-  @put_on_route(name, to, has_fuel)
+  edit moving = @stop_at(from) else panic("no such stop")
+  moving.km = to
   if @stage is :idle { return }
   if @km == from { @km = to }
   if @stage is :riding(end, groups) and end == from { @stage = :riding(to, groups) }
   for edit member in @members {
     if member.runs_dry_at is none { continue }
     (stop, fuel) = member.reading else panic("known fuel was read somewhere")
-    corrected = @road_book[stop] + fuel
+    read_at = km_of(@route, stop) else panic("a stop stays while fuel is counted from it")
+    corrected = read_at + fuel
     member.runs_dry_at = if corrected < @km { none } else { corrected }
   }
 }
@@ -309,8 +304,8 @@ fn Model.correct_km(edit self, from: Int, to: Int) -> Step {
   line = "KM {@name_at(from)} {to}"
   code = verdict([
     (to < 0, "bad-value"),
-    (not @kms.has(from), "no-such-stop"),
-    (@kms.any(km => from < km <= to or to <= km < from), "out-of-order"),
+    (not @has_stop_at(from), "no-such-stop"),
+    (@route.any(stop => from < stop.km <= to or to <= stop.km < from), "out-of-order"),
   ])
   if code != "OK" { return @step(line, code) }
 
@@ -459,7 +454,7 @@ fn Model.refuel(edit self, names: [Text]) -> Step {
   line = "REFUEL {names.join(" ")}"
   for name in names {
     if @fuel_code(name) != "OK" { return Step { line, code: @fuel_code(name) } }
-    if not @pumps.has(@km) { return Step { line, code: "no-pump" } }
+    if not @has_pump_at(@km) { return Step { line, code: "no-pump" } }
   }
 
   for name in names { @record_fuel(name, @member(name).range) }
@@ -477,7 +472,7 @@ fn Model.gauge(edit self, name: Str, reading: Int) -> Step {
 fn Model.call_the_roll(edit self, km: Int) -> Step {
   line = "ROLLCALL {@name_at(km)}"
   code = verdict([
-    (not @kms.has(km), "no-such-stop"),
+    (not @has_stop_at(km), "no-such-stop"),
     (@stage is :halted, "roll-call-open"),
     (@is_riding() and km < @km, "behind"),
   ])
@@ -564,13 +559,13 @@ fn Model.random_name(self, edit rng: random.Rng) -> Text {
 
 // This is usually a stop on the leg or just past it, and otherwise nearly always on the route.
 fn Model.random_km(self, edit rng: random.Rng) -> Int {
-  near = @kms.filter(km => @stage is :riding(to, _) and @km <= km <= to + 6)
-  if rng.below(3) > 0 and rng.choice(near) is some(km) { return km }
-  if rng.below(10) > 0 and rng.choice(@kms) is some(km) { return km }
+  near = @route.filter(stop => @stage is :riding(to, _) and @km <= stop.km <= to + 6)
+  if rng.below(3) > 0 and rng.choice(near) is some(stop) { return stop.km }
+  if rng.below(10) > 0 and rng.choice(@route) is some(stop) { return stop.km }
   rng.below(50)
 }
 
-fn Model.km_before_halt(self) -> Int { @kms.last_where(other => other < @km) else @km }
+fn Model.km_before_halt(self) -> Int { @route.last_where(stop => stop.km < @km)?.km else @km }
 
 // Changes the route, the roster or the group size.
 fn Model.random_edit(edit self, edit rng: random.Rng) -> Step {
