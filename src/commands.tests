@@ -638,6 +638,33 @@ fn Model.random_step(edit self, edit rng: random.Rng, planned: Stage?) -> Step {
   }
 }
 
+// The step that was taken, with the reply to a PLAN just before it, and its own.
+data Turn { plan: Text, step: Step, reply: Text }
+
+// Takes a random step in both the model and the tour, and checks every reply around it.
+fn Model.check_random_turn(edit self, edit rng: random.Rng, edit tour: Tour) -> Turn {
+  @now += 1s
+  plan = send(edit tour, "PLAN")
+  planned = @check_plan(plan)
+  if planned is none {
+    expect send(edit tour, "DEPART", @now) == plan
+    expect send(edit tour, "KEEP") == plan
+  }
+
+  step = @random_step(edit rng, planned)
+  reply = send(edit tour, step.line, @now)
+  expect code_of(reply) == step.code
+  @check_refusal(reply)
+  if step.line == "DEPART" {
+    expect reply == plan
+  } else if step.code == "OK" {
+    expect details(reply) == step.details + @dry_warning()
+  }
+
+  @check_queries(edit tour)
+  Turn { plan, step, reply }
+}
+
 test "random tours agree with the model" {
   set_time_limit(120s)
   var tried = Map<Text, Int>()
@@ -645,47 +672,37 @@ test "random tours agree with the model" {
     var rng = random.new(u64(seed)), tour = Tour()
     var model = random_start(edit rng, edit tour)
     for _ in 0..300 {
-      model.now += 1s
-      plan = send(edit tour, "PLAN")
-      planned = model.check_plan(plan)
-      if planned is none {
-        expect send(edit tour, "DEPART", model.now) == plan
-        expect send(edit tour, "KEEP") == plan
-        tried.increment("DEPART {code_of(plan)}")
-      }
-
-      step = model.random_step(edit rng, planned)
-      reply = send(edit tour, step.line, model.now)
-      expect code_of(reply) == step.code
-      model.check_refusal(reply)
-      if step.line == "DEPART" {
-        expect reply == plan
-      } else if step.code == "OK" {
-        expect details(reply) == step.details + model.dry_warning()
-      }
-
-      model.check_queries(edit tour)
-
-      verb = step.line.cut(' ').0
-      tried.increment("{verb} {step.code} {step.case}".trim_end())
-      if reply.contains(" has no fuel, so halt") { tried.increment("{verb} warns of a dry stop") }
-      if step.line.starts_with("ROLLCALL")
-          and step.code == "OK"
-          and model.everyone_missing().any(line => line.starts_with("earlier ")) {
-        tried.increment("ROLLCALL keeps an earlier place")
-      }
-
-      if step.code == "OK" and not model.teams.is_empty() { tried.increment("{verb} with teams") }
-      if reply.contains("\nearlier ") { tried.increment("{verb} gives an earlier place") }
-      if reply.contains(" on a full tank") { tried.increment("{verb} warns of a gap") }
-      if model.is_riding() and send(edit tour, "STATUS").contains(" with fuel ") {
-        tried.increment("STATUS warns of a tank that isn't full")
-      }
+      turn = model.check_random_turn(edit rng, edit tour)
+      tally(edit tried, turn, model, edit tour)
     }
   }
 
   // The tours are varied enough to meet each of these many times.
   expect steps_to_try.filter(step => (tried.get(step) else 0) < 20) == []
+}
+
+// ## What was tried
+
+// The model and the tour are as the turn left them.
+fn tally(edit tried: Map<Text, Int>, turn: Turn, model: Model, edit tour: Tour) {
+  Turn { plan, step, reply } = turn
+  if code_of(plan) != "OK" { tried.increment("DEPART {code_of(plan)}") }
+
+  verb = step.line.cut(' ').0
+  tried.increment("{verb} {step.code} {step.case}".trim_end())
+  if reply.contains(" has no fuel, so halt") { tried.increment("{verb} warns of a dry stop") }
+  if verb == "ROLLCALL"
+      and step.code == "OK"
+      and model.everyone_missing().any(line => line.starts_with("earlier ")) {
+    tried.increment("ROLLCALL keeps an earlier place")
+  }
+
+  if step.code == "OK" and not model.teams.is_empty() { tried.increment("{verb} with teams") }
+  if reply.contains("\nearlier ") { tried.increment("{verb} gives an earlier place") }
+  if reply.contains(" on a full tank") { tried.increment("{verb} warns of a gap") }
+  if model.is_riding() and send(edit tour, "STATUS").contains(" with fuel ") {
+    tried.increment("STATUS warns of a tank that isn't full")
+  }
 }
 
 const steps_to_try: List<Text> = [
