@@ -47,21 +47,21 @@ pub fn next_stop(stops: [Stop], from: Km, convoy: Map<Name, Rider>) -> Stop {
   unread = convoy.filter((_, rider) => rider.fuel is none)
   if not unread.is_empty() { fail Refusal.fuel_unknown(unread.keys()) }
 
-  in_range = ends.filter(stop => convoy.all((_, rider) => has_fuel_for(rider, stop.km - from)))
-  if in_range.max_by(stop => stop.km) is some(furthest) { return furthest }
-
-  distance = nearest.km - from
-  short = convoy.filter((_, rider) => not has_fuel_for(rider, distance))
-  fail Refusal.out_of_range(nearest.name, distance, short)
+  in_range = ends.filter(stop => is_in_range(convoy, stop.km - from))
+  in_range.max_by(stop => stop.km) else fail out_of_range(from, nearest.place(), convoy)
 }
 
 // Refuses a leg that some bike hasn't the fuel for.
 pub fn check_in_range(from: Place, to: Place, convoy: Map<Name, Rider>) {
   claim succeeds == all_can_ride(convoy, to.km - from.km)
 
-  distance = to.km - from.km
-  short = convoy.filter((_, rider) => not has_fuel_for(rider, distance))
-  if not short.is_empty() { fail Refusal.out_of_range(to.name, distance, short) }
+  if not is_in_range(convoy, to.km - from.km) { fail out_of_range(from.km, to, convoy) }
+}
+
+// The refusal of a leg, which names the bikes that are short for it.
+fn out_of_range(from: Km, to: Place, convoy: Map<Name, Rider>) -> Refusal {
+  distance = to.km - from
+  :out_of_range(to.name, distance, convoy.filter((_, rider) => not has_fuel_for(rider, distance)))
 }
 
 // A stretch of the route with no pump along it.
@@ -86,7 +86,7 @@ pub spec fn can_finish(stops: [Stop], from: Km, rider: Rider) -> Bool {
 
 // Returns the first gap that the bike can't cross. It leaves `from` on its recorded fuel, and each
 // later pump with a full tank.
-pub fn first_gap_beyond_range(route: Route, from: Place, rider: Rider) -> Gap? {
+pub fn first_uncrossable_gap(route: Route, from: Place, rider: Rider) -> Gap? {
   // **No false alarm.** The gap is too long for the bike, and there's no pump inside it.
   claim if result is some(gap) {
     (gap.from == from or route.has_place(gap.from))
@@ -149,6 +149,10 @@ fn leg_ends(stops: [Stop], from: Km) -> List<Stop> {
 
   finish = stops.max_by(stop => stop.km) else return []
   stops.filter(stop => stop.km > from and (stop.has_fuel or stop.km == finish.km))
+}
+
+fn is_in_range(convoy: Map<Name, Rider>, distance: Int) -> Bool {
+  convoy.all((_, rider) => has_fuel_for(rider, distance))
 }
 
 fn has_fuel_for(rider: Rider, distance: Int) -> Bool {

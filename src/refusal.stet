@@ -28,7 +28,7 @@ pub type Refusal =
   | unled(teams: List<Crew>, convoy: Map<Name, Rider>)
   | end_of_route
   | fuel_unknown(List<Name>)
-  | out_of_range(nearest: Name, distance: Int, short: Map<Name, Rider>)
+  | out_of_range(leg_end: Name, distance: Int, short: Map<Name, Rider>)
   | nobody_present
   | riding
   | behind(left: Name)

@@ -62,9 +62,9 @@ pub fn refused(refusal: Refusal) -> Text {
     :end_of_route => error("end-of-route", "this is the last stop, so use FINISH")
     :fuel_unknown(names) =>
       error("fuel-unknown", "use REFUEL or GAUGE", names.map(name => "unknown {name}"))
-    :out_of_range(nearest, distance, short) => error(
+    :out_of_range(leg_end, distance, short) => error(
       "out-of-range",
-      "{short.size.with_noun("bike", "bikes")} can't cover the {distance} km to {nearest}",
+      "{short.size.with_noun("bike", "bikes")} can't cover the {distance} km to {leg_end}",
       short.map((name, rider) => "short {name} {fuel_words(rider)} reserve {rider.bike.reserve}"),
     )
   }
@@ -136,14 +136,7 @@ fn sighting_words(sighting: Sighting?) -> Text {
 
 // Each group's riders are in the order that they ride, from front to rear.
 pub fn leg_lines(current: Tour, leg: Leg) -> List<Text> {
-  reason = if current.route.is_finish(leg.to) {
-    "finish"
-  } else if current.route.has_fuel_at(leg.to) {
-    "fuel"
-  } else {
-    "dry"  // The route has changed since the convoy left.
-  }
-
+  reason = current.route.leg_end_at(leg.to).name
   var details: List<Text> = ["leg {leg.from.name} {leg.to.name} {leg.to.km - leg.from.km} {reason}"]
   for at, group in leg.groups { details.push("group {at + 1} {group.in_order().join(" ")}") }
   details + dry_stop_warning(current) + gap_warnings(current, leg)
@@ -152,7 +145,7 @@ pub fn leg_lines(current: Tour, leg: Leg) -> List<Text> {
 // Says so if a change to the route has left the convoy riding toward a stop with no fuel.
 pub fn dry_stop_warning(current: Tour) -> List<Text> {
   :riding(leg) = current.phase else return []
-  if current.route.is_finish(leg.to) or current.route.has_fuel_at(leg.to) { return [] }
+  if current.route.leg_end_at(leg.to) is not :dry { return [] }
   ["warning {leg.to.name} has no fuel, so halt sooner if you can and plan again"]
 }
 
@@ -167,7 +160,7 @@ fn gap_warning(road: Route, from: Place, name: Name, rider: Rider) -> Text? {
   claim (result is none) == fuel.can_finish(road.stops, from.km, rider)
   claim if result is some(line) { line.starts_with("warning {name} can't cover the ") }
 
-  gap = try fuel.first_gap_beyond_range(road, from, rider)
+  gap = try fuel.first_uncrossable_gap(road, from, rider)
   distance = gap.to.km - gap.from.km
   is_full = gap.from != from or rider.fuel == rider.bike.range
   tank: Text = if is_full { "on a full tank" } else { "with {fuel_words(rider)}" }

@@ -84,10 +84,12 @@ pub fn Route.stop(self, name: Name) -> Stop {
   @stops[@position(name)]
 }
 
-pub fn Route.is_finish(self, place: Place) -> Bool { @stops.all(stop => stop.km <= place.km) }
+// What the convoy will find where a leg ends. It's dry only if the route has changed since it left.
+pub type LegEnd = finish | fuel | dry
 
-pub fn Route.has_fuel_at(self, place: Place) -> Bool {
-  @stops.any(stop => stop.km == place.km and stop.has_fuel)
+pub fn Route.leg_end_at(self, place: Place) -> LegEnd {
+  if @stops.all(stop => stop.km <= place.km) { return :finish }
+  if @stops.any(stop => stop.km == place.km and stop.has_fuel) { :fuel } else { :dry }
 }
 
 pub fn Route.remove(edit self, name: Name) {
