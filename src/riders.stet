@@ -1,4 +1,5 @@
 // What the club knows about one rider.
+import ./older_fuel
 import ./route { Correction, Place }
 import ./values { Km, Name, Note }
 
@@ -31,6 +32,12 @@ pub data Reading {
   fuel: Km,
   // Only in a tour that an older version saved, since the stop can't be removed while it's needed.
   was_stop_removed: Bool = false,
+}
+
+// What's left of the reading at `halt`, once a correction has moved either stop.
+pub fn Reading.left_at(self, halt: Place, correction: Correction) -> Int {
+  ridden = halt.corrected(correction).km - @at.corrected(correction).km
+  @fuel - ridden
 }
 
 pub data Rider {
@@ -105,13 +112,15 @@ pub fn Rider.called_after(self, distance: Km) -> Rider {
   }
 }
 
-// The bike's fuel after a correction. `halt` is the convoy's latest, as it was before that. Saved
-// fuel whose stop is unknown or was removed only drops, since the route can't vouch for more.
+// The bike's fuel after a correction, which is unknown if it would be below zero. `halt` is the
+// convoy's latest, as it was before the correction.
 pub fn Rider.corrected_fuel(self, halt: Place, correction: Correction) -> Size? {
   counted = try @fuel
-  reading = @last_reading else return Size.of(counted - correction.most_added_before(halt))
-  left = reading.fuel - (halt.corrected(correction).km - reading.at.corrected(correction).km)
-  Size.of(if reading.was_stop_removed { min(counted, left) } else { left })
+  Size.of(match @last_reading {
+    some(reading) if not reading.was_stop_removed => reading.left_at(halt, correction)
+    some(reading) => older_fuel.from_removed_stop(counted, reading, halt, correction)
+    none => older_fuel.from_unknown_stop(counted, halt, correction)
+  })
 }
 
 fn Rider.corrected_reading(self, correction: Correction) -> Reading? {
@@ -126,6 +135,11 @@ pub spec fn Rider.is_recount_of(self, was: Rider, halt: Place, correction: Corre
       == Rider { ..was, fuel: none, last_reading: was.corrected_reading(correction) }
 }
 
+// This edits in place, since KM has already copied every rider. `called_after` and
+// `called_to_start` return a rider so that the invariant in `open_roll_call` can name them.
+//
+// It's also the only one of the three that can add fuel, so it checks the tank. No series of
+// commands overfills one (`readings_are_kept`), but a Rider alone doesn't show that.
 pub fn Rider.recount(edit self, halt: Place, correction: Correction) {
   if @corrected_fuel(halt, correction) is some(left) {
     if left > @bike.range {

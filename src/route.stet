@@ -20,12 +20,6 @@ pub fn Place.corrected(self, correction: Correction) -> Place {
   if self == correction.stop { Place { ..self, km: correction.km } } else { self }
 }
 
-// The most that this adds to a ride that ended at `halt`, wherever it began.
-pub fn Correction.most_added_before(self, halt: Place) -> Int {
-  if @stop == halt { return max(@km - halt.km, 0) }
-  if @stop.km < halt.km { max(@stop.km - @km, 0) } else { 0 }
-}
-
 pub type Route { pub readonly stops: List<Stop> = [] }
   // The stops are in order, and no two share a km.
   claim every at in 1..@stops.size { @stops[at - 1].km < @stops[at].km }
