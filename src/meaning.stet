@@ -125,29 +125,55 @@ spec fn fuel_follows(
     :mark(names, attendance) if names.has(name) and attendance is not :present => rider.fuel is none
     :record_sighting(named, _) if named == name and before.phase is not :riding(_) =>
       rider.fuel is none
-    :open_roll_call(_) if was?.may_have_detoured == true => rider.fuel is none
-    :open_roll_call(stop) => before.route.stop(stop) returns at
-      and if before.phase is :riding(leg)
-          and at.km > leg.from.km
-          and was?.fuel is some(km)
-          and km >= at.km - leg.from.km {
-            rider.fuel is some(left) and left == km - (at.km - leg.from.km)
-          } else {
-            rider.fuel is none
-          }
-    :set_km(stop, km)
-      if before.phase.latest_halt() is some(halt)
-        and was?.fuel is some(counted) => if was?.last_reading is some(reading) {
-          ridden =
-            moved(halt, before.route, stop, km).km - moved(reading.at, before.route, stop, km).km
-          left = reading.fuel - ridden
-          recounted = if reading.was_stop_removed { min(counted, left) } else { left }
-          if rider.fuel is some(now) { now == recounted } else { left < 0 }
-        } else {
-          if rider.fuel is some(now) { now <= counted }
-        }
+    :open_roll_call(stop) =>
+      before.route.stop(stop) returns at and fuel_follows_roll_call(at, was, rider, before.phase)
+    :set_km(stop, km) => fuel_follows_correction(stop, km, was, rider, before)
     else => rider.fuel == was?.fuel
   }
+}
+
+// A bike has the fuel that it left with, less the distance ridden. That's unknown at the start of a
+// tour, back at the stop that the convoy left, and after a SEEN on the leg.
+spec fn fuel_follows_roll_call(at: Stop, was: Rider?, rider: Rider, phase: Phase) -> Bool {
+  is_unknown = rider.fuel is none
+  :riding(leg) = phase else return is_unknown
+  left_with = was?.fuel else return is_unknown
+  ridden = at.km - leg.from.km
+  if ridden <= 0 or was?.may_have_detoured == true { return is_unknown }
+  has_fuel_left(rider, left_with - ridden)
+}
+
+// During a tour, known fuel becomes the last REFUEL or GAUGE, less the corrected distance from
+// there to the latest halt.
+spec fn fuel_follows_correction(
+  stop: Name,
+  km: Km,
+  was: Rider?,
+  rider: Rider,
+  before: Tour,
+) -> Bool {
+  is_unchanged = rider.fuel == was?.fuel
+  halt = before.phase.latest_halt() else return is_unchanged
+  counted = was?.fuel else return is_unchanged
+  match was?.last_reading {
+    some(reading) if not reading.was_stop_removed =>
+      has_fuel_left(rider, recounted(reading, halt, before.route, stop, km))
+
+    // Only an older save has a reading whose stop was removed, or none. Its fuel never rises.
+    some(reading) =>
+      has_fuel_left(rider, min(counted, recounted(reading, halt, before.route, stop, km)))
+    none => if rider.fuel is some(now) { now <= counted }
+  }
+}
+
+// What's left of a reading at `halt`, after `KM stop km`.
+spec fn recounted(reading: Reading, halt: Place, before: Route, stop: Name, km: Km) -> Int {
+  reading.fuel - (moved(halt, before, stop, km).km - moved(reading.at, before, stop, km).km)
+}
+
+// Fuel that would be below zero is unknown.
+spec fn has_fuel_left(rider: Rider, left: Int) -> Bool {
+  if rider.fuel is some(fuel) { fuel == left } else { left < 0 }
 }
 
 // A reading only matters while the fuel is known.
