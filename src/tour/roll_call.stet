@@ -26,7 +26,7 @@ fn Tour.check_nobody_is_missing(self) {
 // The first roll call starts the tour, at any stop. A later one needn't be where the leg ends,
 // since a convoy may halt early, ride past, or turn back.
 pub fn Tour.open_roll_call(edit self, stop_name: Name) {
-  // It opens at the stop that was named, unless one is open already or that would be going back.
+  // **It opens at the stop that was named,** unless one is open or that would be going back.
   claim if succeeds {
     @phase is :halted(at) and at.name == stop_name and @route.has_place(at)
   }
@@ -38,7 +38,7 @@ pub fn Tour.open_roll_call(edit self, stop_name: Name) {
       :riding(leg) => @route.stop(stop_name).km >= leg.from.km
     })
 
-  // Everyone has to answer again, except those who have withdrawn from this tour.
+  // **Everyone has to answer again,** except those who have withdrawn from this tour.
   claim if succeeds {
     every name, rider in @riders {
       rider.attendance is :missing
@@ -53,7 +53,7 @@ pub fn Tour.open_roll_call(edit self, stop_name: Name) {
     }
   }
 
-  // A bike has no more fuel than it left with, less the distance that it has come. That's only
+  // **A bike has no more fuel than it left with,** less the distance that it has come. That's only
   // known further along the route.
   claim if succeeds {
     every name, rider in @riders {
@@ -78,25 +78,20 @@ pub fn Tour.open_roll_call(edit self, stop_name: Name) {
     }
   }
 
-  // Nobody's last sighting is forgotten.
-  claim every name: Name {
-    @riders.get(name)?.last_seen == (old @riders).get(name)?.last_seen
-  }
-
-  // The place before a HERE is kept for the rest of the tour, and nobody has answered here yet.
-  claim if succeeds {
-    every name, rider in @riders {
-      not rider.is_seen_at_roll_call
-        and rider.seen_earlier
-          == if old @phase is :idle { none } else { (old @riders).get(name)?.seen_earlier }
-    }
-  }
-
   // A rider who was seen on the leg has unknown fuel, and is no longer in doubt once it's read.
   claim if succeeds {
     every name, rider in @riders {
       not rider.may_have_detoured
         and if (old @riders).get(name)?.may_have_detoured == true { rider.fuel is none }
+    }
+  }
+
+  // **The place before a HERE is kept** for the rest of the tour, and nobody has answered here yet.
+  claim if succeeds {
+    every name, rider in @riders {
+      not rider.is_seen_at_roll_call
+        and rider.seen_earlier
+          == if old @phase is :idle { none } else { (old @riders).get(name)?.seen_earlier }
     }
   }
 

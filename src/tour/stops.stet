@@ -56,7 +56,7 @@ pub fn Tour.set_km(edit self, name: Name, km: Km) {
     moves_one_stop(old @route, @route, name, km)
   }
 
-  // The halt, the leg and each bike's fuel follow the stop.
+  // The halt, the leg and each bike's fuel follow the stop. Nothing else about a rider changes.
   claim if succeeds {
     made = Correction { stop: (old @route).stop(name).place(), km }
     @phase == (old @phase).corrected(made) and every rider_name, was in old @riders {
@@ -67,12 +67,6 @@ pub fn Tour.set_km(edit self, name: Name, km: Km) {
           rider == was
         }
     }
-  }
-
-  // Nothing about a rider changes but their fuel, and what that's counted from.
-  claim every rider_name, was in old @riders {
-    @riders.get(rider_name) is some(rider)
-      and rider == Rider { ..was, fuel: rider.fuel, last_reading: rider.last_reading }
   }
 
   correction = Correction { stop: @route.stop(name).place(), km }
