@@ -136,6 +136,13 @@ fn sighting_words(sighting: Sighting?) -> Text {
 
 // Each group's riders are in the order that they ride, from front to rear.
 pub fn leg_lines(current: Tour, leg: Leg) -> List<Text> {
+  // **Everyone who is present is warned by name, unless their bike can finish.** That holds at a
+  // halt too, where PLAN gives these lines.
+  claim every name, rider in current.present_riders() {
+    fuel.can_finish(current.route.stops, leg.from.km, rider)
+      or (gap_warning(current.route, leg.from, name, rider) is some(line) and result.has(line))
+  }
+
   reason = current.route.leg_end_at(leg.to).name
   var details: List<Text> = ["leg {leg.from.name} {leg.to.name} {leg.to.km - leg.from.km} {reason}"]
   for at, group in leg.groups { details.push("group {at + 1} {group.in_order().join(" ")}") }
@@ -152,6 +159,13 @@ pub fn dry_stop_warning(current: Tour) -> List<Text> {
 // The captain hears of a gap while there's still time to find a jerrycan or another bike. The
 // search begins where the leg does, since its end may no longer have fuel.
 fn gap_warnings(current: Tour, leg: Leg) -> List<Text> {
+  // Silence means that every bike can finish, at a halt or on a leg.
+  claim if result.is_empty() {
+    every _, rider in current.present_riders() {
+      fuel.can_finish(current.route.stops, leg.from.km, rider)
+    }
+  }
+
   current.present_riders()
     .filter_map((name, rider) => gap_warning(current.route, leg.from, name, rider))
 }
