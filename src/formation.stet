@@ -15,10 +15,11 @@ pub spec fn places_everyone(formed: [Group], convoy: Map<Name, Rider>, size: Gro
 }
 
 // The present riders of each team that has two or more of them, oldest first.
-pub spec fn riding_teams(all: [Team], convoy: Map<Name, Rider>) -> [[Name]] {
-  last = all.last() else return []
+pub spec fn riding_teams(all_teams: [Team], convoy: Map<Name, Rider>) -> [[Name]] {
+  last = all_teams.last() else return []
   members = last.filter(name => convoy.has(name))
-  riding_teams(all[..all.size - 1], convoy) + if members.size >= 2 { [members] } else { [] }
+  riding_teams(all_teams[..all_teams.size - 1], convoy)
+    + if members.size >= 2 { [members] } else { [] }
 }
 
 // Whether the first team is in the first group, the second in the second, and so on.
@@ -85,16 +86,16 @@ pub fn form(convoy: Map<Name, Rider>, club_teams: Teams, size: GroupSize) -> Lis
   if present.is_empty() { without_teams } else { form_around(present, convoy, size) }
 }
 
-spec fn riders_of(all: [Crew]) -> [[Name]] { all.map(crew => crew.riders) }
+spec fn riders_of(crews: [Crew]) -> [[Name]] { crews.map(crew => crew.riders) }
 
-spec fn places_in(all: [Crew], name: Name) -> Int { all.sum(crew => crew.places_of(name)) }
+spec fn places_in(crews: [Crew], name: Name) -> Int { crews.sum(crew => crew.places_of(name)) }
 
-spec fn are_crews_of(all: [Crew], convoy: Map<Name, Rider>) -> Bool {
-  every name: Name { places_in(all, name) <= Int(convoy.has(name)) }
+spec fn are_crews_of(crews: [Crew], convoy: Map<Name, Rider>) -> Bool {
+  every name: Name { places_in(crews, name) <= Int(convoy.has(name)) }
     and every name: Name {
-      places_in(all, name) == Int(any crew in all { crew.riders.has(name) })
+      places_in(crews, name) == Int(any crew in crews { crew.riders.has(name) })
     }
-    and every crew in all {
+    and every crew in crews {
       crew.has_qualified_ends(convoy)
         and crew.lacks_only_what_it_must(convoy)
         and every name: Name { crew.places_of(name) == Int(crew.riders.has(name)) }
@@ -142,15 +143,15 @@ fn form_around(present: [Crew], convoy: Map<Name, Rider>, size: GroupSize) -> Li
   }
 
   free = free_riders(present, convoy)
-  var all = present + List.filled(max(convoy.size.ceil_div(size) - present.size, 0), Crew {})
-  spec unswitched = all
-  proof padding_changes_nothing(present, all, free, convoy)
-  proof shortage_has_no_grouping(present, all, free, convoy, size)
-  switch_ends(edit all, free.rear.size + free.both.size)
-  lineup =
-    groups.line_up(free, open_fronts(all), open_rears(all)) else fail Refusal.unled(present, convoy)
+  var crews = present + List.filled(max(convoy.size.ceil_div(size) - present.size, 0), Crew {})
+  spec unswitched = crews
+  proof padding_changes_nothing(present, crews, free, convoy)
+  proof shortage_has_no_grouping(present, crews, free, convoy, size)
+  switch_ends(edit crews, free.rear.size + free.both.size)
+  lineup = groups.line_up(free, open_fronts(crews), open_rears(crews))
+    else fail Refusal.unled(present, convoy)
 
-  var formed = fill_ends(all, lineup.fronts, lineup.rears)
+  var formed = fill_ends(crews, lineup.fronts, lineup.rears)
   spec with_ends = formed
 
   // Everyone now has a place, or is among the others who are about to get one.
@@ -158,7 +159,7 @@ fn form_around(present: [Crew], convoy: Map<Name, Rider>, size: GroupSize) -> Li
     places_of(formed, name) + lineup.others.count_of(name) == Int(convoy.has(name))
   }
 
-  prove every at, crew in all {
+  prove every at, crew in crews {
     crew.has_qualified_ends(convoy) and crew.middle.size + 2 <= size
   } by {
     prove is_same_or_switched(crew, unswitched[at])
@@ -167,15 +168,15 @@ fn form_around(present: [Crew], convoy: Map<Name, Rider>, size: GroupSize) -> Li
   prove every name in lineup.fronts { can_lead(convoy, name) }
   prove every name in lineup.rears { can_sweep(convoy, name) }
   prove every group in formed { groups.is_small_and_led(group, convoy, size) }
-  proof crews_are_in_their_groups(present, unswitched, all, formed, convoy)
+  proof crews_are_in_their_groups(present, unswitched, crews, formed, convoy)
   fill_middles(edit formed, lineup.others)
   proof even_groups_are_small(with_ends, formed, convoy, size)
   formed
 }
 
-spec fn are_free(free: Pools, all: [Crew], convoy: Map<Name, Rider>) -> Bool {
+spec fn are_free(free: Pools, crews: [Crew], convoy: Map<Name, Rider>) -> Bool {
   every name: Name {
-    free.count_of(name) + places_in(all, name) == Int(convoy.has(name))
+    free.count_of(name) + places_in(crews, name) == Int(convoy.has(name))
   }
     and every name: Name {
       if free.count_of(name) > 0 {
@@ -203,12 +204,14 @@ fn free_riders(present: [Crew], convoy: Map<Name, Rider>) -> Pools {
   free
 }
 
-fn open_fronts(all: [Crew]) -> Size { all.count(crew => crew.front is none) }
+fn open_fronts(crews: [Crew]) -> Size { crews.count(crew => crew.front is none) }
 
-fn open_rears(all: [Crew]) -> Size { all.count(crew => crew.rear is none) }
+fn open_rears(crews: [Crew]) -> Size { crews.count(crew => crew.rear is none) }
 
 // The rears that would still be open if every crew switched that can.
-spec fn unswept(all: [Crew]) -> Int { all.count(crew => crew.rear is none and not crew.can_switch) }
+spec fn unswept(crews: [Crew]) -> Int {
+  crews.count(crew => crew.rear is none and not crew.can_switch)
+}
 
 spec fn is_same_or_switched(crew: Crew, was: Crew) -> Bool {
   crew == was
@@ -217,55 +220,58 @@ spec fn is_same_or_switched(crew: Crew, was: Crew) -> Bool {
 
 // Moves a crew's only qualified rider to its rear, for as long as there are more open rears than
 // free riders who can take one.
-fn switch_ends(edit all: List<Crew>, sweepers: Int) {
-  proved require every crew in all {
+fn switch_ends(edit crews: List<Crew>, sweepers: Int) {
+  proved require every crew in crews {
     if crew.can_switch { crew.front is not none and crew.rear is none }
   }
 
-  claim all.size == old all.size
-    and every at, crew in all { is_same_or_switched(crew, (old all)[at]) }
-  claim every name: Name { places_in(all, name) == places_in(old all, name) }
-  claim open_fronts(all) + open_rears(all) == open_fronts(old all) + open_rears(old all)
-  claim open_rears(all) == min(open_rears(old all), max(sweepers, unswept(old all)))
+  claim crews.size == old crews.size
+    and every at, crew in crews { is_same_or_switched(crew, (old crews)[at]) }
+  claim every name: Name { places_in(crews, name) == places_in(old crews, name) }
+  claim open_fronts(crews) + open_rears(crews) == open_fronts(old crews) + open_rears(old crews)
+  claim open_rears(crews) == min(open_rears(old crews), max(sweepers, unswept(old crews)))
 
-  for at in reverse 0..all.size {
-    invariant all.size == old all.size and every i in 0..at { all[i] == (old all)[i] }
-    invariant every i, crew in all { is_same_or_switched(crew, (old all)[i]) }
-    invariant every name: Name { places_in(all, name) == places_in(old all, name) }
-    invariant open_fronts(all) + open_rears(all) == open_fronts(old all) + open_rears(old all)
-    invariant open_rears(all) == min(
-      open_rears(old all),
-      max(sweepers, open_rears((old all)[..at]) + unswept((old all)[at..])),
+  for at in reverse 0..crews.size {
+    invariant crews.size == old crews.size and every i in 0..at { crews[i] == (old crews)[i] }
+    invariant every i, crew in crews { is_same_or_switched(crew, (old crews)[i]) }
+    invariant every name: Name { places_in(crews, name) == places_in(old crews, name) }
+    invariant open_fronts(crews) + open_rears(crews)
+      == open_fronts(old crews) + open_rears(old crews)
+    invariant open_rears(crews) == min(
+      open_rears(old crews),
+      max(sweepers, open_rears((old crews)[..at]) + unswept((old crews)[at..])),
     )
 
-    if all[at].can_switch and open_rears(all) > sweepers { all[at].switch_to_rear() }
+    if crews[at].can_switch and open_rears(crews) > sweepers { crews[at].switch_to_rear() }
   }
 }
 
 // Hands the free front and rear riders to the crews that lack them, in order.
-fn fill_ends(all: [Crew], fronts: [Name], rears: [Name]) -> List<Group> {
-  proved require fronts.size == open_fronts(all) and rears.size == open_rears(all)
-  claim result.size == all.size and every at, group in result {
-    group.middle == all[at].middle
-      and (if all[at].front is some(front) {
+fn fill_ends(crews: [Crew], fronts: [Name], rears: [Name]) -> List<Group> {
+  proved require fronts.size == open_fronts(crews) and rears.size == open_rears(crews)
+  claim result.size == crews.size and every at, group in result {
+    group.middle == crews[at].middle
+      and (if crews[at].front is some(front) {
         group.front == front
       } else {
         fronts.has(group.front)
       })
-      and (if all[at].rear is some(rear) { group.rear == rear } else { rears.has(group.rear) })
+      and (if crews[at].rear is some(rear) { group.rear == rear } else { rears.has(group.rear) })
   }
 
   claim every name: Name {
-    places_of(result, name) == places_in(all, name) + fronts.count_of(name) + rears.count_of(name)
+    places_of(result, name) == places_in(crews, name) + fronts.count_of(name) + rears.count_of(name)
   }
 
   var formed = List<Group>(), led = 0, swept = 0
-  for at, crew in all {
-    invariant led == open_fronts(all[..at]) and swept == open_rears(all[..at])
+  for at, crew in crews {
+    invariant led == open_fronts(crews[..at]) and swept == open_rears(crews[..at])
     invariant led <= fronts.size and swept <= rears.size
     invariant every name: Name {
       places_of(formed, name)
-        == places_in(all[..at], name) + fronts[..led].count_of(name) + rears[..swept].count_of(name)
+        == places_in(crews[..at], name)
+          + fronts[..led].count_of(name)
+          + rears[..swept].count_of(name)
     }
 
     formed.push(Group {

@@ -1,4 +1,6 @@
 // Divides the riders who go on into small groups, each with a qualified front and rear rider.
+part proofs/groups
+
 import ./refusal { Refusal }
 import ./riders { Rider }
 import ./values { Name }
@@ -21,28 +23,6 @@ pub spec fn places_of(groups: [Group], name: Name) -> Int {
   groups.sum(
     group => Int(group.front == name) + group.middle.count_of(name) + Int(group.rear == name)
   )
-}
-
-pub proof fn places_are_distinct(groups: [Group]) {
-  require every name: Name { places_of(groups, name) <= 1 }
-  claim every group in groups {
-    every name: Name {
-      Int(group.front == name) + group.middle.count_of(name) + Int(group.rear == name)
-        <= places_of(groups, name)
-    }
-  }
-
-  claim every at, group in groups {
-    every earlier in 0..at {
-      every name: Name { not (group.has(name) and groups[earlier].has(name)) }
-    }
-  }
-
-  if not groups.is_empty() {
-    before = groups[..groups.size - 1]
-
-    places_are_distinct(before)
-  }
 }
 
 pub spec fn is_small_and_led(group: Group, roster: Map<Name, Rider>, size: GroupSize) -> Bool {

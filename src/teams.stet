@@ -48,8 +48,7 @@ fn team_of(group: Group) -> Team {
   proved require every name: Name { places_of([group], name) <= 1 }
   claim result == [group.front] + group.middle + [group.rear]
 
-  names = group.in_order()
-  names
+  group.in_order()
 }
 
 pub fn Teams.remove(edit self, names: [Name]) {

@@ -21,54 +21,56 @@ proof fn own_groups_split_no_team(formed: [Group], convoy: Map<Name, Rider>, clu
   }
 }
 
-proof fn teammates_ride_as_a_team(all: [Team], convoy: Map<Name, Rider>, at: Int) {
-  require 0 <= at < all.size
-  claim every name in all[at] {
-    every mate in all[at] {
+proof fn teammates_ride_as_a_team(all_teams: [Team], convoy: Map<Name, Rider>, at: Int) {
+  require 0 <= at < all_teams.size
+  claim every name in all_teams[at] {
+    every mate in all_teams[at] {
       if name != mate and convoy.has(name) and convoy.has(mate) {
-        any riding in riding_teams(all, convoy) { riding.has(name) and riding.has(mate) }
+        any riding in riding_teams(all_teams, convoy) { riding.has(name) and riding.has(mate) }
       }
     }
   }
 
-  if at < all.size - 1 { teammates_ride_as_a_team(all[..all.size - 1], convoy, at) }
+  if at < all_teams.size - 1 {
+    teammates_ride_as_a_team(all_teams[..all_teams.size - 1], convoy, at)
+  }
 }
 
 // ## The groups that are formed
 
-spec fn is_padded(all: [Crew], present: [Crew]) -> Bool {
-  present.size <= all.size and every at, crew in all {
+spec fn is_padded(crews: [Crew], present: [Crew]) -> Bool {
+  present.size <= crews.size and every at, crew in crews {
     crew == if at < present.size { present[at] } else { Crew {} }
   }
 }
 
 proof fn padding_changes_nothing(
   present: [Crew],
-  all: [Crew],
+  crews: [Crew],
   free: Pools,
   convoy: Map<Name, Rider>,
 ) {
-  require is_padded(all, present), are_crews_of(present, convoy), are_free(free, present, convoy)
-  claim are_crews_of(all, convoy)
-  claim are_free(free, all, convoy)
+  require is_padded(crews, present), are_crews_of(present, convoy), are_free(free, present, convoy)
+  claim are_crews_of(crews, convoy)
+  claim are_free(free, crews, convoy)
 
-  prove every name: Name { places_in(all[present.size..], name) == 0 }
+  prove every name: Name { places_in(crews[present.size..], name) == 0 }
 }
 
 proof fn crews_are_in_their_groups(
   present: [Crew],
   unswitched: [Crew],
-  all: [Crew],
+  crews: [Crew],
   formed: [Group],
   convoy: Map<Name, Rider>,
 ) {
   require is_padded(unswitched, present), are_crews_of(unswitched, convoy)
-  require formed.size == all.size and all.size == unswitched.size
-  require every at, crew in all { is_same_or_switched(crew, unswitched[at]) }
+  require formed.size == crews.size and crews.size == unswitched.size
+  require every at, crew in crews { is_same_or_switched(crew, unswitched[at]) }
   require every at, group in formed {
-    group.middle == all[at].middle
-      and (if all[at].front is some(front) { group.front == front })
-      and (if all[at].rear is some(rear) { group.rear == rear })
+    group.middle == crews[at].middle
+      and (if crews[at].front is some(front) { group.front == front })
+      and (if crews[at].rear is some(rear) { group.rear == rear })
   }
 
   claim gives_each_a_group(formed, riders_of(present))
@@ -195,76 +197,76 @@ spec fn ends_from(pool: [Name], formed: [Group]) -> [Name] {
 }
 
 // If each crew's group takes `wanted` ends from a pool, the pool has that many riders in all.
-proof fn pool_covers(pool: [Name], all: [Crew], formed: [Group], wanted: fn(Crew) -> Int) {
+proof fn pool_covers(pool: [Name], crews: [Crew], formed: [Group], wanted: fn(Crew) -> Int) {
   require every name: Name { places_of(formed, name) <= 1 }
-  require all.size <= formed.size
-  require every at, crew in all {
+  require crews.size <= formed.size
+  require every at, crew in crews {
     wanted(crew) <= Int(pool.has(formed[at].front)) + Int(pool.has(formed[at].rear))
   }
 
   decreases formed.size
-  claim all.sum(wanted) <= ends_from(pool, formed).size <= pool.size
+  claim crews.sum(wanted) <= ends_from(pool, formed).size <= pool.size
 
   fewer_of_each_is_fewer(ends_from(pool, formed), pool)
   if not formed.is_empty() {
-    pool_covers(pool, all[..min(all.size, formed.size - 1)], formed[..formed.size - 1], wanted)
+    pool_covers(pool, crews[..min(crews.size, formed.size - 1)], formed[..formed.size - 1], wanted)
   }
 }
 
-spec fn can_fill_open_ends(free: Pools, all: [Crew]) -> Bool {
-  fronts = all.count(crew => crew.front is none)
-  rears = all.count(crew => crew.rear is none)
+spec fn can_fill_open_ends(free: Pools, crews: [Crew]) -> Bool {
+  fronts = crews.count(crew => crew.front is none)
+  rears = crews.count(crew => crew.rear is none)
   fronts <= free.front.size + free.both.size
-    and unswept(all) <= free.rear.size + free.both.size
+    and unswept(crews) <= free.rear.size + free.both.size
     and fronts + rears <= free.front.size + free.rear.size + free.both.size
 }
 
 proof fn outsiders_are_free(
-  all: [Crew],
+  crews: [Crew],
   formed: [Group],
   convoy: Map<Name, Rider>,
   at: Int,
   name: Name,
 ) {
-  require are_crews_of(all, convoy), gives_each_a_group(formed, riders_of(all))
+  require are_crews_of(crews, convoy), gives_each_a_group(formed, riders_of(crews))
   require every other: Name { places_of(formed, other) <= 1 }
-  require 0 <= at < all.size, formed[at].has(name)
-  claim all[at].riders.has(name) or places_in(all, name) == 0
+  require 0 <= at < crews.size, formed[at].has(name)
+  claim crews[at].riders.has(name) or places_in(crews, name) == 0
 
   groups.places_are_distinct(formed)
 }
 
 proof fn grouping_needs_free_ends(
-  all: [Crew],
+  crews: [Crew],
   formed: [Group],
   free: Pools,
   convoy: Map<Name, Rider>,
   size: GroupSize,
 ) {
-  require are_crews_of(all, convoy), are_free(free, all, convoy)
-  require places_everyone(formed, convoy, size), gives_each_a_group(formed, riders_of(all))
-  claim can_fill_open_ends(free, all)
+  require are_crews_of(crews, convoy), are_free(free, crews, convoy)
+  require places_everyone(formed, convoy, size), gives_each_a_group(formed, riders_of(crews))
+  claim can_fill_open_ends(free, crews)
 
   leaders = free.front + free.both
   sweepers = free.rear + free.both
 
-  prove every at, crew in all {
+  prove every at, crew in crews {
     (if crew.front is none { leaders.has(formed[at].front) })
       and (if crew.rear is none {
         sweepers.has(formed[at].rear)
           or (crew.can_switch and crew.front is not none and leaders.has(formed[at].front))
       })
   } by {
-    outsiders_are_free(all, formed, convoy, at, formed[at].front)
-    outsiders_are_free(all, formed, convoy, at, formed[at].rear)
+    outsiders_are_free(crews, formed, convoy, at, formed[at].front)
+    outsiders_are_free(crews, formed, convoy, at, formed[at].rear)
     prove can_lead(convoy, formed[at].front) and can_sweep(convoy, formed[at].rear)
   }
 
-  pool_covers(leaders, all, formed, crew => Int(crew.front is none))
-  pool_covers(sweepers, all, formed, crew => Int(crew.rear is none and not crew.can_switch))
+  pool_covers(leaders, crews, formed, crew => Int(crew.front is none))
+  pool_covers(sweepers, crews, formed, crew => Int(crew.rear is none and not crew.can_switch))
   pool_covers(
     leaders + free.rear,
-    all,
+    crews,
     formed,
     crew => Int(crew.front is none) + Int(crew.rear is none),
   )
@@ -279,21 +281,21 @@ proof fn grouping_has_room(formed: [Group], convoy: Map<Name, Rider>, size: Grou
 
 proof fn shortage_has_no_grouping(
   present: [Crew],
-  all: [Crew],
+  crews: [Crew],
   free: Pools,
   convoy: Map<Name, Rider>,
   size: GroupSize,
 ) {
-  require is_padded(all, present), all.size == max(present.size, convoy.size.ceil_div(size))
-  require are_crews_of(all, convoy), are_free(free, all, convoy)
-  claim can_fill_open_ends(free, all) or has_no_grouping(present, convoy, size)
+  require is_padded(crews, present), crews.size == max(present.size, convoy.size.ceil_div(size))
+  require are_crews_of(crews, convoy), are_free(free, crews, convoy)
+  claim can_fill_open_ends(free, crews) or has_no_grouping(present, convoy, size)
 
   prove every formed: List<Group> {
-    can_fill_open_ends(free, all) or not suits(formed, present, convoy, size)
+    can_fill_open_ends(free, crews) or not suits(formed, present, convoy, size)
   } by {
     if suits(formed, present, convoy, size) {
       grouping_has_room(formed, convoy, size)
-      grouping_needs_free_ends(all, formed, free, convoy, size)
+      grouping_needs_free_ends(crews, formed, free, convoy, size)
     }
   }
 }
