@@ -2,7 +2,7 @@
 part proofs/formation
 
 import ./crews { Crew, can_lead, can_sweep }
-import ./groups { Group, GroupSize, Pools, places_of }
+import ./groups { Group, GroupSize, Lineup, Pools, places_of }
 import ./refusal { Refusal }
 import ./riders { Rider }
 import ./teams { Team, Teams }
@@ -134,43 +134,29 @@ fn form_around(present: [Crew], convoy: Map<Name, Rider>, size: GroupSize) -> Li
   claim if succeeds { places_everyone(result, convoy, size) }
   claim if succeeds { gives_each_a_group(result, riders_of(present)) }
   claim if succeeds { result.size == max(present.size, convoy.size.ceil_div(size)) }
-  claim if fails { has_no_grouping(present, convoy, size) }
-
-  crowded = present.filter(crew => crew.middle.size + 2 > size)
-  if not crowded.is_empty() {
-    proof crowded_crew_has_no_grouping(present, convoy, size)
-    fail Refusal.crowded(crowded, size)
+  claim if fails { has_no_grouping(present, convoy, size) } by {
+    crowded_crew_has_no_grouping(present, convoy, size)
   }
 
+  crowded = present.filter(crew => crew.middle.size + 2 > size)
+  if not crowded.is_empty() { fail Refusal.crowded(crowded, size) }
+
+  // Each group that the convoy needs beyond its teams begins as an empty crew.
   free = free_riders(present, convoy)
   var crews = present + List.filled(max(convoy.size.ceil_div(size) - present.size, 0), Crew {})
-  spec unswitched = crews
   proof padding_changes_nothing(present, crews, free, convoy)
   proof shortage_has_no_grouping(present, crews, free, convoy, size)
+
+  // Free riders take the ends that are open.
   switch_ends(edit crews, free.rear.size + free.both.size)
   lineup = groups.line_up(free, open_fronts(crews), open_rears(crews))
     else fail Refusal.unled(present, convoy)
-
   var formed = fill_ends(crews, lineup.fronts, lineup.rears)
-  spec with_ends = formed
+  proof filled_ends_are_sound(present, crews, lineup, formed, free, convoy, size)
 
-  // Everyone now has a place, or is among the others who are about to get one.
-  prove every name: Name {
-    places_of(formed, name) + lineup.others.count_of(name) == Int(convoy.has(name))
-  }
-
-  prove every at, crew in crews {
-    crew.has_qualified_ends(convoy) and crew.middle.size + 2 <= size
-  } by {
-    prove is_same_or_switched(crew, unswitched[at])
-  }
-
-  prove every name in lineup.fronts { can_lead(convoy, name) }
-  prove every name in lineup.rears { can_sweep(convoy, name) }
-  prove every group in formed { groups.is_small_and_led(group, convoy, size) }
-  proof crews_are_in_their_groups(present, unswitched, crews, formed, convoy)
+  // The rest of them ride in the middles.
   fill_middles(edit formed, lineup.others)
-  proof even_groups_are_small(with_ends, formed, convoy, size)
+  proof even_groups_are_small(formed, convoy, size)
   formed
 }
 
@@ -192,16 +178,8 @@ fn free_riders(present: [Crew], convoy: Map<Name, Rider>) -> Pools {
 
   teamed = Set.of(present.flat_map(crew => crew.riders))
   others = convoy.filter((name, _) => not teamed.has(name))
-  free = groups.sort_by_skill(others)
-  prove every name: Name {
-    if others.has(name) { others.get(name) == convoy.get(name) }
-  }
-
-  prove every name in free.plain { not can_lead(convoy, name) and not can_sweep(convoy, name) }
-  prove every name in free.front { can_lead(convoy, name) and not can_sweep(convoy, name) }
-  prove every name in free.rear { not can_lead(convoy, name) and can_sweep(convoy, name) }
-  prove every name in free.both { can_lead(convoy, name) and can_sweep(convoy, name) }
-  free
+  proof others_sort_into_free_pools(others, present, convoy)
+  groups.sort_by_skill(others)
 }
 
 fn open_fronts(crews: [Crew]) -> Size { crews.count(crew => crew.front is none) }
@@ -246,10 +224,9 @@ fn switch_ends(edit crews: List<Crew>, sweepers: Int) {
   }
 }
 
-// Hands the free front and rear riders to the crews that lack them, in order.
-fn fill_ends(crews: [Crew], fronts: [Name], rears: [Name]) -> List<Group> {
-  proved require fronts.size == open_fronts(crews) and rears.size == open_rears(crews)
-  claim result.size == crews.size and every at, group in result {
+// Whether each group is its crew, with one of these riders at each end that was open.
+spec fn has_filled_ends(formed: [Group], crews: [Crew], fronts: [Name], rears: [Name]) -> Bool {
+  formed.size == crews.size and every at, group in formed {
     group.middle == crews[at].middle
       and (if crews[at].front is some(front) {
         group.front == front
@@ -258,7 +235,12 @@ fn fill_ends(crews: [Crew], fronts: [Name], rears: [Name]) -> List<Group> {
       })
       and (if crews[at].rear is some(rear) { group.rear == rear } else { rears.has(group.rear) })
   }
+}
 
+// Hands the free front and rear riders to the crews that lack them, in order.
+fn fill_ends(crews: [Crew], fronts: [Name], rears: [Name]) -> List<Group> {
+  proved require fronts.size == open_fronts(crews) and rears.size == open_rears(crews)
+  claim has_filled_ends(result, crews, fronts, rears)
   claim every name: Name {
     places_of(result, name) == places_in(crews, name) + fronts.count_of(name) + rears.count_of(name)
   }

@@ -38,6 +38,28 @@ proof fn teammates_ride_as_a_team(all_teams: [Team], convoy: Map<Name, Rider>, a
 
 // ## The groups that are formed
 
+proof fn others_sort_into_free_pools(
+  others: Map<Name, Rider>,
+  present: [Crew],
+  convoy: Map<Name, Rider>,
+) {
+  require every name: Name {
+    Int(others.has(name)) + places_in(present, name) == Int(convoy.has(name))
+  }
+
+  require every name: Name {
+    if others.has(name) { others.get(name) == convoy.get(name) }
+  }
+
+  claim are_free(groups.sort_by_skill(others), present, convoy)
+
+  free = groups.sort_by_skill(others)
+  prove every name in free.plain { not can_lead(convoy, name) and not can_sweep(convoy, name) }
+  prove every name in free.front { can_lead(convoy, name) and not can_sweep(convoy, name) }
+  prove every name in free.rear { not can_lead(convoy, name) and can_sweep(convoy, name) }
+  prove every name in free.both { can_lead(convoy, name) and can_sweep(convoy, name) }
+}
+
 spec fn is_padded(crews: [Crew], present: [Crew]) -> Bool {
   present.size <= crews.size and every at, crew in crews {
     crew == if at < present.size { present[at] } else { Crew {} }
@@ -57,23 +79,34 @@ proof fn padding_changes_nothing(
   prove every name: Name { places_in(crews[present.size..], name) == 0 }
 }
 
-proof fn crews_are_in_their_groups(
+// Once the ends are filled, all that's left is to find places for the lineup's other riders.
+proof fn filled_ends_are_sound(
   present: [Crew],
-  unswitched: [Crew],
   crews: [Crew],
+  lineup: Lineup,
   formed: [Group],
+  free: Pools,
   convoy: Map<Name, Rider>,
+  size: GroupSize,
 ) {
-  require is_padded(unswitched, present), are_crews_of(unswitched, convoy)
-  require formed.size == crews.size and crews.size == unswitched.size
-  require every at, crew in crews { is_same_or_switched(crew, unswitched[at]) }
-  require every at, group in formed {
-    group.middle == crews[at].middle
-      and (if crews[at].front is some(front) { group.front == front })
-      and (if crews[at].rear is some(rear) { group.rear == rear })
+  require are_crews_of(present, convoy), are_free(free, present, convoy)
+  require every crew in present { crew.middle.size + 2 <= size }
+  require present.size <= crews.size and every at, crew in crews {
+    is_same_or_switched(crew, if at < present.size { present[at] } else { Crew {} })
   }
 
+  require every name in lineup.fronts { free.front.has(name) or free.both.has(name) }
+  require every name in lineup.rears { free.rear.has(name) or free.both.has(name) }
+  require has_filled_ends(formed, crews, lineup.fronts, lineup.rears)
+  claim every group in formed { groups.is_small_and_led(group, convoy, size) }
   claim gives_each_a_group(formed, riders_of(present))
+
+  prove every crew in crews {
+    crew.has_qualified_ends(convoy) and crew.middle.size + 2 <= size
+  }
+
+  prove every name in lineup.fronts { can_lead(convoy, name) }
+  prove every name in lineup.rears { can_sweep(convoy, name) }
 }
 
 spec fn everyone_in(formed: [Group]) -> [Name] {
@@ -115,17 +148,11 @@ proof fn full_groups_add_up(formed: [Group], size: Int) {
 }
 
 // If a group had grown too large, all the others would be full, and there aren't that many riders.
-proof fn even_groups_are_small(
-  before: [Group],
-  formed: [Group],
-  convoy: Map<Name, Rider>,
-  size: GroupSize,
-) {
+proof fn even_groups_are_small(formed: [Group], convoy: Map<Name, Rider>, size: GroupSize) {
   require every name: Name { places_of(formed, name) == Int(convoy.has(name)) }
-  require before.size == formed.size, formed.size >= convoy.size.ceil_div(size)
-  require every group in before { group.middle.size + 2 <= size }
-  require every at, group in formed {
-    group.middle.size == before[at].middle.size
+  require formed.size >= convoy.size.ceil_div(size)
+  require every group in formed {
+    group.middle.size + 2 <= size
       or every other in formed { group.middle.size <= other.middle.size + 1 }
   }
 
@@ -176,11 +203,15 @@ proof fn crews_fit(present: [Crew], formed: [Group], convoy: Map<Name, Rider>, s
 }
 
 proof fn crowded_crew_has_no_grouping(present: [Crew], convoy: Map<Name, Rider>, size: GroupSize) {
-  require are_crews_of(present, convoy), any crew in present { crew.middle.size + 2 > size }
-  claim has_no_grouping(present, convoy, size)
+  require are_crews_of(present, convoy)
+  claim if any crew in present { crew.middle.size + 2 > size } {
+    has_no_grouping(present, convoy, size)
+  }
 
-  prove every formed: List<Group> { not suits(formed, present, convoy, size) } by {
-    if suits(formed, present, convoy, size) { crews_fit(present, formed, convoy, size) }
+  if any crew in present { crew.middle.size + 2 > size } {
+    prove every formed: List<Group> { not suits(formed, present, convoy, size) } by {
+      if suits(formed, present, convoy, size) { crews_fit(present, formed, convoy, size) }
+    }
   }
 }
 
