@@ -52,12 +52,6 @@ proof fn others_sort_into_free_pools(
   }
 
   claim are_free(groups.sort_by_skill(others), present, convoy)
-
-  free = groups.sort_by_skill(others)
-  prove every name in free.plain { not can_lead(convoy, name) and not can_sweep(convoy, name) }
-  prove every name in free.front { can_lead(convoy, name) and not can_sweep(convoy, name) }
-  prove every name in free.rear { not can_lead(convoy, name) and can_sweep(convoy, name) }
-  prove every name in free.both { can_lead(convoy, name) and can_sweep(convoy, name) }
 }
 
 spec fn is_padded(crews: [Crew], present: [Crew]) -> Bool {
@@ -75,8 +69,6 @@ proof fn padding_changes_nothing(
   require is_padded(crews, present), are_crews_of(present, convoy), are_free(free, present, convoy)
   claim are_crews_of(crews, convoy)
   claim are_free(free, crews, convoy)
-
-  prove every name: Name { places_in(crews[present.size..], name) == 0 }
 }
 
 // Once the ends are filled, all that's left is to find places for the lineup's other riders.
@@ -105,6 +97,7 @@ proof fn filled_ends_are_sound(
     crew.has_qualified_ends(convoy) and crew.middle.size + 2 <= size
   }
 
+  // An end that isn't its crew's goes to a free rider who is qualified for it.
   prove every name in lineup.fronts { can_lead(convoy, name) }
   prove every name in lineup.rears { can_sweep(convoy, name) }
 }

@@ -34,7 +34,7 @@ proof fn readings_are_kept(past: [Event], tour: Tour, name: Name) {
 proof fn event_keeps_the_count(event: Event, tour: Tour, name: Name) {
   require event.leaves(tour), is_counted_from_reading(event.before, name)
 
-  claim is_counted_from_reading(tour, name) by { cases event.command }
+  claim is_counted_from_reading(tour, name)
 
   if event.command is :set_km(stop, km)
       and event.before.phase.latest_halt() is some(halt)
