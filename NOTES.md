@@ -10,7 +10,7 @@
 7. **Nobody is sent further than their fuel goes.** No leg is longer than any continuing bike's remaining range, less its reserve. That range is counted from the bike's last `REFUEL` or `GAUGE` by what `ROUTE` shows, however the route is changed. So only a refill, a reading or a `KM` that shortens the ride since then adds to it.
 8. **No bike departs on fuel that was recorded before its rider's last `SEEN`,** or before the convoy returned to the stop that it left.
 9. **We stop for fuel only when we have to.** A leg ends at the finish if every bike can get there, and otherwise at the furthest pump that they all can reach.
-10. **If `STATUS` on a leg has no warning that names a rider on it, their bike can finish.** It reaches the next pump or the finish on its recorded fuel, and crosses each later gap on a full tank. The same goes for the leg that `PLAN` or `DEPART` gives.
+10. **If `STATUS` on a leg has no warning that names a rider on it, their bike can finish.** It reaches the next pump or the finish on its recorded fuel, and crosses each later gap on a full tank.
 11. **`KM` changes only the stop that it names, and can be undone.** It never adds, removes or reorders stops. Undoing it at once always succeeds, and restores every bike's fuel that's still known.
 12. **`STATUS` never disagrees with `ROUTE`** about where the halt is or how long the leg is.
 13. **What the server has confirmed isn't lost,** even if the power fails.

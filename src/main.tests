@@ -195,6 +195,25 @@ test "a shutdown doesn't wait for an idle client" {
 
 // ## Roll calls and departures, in races and across restarts
 
+test "the tour in README.md runs as it's shown" {
+  with_server(() => {
+    set_out("captain")
+    expect send("captain", "KM parigi 170")
+      == "short budi fuel 180 reserve 20\nERR out-of-range 1 bike can't cover the 170 km to parigi"
+
+    send_all("captain", ["SEEN citra Kebun Kopi", "ROLLCALL parigi", "HERE ayu budi"])
+    expect send("captain", "DEPART").lines() is [missing, "ERR missing 1 rider not accounted for"]
+      and missing.words().list() is ["missing", "citra", "seen", _, "at", "Kebun", "Kopi"]
+    send_all("captain", ["WITHDRAW citra broken chain"])
+
+    expect send("captain", "DEPART")
+      == "short budi fuel 95 reserve 20\nERR out-of-range 1 bike can't cover the 135 km to poso"
+    send_all("captain", ["REFUEL budi"])
+    expect send("captain", "DEPART") == "leg parigi poso 135 finish\ngroup 1 ayu budi\nOK"
+    send_all("captain", ["ROLLCALL poso", "HERE ayu budi", "FINISH"])
+  })
+}
+
 test "a list that's refused partway leaves no trace, even after a restart" {
   with_server(() => {
     prepare("before")
