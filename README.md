@@ -178,7 +178,7 @@ The proofs are about what each command does to the captain's record, on a server
 - **Groups.** Everyone who departs is in exactly one group, which is within the size limit and has a qualified rider at each end. Teammates who are present share a group.
 - **Fuel.** No leg is longer than a departing bike's recorded fuel less its reserve, however the route is changed. At departure, a leg ends at the furthest pump or finish that every bike can reach.
 - **Warnings.** The lines for a leg, whether it's planned or under way, warn each rider whose bike can't get from pump to pump until the finish.
-- **Refusals.** At a halt where everyone is accounted for and someone is present, `DEPART` is refused only if no pump or finish ahead is known to be in reach, or no grouping would do.
+- **Refusals.** At a halt where everyone is accounted for and someone is present, `DEPART` is refused only if no pump or finish ahead is known to be in reach, too few riders are qualified, or no grouping would suit the teams.
 - **Corrections.** `KM` moves only the stop that it names. Undoing it at once is never refused, and restores every bike's fuel that's still known.
 - **Access.** A connection can't read or change the tour until a captain's token has been accepted on it.
 
